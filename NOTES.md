@@ -1,0 +1,17 @@
+# Notes
+
+## Open questions about the spec
+- **How are an edge's chances written?** As whole-number weights, each out of its table's total. So
+  90 and 10, 9 and 1, or counts of observed trips all work, and thirds are exact. The cost is that
+  percentages which don't add up to 100 aren't noticed.
+- **How far does "every budget" go?** From 0 to a `max_budget` that the caller chooses, since time
+  and memory grow with it. A question about a larger budget fails, and is never guessed at.
+
+## Rules that must always hold
+1. More time never lowers my chance of arriving.
+2. No fixed route gives me a better chance than the policy does.
+3. A node's time ranges cover every budget exactly once.
+4. I'm told that it's hopeless exactly when even the luckiest route would be late.
+5. If I follow the advice, I get the chance that I was quoted, and no other edge would give me more.
+6. The budget that I'm given for a confidence is enough, and one tick less isn't.
+7. I'm told that I'm certain to arrive only if no bad luck can make me late.
