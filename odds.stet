@@ -2,3 +2,13 @@
 // meeting a deadline.
 
 pub module
+
+must only panic explicitly
+
+import ./src/network
+import ./src/problem
+
+pub type Outcome = network.Outcome
+pub type Edge = network.Edge
+pub type Network = network.Network
+pub type Problem = problem.Problem

@@ -1,0 +1,77 @@
+// The nodes and edges that a traveler chooses among. They're checked once, as they come in.
+
+import ./problem { Problem }
+
+// One duration that an edge may take. Its chance is its weight out of the edge's total weight.
+pub data Outcome { ticks: Int, weight: Int }
+
+// A one-way edge. Each trip along it draws an outcome afresh, independently of every other trip.
+pub data Edge { from: Int, to: Int, outcomes: List<Outcome> }
+
+// Nodes are numbered from 0, and an edge's number is its position in `edges`.
+pub type Network {
+  pub readonly edges: List<Edge>,
+  // For each node, the numbers of the edges that leave it.
+  pub readonly exits: List<List<Int>>,
+}
+  claim every edge in @edges { is_valid_edge(edge, @exits.size) }
+  claim lists_exits(@exits, @edges)
+
+pub fn Network.new(node_count: Size, take edges: List<Edge>) -> Network fails Problem {
+  claim succeeds == every edge in old edges { is_valid_edge(edge, node_count) }
+  claim if succeeds {
+    result.edges == old edges and result.exits.size == node_count
+  }
+
+  var exits = List.filled(node_count, List<Int>())
+  for number, edge in edges {
+    invariant exits.size == node_count and lists_exits(exits, edges[..number])
+    invariant every i in 0..number { is_valid_edge(edges[i], node_count) }
+
+    if not 0 <= edge.from < node_count { fail :no_such_node(edge.from) }
+    if not 0 <= edge.to < node_count { fail :no_such_node(edge.to) }
+    check_outcomes(edge.outcomes, number)
+    exits[edge.from].push(number)
+  }
+
+  Network { edges, exits }
+}
+
+pub fn Network.node_count(self) -> Size { @exits.size }
+
+fn check_outcomes(outcomes: [Outcome], edge: Int) fails Problem {
+  claim succeeds == is_valid_table(outcomes)
+
+  var total = 0
+  for at, outcome in outcomes {
+    invariant is_well_formed(outcomes[..at]) and total == total_weight(outcomes[..at])
+
+    if outcome.ticks < 1 { fail :ticks_not_positive(edge) }
+    if outcome.weight < 0 { fail :negative_weight(edge) }
+    total = total.checked_add(outcome.weight) else fail :weights_too_large(edge)
+  }
+
+  if total == 0 { fail :no_possible_outcome(edge) }
+}
+
+pub spec fn total_weight(outcomes: [Outcome]) -> Int { outcomes.sum(outcome => outcome.weight) }
+
+pub spec fn is_well_formed(outcomes: [Outcome]) -> Bool {
+  every outcome in outcomes { outcome.ticks >= 1 and outcome.weight >= 0 }
+}
+
+pub spec fn is_valid_table(outcomes: [Outcome]) -> Bool {
+  is_well_formed(outcomes) and 1 <= total_weight(outcomes) <= Int.max_value()
+}
+
+pub spec fn is_valid_edge(edge: Edge, node_count: Int) -> Bool {
+  0 <= edge.from < node_count and 0 <= edge.to < node_count and is_valid_table(edge.outcomes)
+}
+
+// Each node's list has all the edges that leave it, and no others.
+spec fn lists_exits(exits: [List<Int>], edges: [Edge]) -> Bool {
+  (every node, numbers in exits {
+    every number in numbers { 0 <= number < edges.size and edges[number].from == node }
+  })
+    and every number, edge in edges { 0 <= edge.from < exits.size and exits[edge.from].has(number) }
+}

@@ -1,0 +1,19 @@
+// Why an input was refused. Edges are named by their positions in the network's list.
+pub type Problem =
+  | no_such_node(Int)
+  | ticks_not_positive(edge: Int)
+  | negative_weight(edge: Int)
+  | no_possible_outcome(edge: Int)
+  | weights_too_large(edge: Int)
+
+Problem is Shown {
+  fn text(self) -> Text {
+    match self {
+      :no_such_node(node) => "there is no node {node}"
+      :ticks_not_positive(edge) => "edge {edge} has a duration of less than one tick"
+      :negative_weight(edge) => "edge {edge} has a negative weight"
+      :no_possible_outcome(edge) => "edge {edge} has no outcome with a weight above zero"
+      :weights_too_large(edge) => "the weights of edge {edge} add up to more than an Int holds"
+    }
+  }
+}
