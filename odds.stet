@@ -5,10 +5,13 @@ pub module
 
 must only panic explicitly
 
+import ./src/curve
 import ./src/network
 import ./src/problem
 
 pub type Outcome = network.Outcome
 pub type Edge = network.Edge
 pub type Network = network.Network
+pub type Chance = curve.Chance
+pub type Curve = curve.Curve
 pub type Problem = problem.Problem
