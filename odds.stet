@@ -7,11 +7,13 @@ must only panic explicitly
 
 import ./src/curve
 import ./src/network
+import ./src/policy
 import ./src/problem
 
 pub type Outcome = network.Outcome
 pub type Edge = network.Edge
 pub type Network = network.Network
+pub type Policy = policy.Policy
 pub type Chance = curve.Chance
 pub type Curve = curve.Curve
 pub type Problem = problem.Problem

@@ -39,6 +39,10 @@ pub fn Network.new(node_count: Size, take edges: List<Edge>) -> Network fails Pr
 
 pub fn Network.node_count(self) -> Size { @exits.size }
 
+internal fn Network.check_node(self, node: Int) fails Problem {
+  if not 0 <= node < @node_count() { fail :no_such_node(node) }
+}
+
 fn check_outcomes(outcomes: [Outcome], edge: Int) fails Problem {
   claim succeeds == is_valid_table(outcomes)
 

@@ -5,6 +5,7 @@ pub type Problem =
   | negative_weight(edge: Int)
   | no_possible_outcome(edge: Int)
   | weights_too_large(edge: Int)
+  | negative_max_budget
   | beyond_max_budget(max_budget: Int)
 
 Problem is Shown {
@@ -15,6 +16,7 @@ Problem is Shown {
       :negative_weight(edge) => "edge {edge} has a negative weight"
       :no_possible_outcome(edge) => "edge {edge} has no outcome with a weight above zero"
       :weights_too_large(edge) => "the weights of edge {edge} add up to more than an Int holds"
+      :negative_max_budget => "max_budget is negative"
       :beyond_max_budget(max_budget) => "the budget is above max_budget, which is {max_budget}"
     }
   }

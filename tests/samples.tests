@@ -1,8 +1,19 @@
 // Networks that several test files use.
 
-import odds { Edge, Outcome }
+import odds { Edge, Network, Outcome }
 
 // Each row of the table is a number of ticks and its weight.
 pub fn edge(from: Int, to: Int, rows: [(Int, Int)]) -> Edge {
   Edge { from, to, outcomes: rows.map(((ticks, weight)) => Outcome { ticks, weight }) }
+}
+
+// Edge 0 leads from node 0 to a junction at node 1. From there to node 2, edge 1 is a gamble and
+// edge 2 is slow but sure. No edge reaches node 3, or leaves it.
+pub fn junction() -> Network {
+  Network(4, [edge(0, 1, [(1, 1), (5, 1)]), edge(1, 2, [(2, 6), (20, 4)]), edge(1, 2, [(6, 1)])])
+}
+
+// Nodes 0 to `length` in a line, where every edge has the same table.
+pub fn chain(length: Size, rows: [(Int, Int)]) -> Network {
+  Network(length + 1, List.filled_by(length, node => edge(node, node + 1, rows)))
 }
