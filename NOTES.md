@@ -15,3 +15,8 @@
 5. If I follow the advice, I get the chance that I was quoted, and no other edge would give me more.
 6. The budget that I'm given for a confidence is enough, and one tick less isn't.
 7. I'm told that I'm certain to arrive only if no bad luck can make me late.
+
+## Other rules
+- When edges tie, the one advised for a tick less is kept. If it isn't among them, the one with the
+  lowest number wins. So a traveler who is certain to arrive is never sent around in a circle.
+- Neighboring time ranges never have the same advice.

@@ -9,11 +9,14 @@ import ./src/curve
 import ./src/network
 import ./src/policy
 import ./src/problem
+import ./src/schedule
 
 pub type Outcome = network.Outcome
 pub type Edge = network.Edge
 pub type Network = network.Network
 pub type Policy = policy.Policy
+pub type Advice = schedule.Advice
+pub type TimeRange = schedule.TimeRange
 pub type Chance = curve.Chance
 pub type Curve = curve.Curve
 pub type Problem = problem.Problem

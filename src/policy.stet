@@ -1,8 +1,9 @@
-// Finds the best chance of arriving from each node, by working upward through the budgets.
+// Finds the best next edge at each node, by working upward through the budgets.
 
 import ./curve { Chance, Curve }
 import ./network { Network }
 import ./problem { Problem }
+import ./schedule { Advice, Schedule, TimeRange }
 import ./step { chance_by_edge }
 
 // The best way to reach one destination, from every node and with any budget up to `max_budget`.
@@ -11,6 +12,7 @@ pub type Policy {
   pub readonly destination: Int,
   pub readonly max_budget: Int,
   curves: List<Curve>,
+  schedules: List<Schedule>,
 }
 
 pub fn Policy.new(take network: Network, destination: Int, max_budget: Int) -> Policy
@@ -19,24 +21,59 @@ pub fn Policy.new(take network: Network, destination: Int, max_budget: Int) -> P
   if max_budget < 0 { fail :negative_max_budget }
 
   var curves = List.filled(network.node_count(), Curve.empty())
+  var schedules = List.filled(network.node_count(), Schedule.empty())
   for budget in 0..=max_budget {
     for node in 0..curves.size {
-      chance = if node == destination { 1 } else { best_exit(network, curves, node, budget) }
-      curves[node].push(chance)
+      choice = if node == destination {
+        Choice { advice: :arrived, chance: 1 }
+      } else {
+        choose_exit(network, curves, node, budget, schedules[node].latest())
+      }
+
+      curves[node].push(choice.chance)
+      schedules[node].push(choice.advice)
     }
   }
 
-  Policy { network, destination, max_budget, curves }
+  Policy { network, destination, max_budget, curves, schedules }
 }
 
-fn best_exit(network: Network, curves: [Curve], node: Int, budget: Int) -> Chance {
-  var best: Chance = 0
+data Choice { advice: Advice, chance: Chance }
+
+// `previous` is the node's advice for one tick less, and it wins any tie. That keeps the ranges
+// few, and stops a traveler with time to spare from being sent around in circles.
+fn choose_exit(
+  network: Network,
+  curves: [Curve],
+  node: Int,
+  budget: Int,
+  previous: Advice,
+) -> Choice {
+  if curves[node].at(budget - 1) == 1 { return Choice { advice: previous, chance: 1 } }
+
+  var best = Choice { advice: :hopeless, chance: 0 }
   for number in network.exits[node] {
     edge = network.edges[number]
-    best = max(best, chance_by_edge(edge.outcomes, curves[edge.to], budget))
+    chance = chance_by_edge(edge.outcomes, curves[edge.to], budget)
+    if chance > best.chance or (chance == best.chance and previous == :follow(number)) {
+      best = Choice { advice: :follow(number), chance }
+    }
   }
 
   best
+}
+
+// Returns what to do at `node` for every budget from 0 to `max_budget`, in order.
+pub fn Policy.ranges(self, node: Int) -> [TimeRange] fails Problem {
+  @network.check_node(node)
+  @schedules[node].ranges
+}
+
+// Returns what to do at `node`, with `budget` ticks left. A negative budget is hopeless.
+pub fn Policy.advice(self, node: Int, budget: Int) -> Advice fails Problem {
+  @network.check_node(node)
+  if budget > @max_budget { fail :beyond_max_budget(@max_budget) }
+  @schedules[node].at(budget)
 }
 
 // Returns the chance of arriving on time from `node`, with `budget` ticks left.

@@ -1,0 +1,52 @@
+// What to do at one node, as ranges of the time that's left.
+
+pub type Advice =
+  | arrived  // This is the destination, and the deadline hasn't passed.
+  | follow(edge: Int)
+  | hopeless  // Even the luckiest route would be late.
+
+// The advice for the budgets from `first` to `last`, including both.
+pub data TimeRange { first: Int, last: Int, advice: Advice }
+
+// The ranges run from 0 to `max_budget` with no gap or overlap, and neighbors differ in advice.
+internal type Schedule { pub readonly max_budget: Int, pub readonly ranges: List<TimeRange> }
+  claim covers_in_order(@ranges, @max_budget)
+
+// Returns a schedule that covers no budgets yet.
+internal fn Schedule.empty() -> Schedule {
+  claim result.max_budget == -1 and result.ranges.is_empty()
+
+  Schedule { max_budget: -1, ranges: [] }
+}
+
+// Returns the advice for the largest budget that's covered so far.
+internal fn Schedule.latest(self) -> Advice { @ranges.last()?.advice else :hopeless }
+
+internal fn Schedule.at(self, budget: Int) -> Advice {
+  proved require budget <= @max_budget
+
+  if budget < 0 { return :hopeless }
+  @ranges[@ranges.partition_point(range => range.last < budget)].advice
+}
+
+// Adds the advice for one more tick of budget.
+internal fn Schedule.push(edit self, advice: Advice) {
+  proved require @max_budget < Int.max_value()
+  claim @max_budget == old @max_budget + 1
+
+  @max_budget += 1
+  if not @ranges.is_empty() and @latest() == advice {
+    @ranges[@ranges.size - 1].last = @max_budget
+  } else {
+    @ranges.push(TimeRange { first: @max_budget, last: @max_budget, advice })
+  }
+}
+
+pub spec fn covers_in_order(ranges: [TimeRange], max_budget: Int) -> Bool {
+  max_budget == (if ranges.size == 0 { -1 } else { ranges[ranges.size - 1].last })
+    and (ranges.size == 0 or ranges[0].first == 0)
+    and (every range in ranges { range.first <= range.last })
+    and every i in 1..ranges.size {
+      ranges[i].first == ranges[i - 1].last + 1 and ranges[i].advice != ranges[i - 1].advice
+    }
+}

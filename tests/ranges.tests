@@ -1,0 +1,63 @@
+import odds { Network, Policy, TimeRange }
+import ./samples { edge, junction }
+
+test "the junction gambles only when the sure edge would be late" {
+  policy = Policy(junction(), 2, 30)
+  expect policy.ranges(1) == [
+    TimeRange { first: 0, last: 1, advice: :hopeless },
+    TimeRange { first: 2, last: 5, advice: :follow(1) },
+    TimeRange { first: 6, last: 30, advice: :follow(2) },
+  ]
+
+  expect policy.advice(1, each(-1, 0, 1)) == :hopeless
+  expect policy.advice(1, each(2, 5)) == :follow(1)
+  expect policy.advice(1, each(6, 30)) == :follow(2)
+}
+
+test "the destination has one range, and so does a node that's cut off" {
+  policy = Policy(junction(), 2, 30)
+  expect policy.ranges(2) == [TimeRange { first: 0, last: 30, advice: :arrived }]
+  expect policy.ranges(3) == [TimeRange { first: 0, last: 30, advice: :hopeless }]
+  expect policy.advice(2, -1) == :hopeless
+}
+
+test "a tie keeps the edge that was already advised" {
+  network = Network(2, [edge(0, 1, [(4, 1), (50, 1)]), edge(0, 1, [(2, 1), (50, 1)])])
+  expect Policy(network, 1, 60).advice(0, each(2, 4, 60)) == :follow(1)
+}
+
+test "a tie between new edges goes to the lower number" {
+  network = Network(2, [edge(0, 1, [(3, 1)]), edge(0, 1, [(3, 7)])])
+  expect Policy(network, 1, 9).advice(0, 9) == :follow(0)
+}
+
+test "time to spare isn't spent going in circles" {
+  network = Network(3, [
+    edge(0, 0, [(1, 1)]),
+    edge(0, 1, [(1, 1)]),
+    edge(1, 0, [(1, 1)]),
+    edge(0, 2, [(1, 1), (9, 1)]),
+  ])
+
+  expect Policy(network, 2, 40).advice(0, each(1..=40)) == :follow(3)
+}
+
+test "turning back can be best after bad luck" {
+  network = Network(3, [
+    edge(0, 1, [(1, 9), (2, 1)]),
+    edge(1, 2, [(3, 1)]),
+    edge(1, 0, [(1, 1)]),
+    edge(0, 2, [(1, 1), (9, 9)]),
+  ])
+
+  policy = Policy(network, 2, 4)
+  expect policy.advice(0, 4) == :follow(0) and policy.advice(1, 2) == :follow(2)
+  expect policy.chance(0, 4) == 0.91
+}
+
+test "advice outside the policy is refused" {
+  policy = Policy(junction(), 2, 10)
+  expect policy.ranges(4) fails :no_such_node(4)
+  expect policy.advice(-1, 5) fails :no_such_node(-1)
+  expect policy.advice(0, 11) fails :beyond_max_budget(10)
+}
