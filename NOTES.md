@@ -20,3 +20,5 @@
 - When edges tie, the one advised for a tick less is kept. If it isn't among them, the one with the
   lowest number wins. So a traveler who is certain to arrive is never sent around in a circle.
 - Neighboring time ranges never have the same advice.
+- A fixed route may repeat edges, or pass through the destination and come back. It's on time only
+  if its last edge ends on time. From the destination itself, the route with no edges is allowed.

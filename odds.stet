@@ -15,6 +15,7 @@ pub type Outcome = network.Outcome
 pub type Edge = network.Edge
 pub type Network = network.Network
 pub type Policy = policy.Policy
+pub type Comparison = policy.Comparison
 pub type Advice = schedule.Advice
 pub type TimeRange = schedule.TimeRange
 pub type Chance = curve.Chance

@@ -59,9 +59,12 @@ internal fn Curve.at(self, budget: Int) -> Chance {
   if position < @uncertain.size { @uncertain[position] } else { 1 }
 }
 
+// Returns the chance for the largest budget that's covered so far.
+internal fn Curve.latest(self) -> Chance { @at(@max_budget) }
+
 // Adds the chance for one more tick of budget.
 internal fn Curve.push(edit self, chance: Chance) {
-  proved require @max_budget < Int.max_value() and chance >= @at(@max_budget)
+  proved require @max_budget < Int.max_value() and chance >= @latest()
   claim @max_budget == old @max_budget + 1 and @at(@max_budget) == chance
   claim every budget: Int {
     if budget < @max_budget { @at(budget) == (old self).at(budget) }
@@ -69,4 +72,17 @@ internal fn Curve.push(edit self, chance: Chance) {
 
   @max_budget += 1
   if chance == 0 { @last_hopeless += 1 } else if chance < 1 { @uncertain.push(chance) }
+}
+
+// Covers the budgets up to `max_budget` with the latest chance, which has to be 0 or 1.
+internal fn Curve.hold_until(edit self, max_budget: Int) {
+  proved require max_budget >= @max_budget
+  proved require max_budget == @max_budget or @latest() == 0 or @latest() == 1
+  claim @max_budget == max_budget
+  claim every budget: Int {
+    if budget <= max_budget { @at(budget) == (old self).at(min(budget, old @max_budget)) }
+  }
+
+  if @latest() == 0 { @last_hopeless = max_budget }
+  @max_budget = max_budget
 }

@@ -3,6 +3,7 @@
 import ./curve { Chance, Curve }
 import ./network { Network }
 import ./problem { Problem }
+import ./route { check_route, route_curve }
 import ./schedule { Advice, Schedule, TimeRange }
 import ./step { chance_by_edge }
 
@@ -49,7 +50,7 @@ fn choose_exit(
   budget: Int,
   previous: Advice,
 ) -> Choice {
-  if curves[node].at(budget - 1) == 1 { return Choice { advice: previous, chance: 1 } }
+  if curves[node].latest() == 1 { return Choice { advice: previous, chance: 1 } }
 
   var best = Choice { advice: :hopeless, chance: 0 }
   for number in network.exits[node] {
@@ -87,4 +88,14 @@ pub fn Policy.chance(self, node: Int, budget: Int) -> Chance fails Problem {
 pub fn Policy.budget_for(self, node: Int, confidence: Chance) -> Int? fails Problem {
   @network.check_node(node)
   @curves[node].budget_for(confidence)
+}
+
+// The chances from one starting node, for every budget up to the policy's `max_budget`.
+pub data Comparison { policy: Curve, route: Curve }
+
+// Sets the policy beside a fixed route, which is the numbers of the edges that lead from `start` to
+// the destination.
+pub fn Policy.compare(self, start: Int, route: [Int]) -> Comparison fails Problem {
+  check_route(@network, start, route, @destination)
+  Comparison { policy: @curves[start], route: route_curve(@network, route, @max_budget) }
 }

@@ -7,6 +7,9 @@ pub type Problem =
   | weights_too_large(edge: Int)
   | negative_max_budget
   | beyond_max_budget(max_budget: Int)
+  | no_such_edge(Int)
+  | route_has_gap(position: Int)
+  | route_ends_elsewhere(node: Int)
 
 Problem is Shown {
   fn text(self) -> Text {
@@ -18,6 +21,9 @@ Problem is Shown {
       :weights_too_large(edge) => "the weights of edge {edge} add up to more than an Int holds"
       :negative_max_budget => "max_budget is negative"
       :beyond_max_budget(max_budget) => "the budget is above max_budget, which is {max_budget}"
+      :no_such_edge(edge) => "there is no edge {edge}"
+      :route_has_gap(position) => "the route has a gap before its edge at position {position}"
+      :route_ends_elsewhere(node) => "the route ends at node {node}, which isn't the destination"
     }
   }
 }

@@ -1,0 +1,66 @@
+import odds { Edge, Network, Policy }
+import ./exact { Node, Sketch, max_budget, node_count }
+import ./samples { chain, edge, junction }
+
+test "adapting beats both fixed routes through the junction" {
+  policy = Policy(junction(), 2, 30)
+  gamble = policy.compare(0, [0, 1])
+  sure = policy.compare(0, [0, 2])
+  expect gamble.policy.chance(7) == 0.8 and sure.policy.chance(7) == 0.8
+  expect gamble.route.chance(7) == 0.6 and sure.route.chance(7) == 0.5
+  expect gamble.policy.budget_for(0.8) == 7
+  expect gamble.route.budget_for(0.8) == 21 and sure.route.budget_for(0.8) == 11
+  expect sure.route.chance(30) == 1
+  expect sure.route.chance(31) fails :beyond_max_budget(30)
+}
+
+test "the only route ties with the policy to the last digit" {
+  both = Policy(chain(30, [(1, 1), (2, 5), (4, 1)]), 30, 130).compare(0, List.filled_by(30, i => i))
+  for budget in 0..=130 {
+    expect both.route.chance(budget) == both.policy.chance(budget)
+  }
+}
+
+test "a route that starts at the destination may stay, or go out and back" {
+  policy = Policy(Network(2, [edge(0, 1, [(2, 1)]), edge(1, 0, [(3, 1)])]), 0, 9)
+  expect policy.compare(0, []).route.budget_for(1) == 0
+  expect policy.compare(0, [0, 1]).route.budget_for(1) == 5
+}
+
+test "a route has to lead from the start to the destination" {
+  policy = Policy(junction(), 2, 30)
+  expect policy.compare(4, []) fails :no_such_node(4)
+  expect policy.compare(0, [0, 3]) fails :no_such_edge(3)
+  expect policy.compare(0, [-1]) fails :no_such_edge(-1)
+  expect policy.compare(0, [1]) fails :route_has_gap(0)
+  expect policy.compare(0, [0, 0, 1]) fails :route_has_gap(1)
+  expect policy.compare(0, [0]) fails :route_ends_elsewhere(1)
+  expect policy.compare(0, []) fails :route_ends_elsewhere(0)
+}
+
+fn exact_chance(edges: [Edge], route: [Int], budget: Int) -> i128 {
+  number = route.first() else return exact.whole
+  exact.average(edges[number], budget, left => exact_chance(edges, route[1..], left))
+}
+
+test "no route beats the policy" (sketches: List<Sketch>, start: Node, turns: [u8; 5]) {
+  edges = exact.edges_of(sketches)
+
+  // Wander, and treat each node along the way as the destination.
+  var route = List<Int>(), node = start
+  for turn in turns {
+    exits = List.filled_by(edges.size, i => i).filter(i => edges[i].from == node)
+    if exits.is_empty() { break }
+    number = exits[turn % exits.size]
+    route.push(number)
+    node = edges[number].to
+
+    policy = Policy(Network(node_count, edges), node, max_budget)
+    both = policy.compare(start, route)
+    for budget in 0..=max_budget {
+      expect exact.is_close(both.route.chance(budget), exact_chance(edges, route, budget), budget)
+      expect both.policy.chance(budget) == policy.chance(start, budget)
+      expect both.route.chance(budget) <= both.policy.chance(budget)
+    }
+  }
+}
