@@ -1,8 +1,8 @@
 // Times the package on a square grid of streets, from one corner to the other.
 // Arguments: the number of nodes on a side, and the largest budget.
 
-import random
 import odds { Edge, Network, Outcome, Policy }
+import random
 
 fn street(edit rng: random.Rng, from: Int, to: Int) -> Edge {
   clear = 5 + rng.below(10)
@@ -19,7 +19,10 @@ fn street(edit rng: random.Rng, from: Int, to: Int) -> Edge {
 fn grid(side: Int) -> Network {
   var rng = random.new(1), edges = List<Edge>()
   for node in 0..side * side {
-    for (exists, next) in [(node % side < side - 1, node + 1), (node / side < side - 1, node + side)] {
+    for (exists, next) in [
+      (node % side < side - 1, node + 1),
+      (node / side < side - 1, node + side),
+    ] {
       if not exists { continue }
       edges.push(street(edit rng, node, next))
       edges.push(street(edit rng, next, node))

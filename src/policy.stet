@@ -52,13 +52,20 @@ fn choose_exit(
 ) -> Choice {
   if curves[node].latest() == 1 { return Choice { advice: previous, chance: 1 } }
 
-  var best = Choice { advice: :hopeless, chance: 0 }
-  for number in network.exits[node] {
+  var best = Choice { advice: previous, chance: 0 }
+  if previous is :follow(number) {
     edge = network.edges[number]
+    best.chance = chance_by_edge(edge.outcomes, curves[edge.to], budget)
+  }
+
+  for number in network.exits[node] {
+    if previous == :follow(number) { continue }
+    edge = network.edges[number]
+
+    // Most edges can't win even if they take just one tick, and need no arithmetic.
+    if curves[edge.to].at(budget - 1) <= best.chance { continue }
     chance = chance_by_edge(edge.outcomes, curves[edge.to], budget)
-    if chance > best.chance or (chance == best.chance and previous == :follow(number)) {
-      best = Choice { advice: :follow(number), chance }
-    }
+    if chance > best.chance { best = Choice { advice: :follow(number), chance } }
   }
 
   best
