@@ -24,19 +24,42 @@ pub fn Policy.new(take network: Network, destination: Int, max_budget: Int) -> P
   var curves = List.filled(network.node_count(), Curve.empty())
   var schedules = List.filled(network.node_count(), Schedule.empty())
   for budget in 0..=max_budget {
-    for node in 0..curves.size {
-      choice = if node == destination {
-        Choice { advice: :arrived, chance: 1 }
-      } else {
-        choose_exit(network, curves, node, budget, schedules[node].latest())
-      }
+    add_budget(network, destination, budget, edit curves, edit schedules)
+    if is_settled(network, curves) { break }
+  }
 
-      curves[node].push(choice.chance)
-      schedules[node].push(choice.advice)
-    }
+  for node in 0..curves.size {
+    curves[node].hold_until(max_budget)
+    schedules[node].hold_until(max_budget)
   }
 
   Policy { network, destination, max_budget, curves, schedules }
+}
+
+// Every edge takes at least a tick, so a node's choice depends only on smaller budgets, and the
+// nodes can go in any order.
+fn add_budget(
+  network: Network,
+  destination: Int,
+  budget: Int,
+  edit curves: [Curve],
+  edit schedules: [Schedule],
+) {
+  for node in 0..curves.size {
+    choice = if node == destination {
+      Choice { advice: :arrived, chance: 1 }
+    } else {
+      choose_exit(network, curves, node, budget, schedules[node].latest())
+    }
+
+    curves[node].push(choice.chance)
+    schedules[node].push(choice.advice)
+  }
+}
+
+// More time changes nothing once every node that can reach the destination is certain to.
+fn is_settled(network: Network, curves: [Curve]) -> Bool {
+  network.edges.all(edge => curves[edge.from].latest() == 1 or curves[edge.to].latest() == 0)
 }
 
 data Choice { advice: Advice, chance: Chance }

@@ -42,6 +42,15 @@ internal fn Schedule.push(edit self, advice: Advice) {
   }
 }
 
+// Covers the budgets up to `max_budget` with the latest advice.
+internal fn Schedule.hold_until(edit self, max_budget: Int) {
+  proved require 0 <= @max_budget <= max_budget
+  claim @max_budget == max_budget
+
+  @max_budget = max_budget
+  @ranges[@ranges.size - 1].last = max_budget
+}
+
 pub spec fn covers_in_order(ranges: [TimeRange], max_budget: Int) -> Bool {
   max_budget == (if ranges.size == 0 { -1 } else { ranges[ranges.size - 1].last })
     and (ranges.size == 0 or ranges[0].first == 0)
