@@ -24,6 +24,11 @@ internal fn Schedule.latest(self) -> Advice { @ranges.last()?.advice else :hopel
 
 internal fn Schedule.at(self, budget: Int) -> Advice {
   proved require budget <= @max_budget
+  claim if budget < 0 {
+    result == :hopeless
+  } else {
+    any range in @ranges { range.covers(budget) and range.advice == result }
+  }
 
   if budget < 0 { return :hopeless }
   @ranges[@ranges.partition_point(range => range.last < budget)].advice
@@ -34,12 +39,14 @@ internal fn Schedule.push(edit self, advice: Advice) {
   proved require @max_budget < Int.max_value()
   claim @max_budget == old @max_budget + 1
 
-  @max_budget += 1
+  budget = @max_budget + 1
   if not @ranges.is_empty() and @latest() == advice {
-    @ranges[@ranges.size - 1].last = @max_budget
+    @ranges[@ranges.size - 1].last = budget
   } else {
-    @ranges.push(TimeRange { first: @max_budget, last: @max_budget, advice })
+    @ranges.push(TimeRange { first: budget, last: budget, advice })
   }
+
+  @max_budget = budget
 }
 
 // Covers the budgets up to `max_budget` with the latest advice.
@@ -49,6 +56,25 @@ internal fn Schedule.hold_until(edit self, max_budget: Int) {
 
   @max_budget = max_budget
   @ranges[@ranges.size - 1].last = max_budget
+}
+
+pub spec fn TimeRange.covers(self, budget: Int) -> Bool { @first <= budget <= @last }
+
+// Each budget from 0 to `max_budget` is in exactly one range, and no other budget is in any.
+pub spec fn covers_exactly_once(ranges: [TimeRange], max_budget: Int) -> Bool {
+  every budget: Int {
+    ranges.count(range => range.covers(budget)) == if 0 <= budget <= max_budget { 1 } else { 0 }
+  }
+}
+
+internal proof fn in_order_covers_once(ranges: [TimeRange], max_budget: Int) {
+  require covers_in_order(ranges, max_budget)
+  claim covers_exactly_once(ranges, max_budget) and max_budget >= -1
+  decreases ranges.size
+
+  if ranges.last() is some(last) {
+    in_order_covers_once(ranges[..ranges.size - 1], last.first - 1)
+  }
 }
 
 pub spec fn covers_in_order(ranges: [TimeRange], max_budget: Int) -> Bool {

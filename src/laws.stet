@@ -1,0 +1,268 @@
+// What follows from the definitions in model.stet, for every network.
+
+import ./averages { average, average_grows, average_within, weighted_sum }
+import ./model {
+  best_chance, best_of_first, can_arrive, certain, chance_via, is_route, is_safe, route_chance,
+  sum_of_first,
+}
+import ./network { Network }
+
+pub proof fn best_of_first_is_largest(
+  network: Network,
+  destination: Int,
+  node: Int,
+  budget: Int,
+  count: Int,
+) {
+  require budget >= 0 and 0 <= count <= network.edges.size
+
+  spec best = best_of_first(network, destination, node, budget, count)
+
+  claim best >= 0
+  claim every number in 0..count {
+    if network.edges[number].from == node {
+      chance_via(network, destination, number, budget) <= best
+    }
+  }
+
+  claim best == 0 or any number in 0..count {
+    network.edges[number].from == node and chance_via(network, destination, number, budget) == best
+  }
+
+  decreases count
+
+  if count > 0 {
+    best_of_first_is_largest(network, destination, node, budget, count - 1)
+  }
+}
+
+pub proof fn chance_via_is_average(network: Network, destination: Int, number: Int, budget: Int) {
+  require budget >= 0 and 0 <= number < network.edges.size
+
+  spec outcomes = network.edges[number].outcomes
+  spec next = network.edges[number].to
+
+  claim chance_via(network, destination, number, budget)
+    == average(outcomes, ticks => best_chance(network, destination, next, budget - ticks))
+
+  prove every count in 0..outcomes.size + 1 {
+    sum_of_first(network, destination, number, budget, count) == weighted_sum(
+      outcomes[..count],
+      ticks => best_chance(network, destination, next, budget - ticks),
+    )
+  }
+}
+
+pub proof fn chance_is_in_range(network: Network, destination: Int, node: Int, budget: Int) {
+  claim 0 <= best_chance(network, destination, node, budget) <= certain
+  decreases max(budget + 1, 0)
+
+  if budget < 0 { return }
+  best_of_first_is_largest(network, destination, node, budget, network.edges.size)
+  prove every number in 0..network.edges.size {
+    chance_via(network, destination, number, budget) <= certain
+  } by {
+    edge = network.edges[number]
+    next = edge.to
+    prove every outcome in edge.outcomes {
+      0 <= best_chance(network, destination, edge.to, budget - outcome.ticks) <= certain
+    } by {
+      chance_is_in_range(network, destination, edge.to, budget - outcome.ticks)
+    }
+
+    chance_via_is_average(network, destination, number, budget)
+    average_within(
+      edge.outcomes,
+      ticks => best_chance(network, destination, next, budget - ticks),
+      certain,
+    )
+  }
+}
+
+pub proof fn more_time_never_hurts(
+  network: Network,
+  destination: Int,
+  node: Int,
+  less: Int,
+  more: Int,
+) {
+  require less <= more
+  claim best_chance(network, destination, node, less)
+    <= best_chance(network, destination, node, more)
+  decreases max(more + 1, 0)
+
+  chance_is_in_range(network, destination, node, more)
+  if less < 0 { return }
+  best_of_first_is_largest(network, destination, node, less, network.edges.size)
+  best_of_first_is_largest(network, destination, node, more, network.edges.size)
+  prove every number in 0..network.edges.size {
+    chance_via(network, destination, number, less) <= chance_via(network, destination, number, more)
+  } by {
+    edge = network.edges[number]
+    next = edge.to
+    prove every outcome in edge.outcomes {
+      best_chance(network, destination, edge.to, less - outcome.ticks)
+        <= best_chance(network, destination, edge.to, more - outcome.ticks)
+    } by {
+      more_time_never_hurts(
+        network,
+        destination,
+        edge.to,
+        less - outcome.ticks,
+        more - outcome.ticks,
+      )
+    }
+
+    chance_via_is_average(network, destination, number, less)
+    chance_via_is_average(network, destination, number, more)
+    average_grows(
+      edge.outcomes,
+      ticks => best_chance(network, destination, next, less - ticks),
+      ticks => best_chance(network, destination, next, more - ticks),
+    )
+  }
+}
+
+pub proof fn no_route_is_better(
+  network: Network,
+  destination: Int,
+  start: Int,
+  route: [Int],
+  budget: Int,
+) {
+  require is_route(network, start, route, destination)
+  claim route_chance(network, route, budget) <= best_chance(network, destination, start, budget)
+  decreases route.size
+
+  if budget < 0 or route.size == 0 { return }
+  edge = network.edges[route[0]]
+  next = edge.to
+  rest = route[1..]
+  prove every outcome in edge.outcomes {
+    route_chance(network, rest, budget - outcome.ticks)
+      <= best_chance(network, destination, edge.to, budget - outcome.ticks)
+  } by {
+    no_route_is_better(network, destination, edge.to, rest, budget - outcome.ticks)
+  }
+
+  chance_via_is_average(network, destination, route[0], budget)
+  average_grows(
+    edge.outcomes,
+    ticks => route_chance(network, rest, budget - ticks),
+    ticks => best_chance(network, destination, next, budget - ticks),
+  )
+  best_of_first_is_largest(network, destination, start, budget, network.edges.size)
+  edge_is_no_better_than_its_end(network, destination, route[0], budget)
+  chance_is_in_range(network, destination, edge.to, budget - 1)
+}
+
+pub proof fn edge_is_no_better_than_its_end(
+  network: Network,
+  destination: Int,
+  number: Int,
+  budget: Int,
+) {
+  require budget >= 0 and 0 <= number < network.edges.size
+
+  spec edge = network.edges[number]
+  spec limit = best_chance(network, destination, edge.to, budget - 1)
+
+  claim chance_via(network, destination, number, budget) <= limit
+
+  next = edge.to
+  prove every outcome in edge.outcomes {
+    0 <= best_chance(network, destination, edge.to, budget - outcome.ticks) <= limit
+  } by {
+    chance_is_in_range(network, destination, edge.to, budget - outcome.ticks)
+    more_time_never_hurts(network, destination, edge.to, budget - outcome.ticks, budget - 1)
+  }
+
+  chance_via_is_average(network, destination, number, budget)
+  average_within(
+    edge.outcomes,
+    ticks => best_chance(network, destination, next, budget - ticks),
+    limit,
+  )
+}
+
+// Rounding never moves a chance to 0 or 1, or away from either.
+pub proof fn extremes_are_exact(network: Network, destination: Int, node: Int, budget: Int) {
+  spec best = best_chance(network, destination, node, budget)
+
+  claim (best > 0) == can_arrive(network, destination, node, budget)
+  claim (best == certain) == is_safe(network, destination, node, budget)
+
+  decreases max(budget + 1, 0)
+
+  if budget < 0 or node == destination { return }
+  best_of_first_is_largest(network, destination, node, budget, network.edges.size)
+  chance_is_in_range(network, destination, node, budget)
+  prove every number, edge in network.edges {
+    (chance_via(network, destination, number, budget) > 0) == (any outcome in edge.outcomes {
+      outcome.weight > 0 and can_arrive(network, destination, edge.to, budget - outcome.ticks)
+    })
+      and (chance_via(network, destination, number, budget) == certain)
+        == (every outcome in edge.outcomes {
+          outcome.weight == 0 or is_safe(network, destination, edge.to, budget - outcome.ticks)
+        })
+  } by {
+    next = edge.to
+    prove every outcome in edge.outcomes {
+      left = budget - outcome.ticks
+      onward = best_chance(network, destination, edge.to, left)
+      0 <= onward <= certain
+        and (onward > 0) == can_arrive(network, destination, edge.to, left)
+        and (onward == certain) == is_safe(network, destination, edge.to, left)
+    } by {
+      chance_is_in_range(network, destination, edge.to, budget - outcome.ticks)
+      extremes_are_exact(network, destination, edge.to, budget - outcome.ticks)
+    }
+
+    chance_via_is_average(network, destination, number, budget)
+    average_within(
+      edge.outcomes,
+      ticks => best_chance(network, destination, next, budget - ticks),
+      certain,
+    )
+  }
+}
+
+// If every edge into a node with any chance comes from a node that's certain, then no larger budget
+// changes anything.
+pub proof fn settled_stays(
+  network: Network,
+  destination: Int,
+  settled: Int,
+  node: Int,
+  budget: Int,
+) {
+  require 0 <= settled <= budget
+  require every edge in network.edges {
+    best_chance(network, destination, edge.from, settled) == certain
+      or best_chance(network, destination, edge.to, settled) == 0
+  }
+
+  spec best = best_chance(network, destination, node, budget)
+
+  claim best == best_chance(network, destination, node, settled)
+  claim best == 0 or best == certain
+
+  decreases budget
+
+  chance_is_in_range(network, destination, node, budget)
+  chance_is_in_range(network, destination, node, settled)
+  more_time_never_hurts(network, destination, node, settled, budget)
+  best_of_first_is_largest(network, destination, node, budget, network.edges.size)
+  prove every number, edge in network.edges {
+    if best_chance(network, destination, edge.to, settled) == 0 {
+      chance_via(network, destination, number, budget) <= 0
+    }
+  } by {
+    edge_is_no_better_than_its_end(network, destination, number, budget)
+    if budget > settled {
+      settled_stays(network, destination, settled, edge.to, budget - 1)
+    } else {
+      more_time_never_hurts(network, destination, edge.to, budget - 1, settled)
+    }
+  }
+}

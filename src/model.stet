@@ -1,0 +1,110 @@
+// What the answers mean, as definitions that are only used in claims. Chances are counted in units
+// of 10^-18. These recursions follow every sequence of outcomes, and share no code with the solver.
+
+import ./network { Edge, Network, Outcome, total_weight }
+
+pub const certain = 1_000_000_000_000_000_000
+
+// The best chance of arriving from a node: that of its best edge, or 0 if it has none.
+pub spec fn best_chance(network: Network, destination: Int, node: Int, budget: Int) -> Int {
+  decreases (max(budget + 1, 0), 2, 0)
+
+  if budget < 0 { return 0 }
+  if node == destination { return certain }
+  best_of_first(network, destination, node, budget, network.edges.size)
+}
+
+// The same, if the next edge has to be one of the network's first `count`.
+pub spec fn best_of_first(
+  network: Network,
+  destination: Int,
+  node: Int,
+  budget: Int,
+  count: Int,
+) -> Int {
+  require budget >= 0 and 0 <= count <= network.edges.size
+  decreases (budget + 1, 1, count)
+
+  if count == 0 { return 0 }
+  others = best_of_first(network, destination, node, budget, count - 1)
+  if network.edges[count - 1].from != node { return others }
+  max(others, chance_via(network, destination, count - 1, budget))
+}
+
+// The chance for a traveler who takes this edge, and does what's best from then on.
+pub spec fn chance_via(network: Network, destination: Int, number: Int, budget: Int) -> Int {
+  require budget >= 0 and 0 <= number < network.edges.size
+  decreases (budget + 1, 0, network.edges[number].outcomes.size + 1)
+
+  outcomes = network.edges[number].outcomes
+  rounded(sum_of_first(network, destination, number, budget, outcomes.size), total_weight(outcomes))
+}
+
+// Adds up the best chance after each of the edge's first `count` outcomes, times its weight.
+pub spec fn sum_of_first(
+  network: Network,
+  destination: Int,
+  number: Int,
+  budget: Int,
+  count: Int,
+) -> Int {
+  require budget >= 0 and 0 <= number < network.edges.size
+  require 0 <= count <= network.edges[number].outcomes.size
+  decreases (budget + 1, 0, count)
+
+  if count == 0 { return 0 }
+  edge = network.edges[number]
+  outcome = edge.outcomes[count - 1]
+  sum_of_first(network, destination, number, budget, count - 1)
+    + outcome.weight * best_chance(network, destination, edge.to, budget - outcome.ticks)
+}
+
+// The quotient, rounded down unless that would lose all of it.
+pub spec fn rounded(weighted: Int, total: Int) -> Int {
+  if weighted <= 0 or total <= 0 { 0 } else if weighted < total { 1 } else { weighted / total }
+}
+
+// The chance for a traveler who takes all of these edges in turn.
+pub spec fn route_chance(network: Network, route: [Int], budget: Int) -> Int {
+  decreases route.size
+
+  if budget < 0 { return 0 }
+  number = route.first() else return certain
+  edge = network.edges.get(number) else return 0
+  weighted = edge.outcomes.sum(
+    outcome => outcome.weight * route_chance(network, route[1..], budget - outcome.ticks)
+  )
+  rounded(weighted, total_weight(edge.outcomes))
+}
+
+pub spec fn is_route(network: Network, start: Int, route: [Int], end: Int) -> Bool {
+  decreases route.size
+
+  number = route.first() else return start == end
+  edge = network.edges.get(number) else return false
+  edge.from == start and is_route(network, edge.to, route[1..], end)
+}
+
+// Some route is on time, if each of its edges has the right outcome.
+pub spec fn can_arrive(network: Network, destination: Int, node: Int, budget: Int) -> Bool {
+  decreases max(budget + 1, 0)
+
+  if budget < 0 { return false }
+  node == destination or any edge in network.edges {
+    edge.from == node and any outcome in edge.outcomes {
+      outcome.weight > 0 and can_arrive(network, destination, edge.to, budget - outcome.ticks)
+    }
+  }
+}
+
+// There's a way to be on time whatever the outcomes are.
+pub spec fn is_safe(network: Network, destination: Int, node: Int, budget: Int) -> Bool {
+  decreases max(budget + 1, 0)
+
+  if budget < 0 { return false }
+  node == destination or any edge in network.edges {
+    edge.from == node and every outcome in edge.outcomes {
+      outcome.weight == 0 or is_safe(network, destination, edge.to, budget - outcome.ticks)
+    }
+  }
+}
