@@ -20,6 +20,15 @@ pub proof fn average_grows(outcomes: [Outcome], low: fn(Int) -> Int, high: fn(In
   rounded_grows(weighted_sum(outcomes, low), weighted_sum(outcomes, high), total_weight(outcomes))
 }
 
+pub proof fn average_same(outcomes: [Outcome], first: fn(Int) -> Int, second: fn(Int) -> Int) {
+  require is_valid_table(outcomes)
+  require every outcome in outcomes { first(outcome.ticks) == second(outcome.ticks) }
+  claim average(outcomes, first) == average(outcomes, second)
+
+  average_grows(outcomes, first, second)
+  average_grows(outcomes, second, first)
+}
+
 proof fn sum_grows(outcomes: [Outcome], low: fn(Int) -> Int, high: fn(Int) -> Int) {
   require is_well_formed(outcomes)
   require every outcome in outcomes { low(outcome.ticks) <= high(outcome.ticks) }

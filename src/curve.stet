@@ -1,5 +1,6 @@
 // How the chance of arriving grows with the budget.
 
+import ./model { certain }
 import ./problem { Problem }
 
 // Chances are decimals and not floats, so that 70% and 20% add up to a confidence of exactly 0.9.
@@ -54,9 +55,23 @@ internal fn Curve.empty() -> Curve {
 
 // The answer means nothing for a budget above `max_budget`.
 internal fn Curve.at(self, budget: Int) -> Chance {
+  claim result.units == @units_at(budget)
+
   if budget <= @last_hopeless { return 0 }
   position = budget - (@last_hopeless + 1)
   if position < @uncertain.size { @uncertain[position] } else { 1 }
+}
+
+// The same, for proofs, whose numbers have no limits.
+pub spec fn Curve.units_at(self, budget: Int) -> Int {
+  position = budget - @last_hopeless - 1
+  if position < 0 {
+    0
+  } else if position < @uncertain.size {
+    @uncertain[position].units
+  } else {
+    certain
+  }
 }
 
 // Returns the chance for the largest budget that's covered so far.

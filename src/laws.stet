@@ -266,3 +266,28 @@ pub proof fn settled_stays(
     }
   }
 }
+
+pub proof fn more_time_never_hurts_a_route(network: Network, route: [Int], less: Int, more: Int) {
+  require less <= more
+  claim 0 <= route_chance(network, route, less) <= route_chance(network, route, more) <= certain
+  decreases route.size
+
+  number = route.first() else return
+  edge = network.edges.get(number) else return
+  rest = route[1..]
+  prove every outcome in edge.outcomes {
+    0
+      <= route_chance(network, rest, less - outcome.ticks)
+      <= route_chance(network, rest, more - outcome.ticks)
+      <= certain
+  } by {
+    more_time_never_hurts_a_route(network, rest, less - outcome.ticks, more - outcome.ticks)
+  }
+
+  average_within(edge.outcomes, ticks => route_chance(network, rest, more - ticks), certain)
+  average_grows(
+    edge.outcomes,
+    ticks => route_chance(network, rest, less - ticks),
+    ticks => route_chance(network, rest, more - ticks),
+  )
+}
