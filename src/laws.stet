@@ -2,10 +2,11 @@
 
 import ./averages { average, average_grows, average_within, weighted_sum }
 import ./model {
-  best_chance, best_of_first, can_arrive, certain, chance_via, is_route, is_safe, route_chance,
-  sum_of_first,
+  best_chance, best_of_first, can_arrive, certain, chance_via, is_best_advice, is_route, is_safe,
+  route_chance, sum_of_first,
 }
 import ./network { Network }
+import ./schedule { Advice }
 
 pub proof fn best_of_first_is_largest(
   network: Network,
@@ -36,11 +37,16 @@ pub proof fn best_of_first_is_largest(
   }
 }
 
-pub proof fn chance_via_is_average(network: Network, destination: Int, number: Int, budget: Int) {
-  require budget >= 0 and 0 <= number < network.edges.size
+pub proof fn chance_via_is_average(
+  network: Network,
+  destination: Int,
+  number: Int,
+  next: Int,
+  budget: Int,
+) {
+  require budget >= 0 and 0 <= number < network.edges.size and next == network.edges[number].to
 
   spec outcomes = network.edges[number].outcomes
-  spec next = network.edges[number].to
 
   claim chance_via(network, destination, number, budget)
     == average(outcomes, ticks => best_chance(network, destination, next, budget - ticks))
@@ -70,7 +76,7 @@ pub proof fn chance_is_in_range(network: Network, destination: Int, node: Int, b
       chance_is_in_range(network, destination, edge.to, budget - outcome.ticks)
     }
 
-    chance_via_is_average(network, destination, number, budget)
+    chance_via_is_average(network, destination, number, next, budget)
     average_within(
       edge.outcomes,
       ticks => best_chance(network, destination, next, budget - ticks),
@@ -89,7 +95,7 @@ pub proof fn more_time_never_hurts(
   require less <= more
   claim best_chance(network, destination, node, less)
     <= best_chance(network, destination, node, more)
-  decreases max(more + 1, 0)
+  decreases (max(more + 1, 0), 1)
 
   chance_is_in_range(network, destination, node, more)
   if less < 0 { return }
@@ -98,29 +104,38 @@ pub proof fn more_time_never_hurts(
   prove every number in 0..network.edges.size {
     chance_via(network, destination, number, less) <= chance_via(network, destination, number, more)
   } by {
-    edge = network.edges[number]
-    next = edge.to
-    prove every outcome in edge.outcomes {
-      best_chance(network, destination, edge.to, less - outcome.ticks)
-        <= best_chance(network, destination, edge.to, more - outcome.ticks)
-    } by {
-      more_time_never_hurts(
-        network,
-        destination,
-        edge.to,
-        less - outcome.ticks,
-        more - outcome.ticks,
-      )
-    }
-
-    chance_via_is_average(network, destination, number, less)
-    chance_via_is_average(network, destination, number, more)
-    average_grows(
-      edge.outcomes,
-      ticks => best_chance(network, destination, next, less - ticks),
-      ticks => best_chance(network, destination, next, more - ticks),
-    )
+    more_time_never_hurts_an_edge(network, destination, number, less, more)
   }
+}
+
+pub proof fn more_time_never_hurts_an_edge(
+  network: Network,
+  destination: Int,
+  number: Int,
+  less: Int,
+  more: Int,
+) {
+  require 0 <= less <= more and 0 <= number < network.edges.size
+  claim chance_via(network, destination, number, less)
+    <= chance_via(network, destination, number, more)
+  decreases (more + 1, 0)
+
+  edge = network.edges[number]
+  next = edge.to
+  prove every outcome in edge.outcomes {
+    best_chance(network, destination, next, less - outcome.ticks)
+      <= best_chance(network, destination, next, more - outcome.ticks)
+  } by {
+    more_time_never_hurts(network, destination, next, less - outcome.ticks, more - outcome.ticks)
+  }
+
+  chance_via_is_average(network, destination, number, next, less)
+  chance_via_is_average(network, destination, number, next, more)
+  average_grows(
+    edge.outcomes,
+    ticks => best_chance(network, destination, next, less - ticks),
+    ticks => best_chance(network, destination, next, more - ticks),
+  )
 }
 
 pub proof fn no_route_is_better(
@@ -145,7 +160,7 @@ pub proof fn no_route_is_better(
     no_route_is_better(network, destination, edge.to, rest, budget - outcome.ticks)
   }
 
-  chance_via_is_average(network, destination, route[0], budget)
+  chance_via_is_average(network, destination, route[0], next, budget)
   average_grows(
     edge.outcomes,
     ticks => route_chance(network, rest, budget - ticks),
@@ -177,7 +192,7 @@ pub proof fn edge_is_no_better_than_its_end(
     more_time_never_hurts(network, destination, edge.to, budget - outcome.ticks, budget - 1)
   }
 
-  chance_via_is_average(network, destination, number, budget)
+  chance_via_is_average(network, destination, number, next, budget)
   average_within(
     edge.outcomes,
     ticks => best_chance(network, destination, next, budget - ticks),
@@ -218,7 +233,7 @@ pub proof fn extremes_are_exact(network: Network, destination: Int, node: Int, b
       extremes_are_exact(network, destination, edge.to, budget - outcome.ticks)
     }
 
-    chance_via_is_average(network, destination, number, budget)
+    chance_via_is_average(network, destination, number, next, budget)
     average_within(
       edge.outcomes,
       ticks => best_chance(network, destination, next, budget - ticks),
@@ -290,4 +305,24 @@ pub proof fn more_time_never_hurts_a_route(network: Network, route: [Int], less:
     ticks => route_chance(network, rest, less - ticks),
     ticks => route_chance(network, rest, more - ticks),
   )
+}
+
+// Advice stays the best for as long as more time doesn't raise the chance.
+pub proof fn advice_stays(
+  network: Network,
+  destination: Int,
+  node: Int,
+  less: Int,
+  more: Int,
+  advice: Advice,
+) {
+  require less <= more and is_best_advice(network, destination, node, less, advice)
+  require best_chance(network, destination, node, less)
+    == best_chance(network, destination, node, more)
+  claim is_best_advice(network, destination, node, more, advice)
+
+  if advice is :follow(number) {
+    more_time_never_hurts_an_edge(network, destination, number, less, more)
+    best_of_first_is_largest(network, destination, node, more, network.edges.size)
+  }
 }

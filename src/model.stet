@@ -2,6 +2,7 @@
 // of 10^-18. These recursions follow every sequence of outcomes, and share no code with the solver.
 
 import ./network { Edge, Network, Outcome, total_weight }
+import ./schedule { Advice }
 
 pub const certain = 1_000_000_000_000_000_000
 
@@ -106,5 +107,26 @@ pub spec fn is_safe(network: Network, destination: Int, node: Int, budget: Int) 
     edge.from == node and every outcome in edge.outcomes {
       outcome.weight == 0 or is_safe(network, destination, edge.to, budget - outcome.ticks)
     }
+  }
+}
+
+// The advice is to take an edge that gives the best chance, unless there's no need or no hope.
+pub spec fn is_best_advice(
+  network: Network,
+  destination: Int,
+  node: Int,
+  budget: Int,
+  advice: Advice,
+) -> Bool {
+  best = best_chance(network, destination, node, budget)
+  match advice {
+    :arrived => node == destination and budget >= 0
+    :hopeless => best == 0
+    :follow(number) => node != destination
+      and budget >= 0
+      and best > 0
+      and 0 <= number < network.edges.size
+      and network.edges[number].from == node
+      and chance_via(network, destination, number, budget) == best
   }
 }

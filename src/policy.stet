@@ -5,7 +5,7 @@ import ./network { Network }
 import ./problem { Problem }
 import ./route { check_route, route_curve }
 import ./schedule { Advice, Schedule, TimeRange }
-import ./solver { solve }
+import ./solver { is_solved, solve }
 
 // The best way to reach one destination, from every node and with any budget up to `max_budget`.
 pub type Policy {
@@ -15,6 +15,7 @@ pub type Policy {
   curves: List<Curve>,
   schedules: List<Schedule>,
 }
+  claim @max_budget >= 0 and is_solved(@network, @destination, @curves, @schedules, @max_budget)
 
 pub fn Policy.new(take network: Network, destination: Int, max_budget: Int) -> Policy
     fails Problem {

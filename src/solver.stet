@@ -1,6 +1,9 @@
 // Finds the best next edge at each node, by working upward through the budgets.
 
+import ./averages { average, average_same }
 import ./curve { Chance, Curve }
+import ./laws
+import ./model { best_chance, certain, chance_via, is_best_advice }
 import ./network { Network }
 import ./schedule { Advice, Schedule }
 import ./step { chance_by_edge }
@@ -13,16 +16,47 @@ internal fn solve(
   destination: Int,
   max_budget: Int,
 ) -> (List<Curve>, List<Schedule>) {
+  proved require max_budget >= 0
+  claim is_solved(network, destination, result.0, result.1, max_budget)
+
   var curves = List.filled(network.node_count(), Curve.empty())
   var schedules = List.filled(network.node_count(), Schedule.empty())
-  for budget in 0..=max_budget {
+  var budget = 0
+  loop {
+    invariant 0 <= budget <= max_budget
+    invariant is_solved(network, destination, curves, schedules, budget - 1)
+    decreases max_budget - budget
+
     add_budget(network, destination, budget, edit curves, edit schedules)
+    if budget == max_budget { return (curves, schedules) }
     if is_settled(network, curves) { break }
+    budget += 1
+  }
+
+  prove every edge in network.edges {
+    best_chance(network, destination, edge.from, budget) == certain
+      or best_chance(network, destination, edge.to, budget) == 0
   }
 
   for node in 0..curves.size {
+    invariant is_partly_solved(network, destination, curves, schedules, node, max_budget, budget)
+
+    spec advice = schedules[node].latest()
+    proof laws.settled_stays(network, destination, budget, node, budget)
+    proof latest_is_best(network, destination, node, schedules[node])
+    prove every later in budget..max_budget + 1 {
+      best_chance(network, destination, node, later)
+          == best_chance(network, destination, node, budget)
+        and is_best_advice(network, destination, node, later, advice)
+    } by {
+      laws.settled_stays(network, destination, budget, node, later)
+      laws.advice_stays(network, destination, node, budget, later, advice)
+    }
+
     curves[node].hold_until(max_budget)
     schedules[node].hold_until(max_budget)
+    prove is_best_curve(network, destination, node, curves[node])
+    prove is_best_schedule(network, destination, node, schedules[node])
   }
 
   (curves, schedules)
@@ -37,49 +71,193 @@ fn add_budget(
   edit curves: [Curve],
   edit schedules: [Schedule],
 ) {
-  for node in 0..curves.size {
-    choice = if node == destination {
-      Choice { advice: :arrived, chance: 1 }
-    } else {
-      choose_exit(network, curves, node, budget, schedules[node].latest())
-    }
+  proved require budget >= 0 and is_solved(network, destination, curves, schedules, budget - 1)
+  claim is_solved(network, destination, curves, schedules, budget)
 
+  for node in 0..curves.size {
+    invariant is_partly_solved(network, destination, curves, schedules, node, budget, budget - 1)
+
+    proof latest_is_best(network, destination, node, schedules[node])
+    proof laws.more_time_never_hurts(network, destination, node, budget - 1, budget)
+    choice = choose(network, destination, curves, node, budget, schedules[node].latest())
     curves[node].push(choice.chance)
     schedules[node].push(choice.advice)
+    prove is_best_curve(network, destination, node, curves[node])
+    prove is_best_schedule(network, destination, node, schedules[node])
   }
 }
 
 // More time changes nothing once every node that can reach the destination is certain to.
 fn is_settled(network: Network, curves: [Curve]) -> Bool {
+  require curves.size == network.node_count()
+
   network.edges.all(edge => curves[edge.from].latest() == 1 or curves[edge.to].latest() == 0)
 }
 
 // `previous` is the node's advice for one tick less, and it wins any tie. That keeps the ranges
 // few, and stops a traveler with time to spare from being sent around in circles.
-fn choose_exit(
+fn choose(
   network: Network,
+  destination: Int,
   curves: [Curve],
   node: Int,
   budget: Int,
   previous: Advice,
 ) -> Choice {
-  if curves[node].latest() == 1 { return Choice { advice: previous, chance: 1 } }
+  proved require budget >= 0
+    and 0 <= node < curves.size
+    and know_smaller_budgets(network, destination, curves, budget)
+  proved require is_best_advice(network, destination, node, budget - 1, previous)
+  claim result.chance.units == best_chance(network, destination, node, budget)
+  claim is_best_advice(network, destination, node, budget, result.advice)
+
+  if node == destination { return Choice { advice: :arrived, chance: 1 } }
+  if curves[node].at(budget - 1) == 1 {
+    proof laws.chance_is_in_range(network, destination, node, budget)
+    proof laws.more_time_never_hurts(network, destination, node, budget - 1, budget)
+    proof laws.advice_stays(network, destination, node, budget - 1, budget, previous)
+    return Choice { advice: previous, chance: 1 }
+  }
 
   var best = Choice { advice: previous, chance: 0 }
   if previous is :follow(number) {
+    proof laws.more_time_never_hurts_an_edge(network, destination, number, budget - 1, budget)
     edge = network.edges[number]
+    proof average_is_chance_via(network, destination, number, curves[edge.to], budget)
     best.chance = chance_by_edge(edge.outcomes, curves[edge.to], budget)
   }
 
-  for number in network.exits[node] {
+  exits = network.exits[node]
+  for at, number in exits {
+    invariant is_on_offer(network, destination, node, budget, best)
+    invariant previous is not :follow(kept)
+      or chance_via(network, destination, kept, budget) <= best.chance.units
+    invariant every i in 0..at {
+      chance_via(network, destination, exits[i], budget) <= best.chance.units
+    }
+
     if previous == :follow(number) { continue }
     edge = network.edges[number]
 
     // Most edges can't win even if they take just one tick, and need no arithmetic.
+    proof laws.edge_is_no_better_than_its_end(network, destination, number, budget)
     if curves[edge.to].at(budget - 1) <= best.chance { continue }
+    proof average_is_chance_via(network, destination, number, curves[edge.to], budget)
     chance = chance_by_edge(edge.outcomes, curves[edge.to], budget)
     if chance > best.chance { best = Choice { advice: :follow(number), chance } }
   }
 
+  proof laws.best_of_first_is_largest(network, destination, node, budget, network.edges.size)
   best
+}
+
+// The choice is one of the node's exits with its true chance, or else it promises nothing.
+spec fn is_on_offer(
+  network: Network,
+  destination: Int,
+  node: Int,
+  budget: Int,
+  choice: Choice,
+) -> Bool {
+  match choice.advice {
+    :arrived => false
+    :hopeless => choice.chance == 0
+    :follow(number) => budget >= 0
+      and 0 <= number < network.edges.size
+      and network.edges[number].from == node
+      and 0 < choice.chance.units == chance_via(network, destination, number, budget)
+  }
+}
+
+pub spec fn is_best_curve(network: Network, destination: Int, node: Int, curve: Curve) -> Bool {
+  every budget: Int {
+    if budget <= curve.max_budget {
+      curve.units_at(budget) == best_chance(network, destination, node, budget)
+    }
+  }
+}
+
+pub spec fn is_best_schedule(
+  network: Network,
+  destination: Int,
+  node: Int,
+  schedule: Schedule,
+) -> Bool {
+  every range in schedule.ranges {
+    every budget: Int {
+      if range.covers(budget) {
+        is_best_advice(network, destination, node, budget, range.advice)
+      }
+    }
+  }
+}
+
+pub spec fn is_solved(
+  network: Network,
+  destination: Int,
+  curves: [Curve],
+  schedules: [Schedule],
+  max_budget: Int,
+) -> Bool {
+  is_partly_solved(network, destination, curves, schedules, 0, max_budget, max_budget)
+}
+
+// The first `count` nodes are solved up to the budget `ahead`, and the rest up to `behind`.
+pub spec fn is_partly_solved(
+  network: Network,
+  destination: Int,
+  curves: [Curve],
+  schedules: [Schedule],
+  count: Int,
+  ahead: Int,
+  behind: Int,
+) -> Bool {
+  curves.size == schedules.size == network.exits.size and every node in 0..curves.size {
+    curves[node].max_budget
+        == schedules[node].max_budget
+        == (if node < count { ahead } else { behind })
+      and is_best_curve(network, destination, node, curves[node])
+      and is_best_schedule(network, destination, node, schedules[node])
+  }
+}
+
+spec fn know_smaller_budgets(
+  network: Network,
+  destination: Int,
+  curves: [Curve],
+  budget: Int,
+) -> Bool {
+  curves.size == network.exits.size and every node, curve in curves {
+    curve.max_budget >= budget - 1 and is_best_curve(network, destination, node, curve)
+  }
+}
+
+proof fn latest_is_best(network: Network, destination: Int, node: Int, schedule: Schedule) {
+  require is_best_schedule(network, destination, node, schedule)
+  claim is_best_advice(network, destination, node, schedule.max_budget, schedule.latest())
+}
+
+proof fn average_is_chance_via(
+  network: Network,
+  destination: Int,
+  number: Int,
+  onward: Curve,
+  budget: Int,
+) {
+  require budget >= 0 and 0 <= number < network.edges.size and onward.max_budget >= budget - 1
+  require budget <= Int.max_value()
+    and is_best_curve(network, destination, network.edges[number].to, onward)
+
+  spec outcomes = network.edges[number].outcomes
+
+  claim average(outcomes, ticks => onward.units_at(budget - ticks))
+    == chance_via(network, destination, number, budget)
+
+  next = network.edges[number].to
+  laws.chance_via_is_average(network, destination, number, next, budget)
+  average_same(
+    outcomes,
+    ticks => onward.units_at(budget - ticks),
+    ticks => best_chance(network, destination, next, budget - ticks),
+  )
 }
