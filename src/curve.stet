@@ -63,7 +63,7 @@ internal fn Curve.at(self, budget: Int) -> Chance {
 }
 
 // The same, for proofs, whose numbers have no limits.
-pub spec fn Curve.units_at(self, budget: Int) -> Int {
+internal spec fn Curve.units_at(self, budget: Int) -> Int {
   position = budget - @last_hopeless - 1
   if position < 0 {
     0

@@ -39,6 +39,8 @@ pub fn Network.new(node_count: Size, take edges: List<Edge>) -> Network fails Pr
 
 pub fn Network.node_count(self) -> Size { @exits.size }
 
+pub spec fn Network.has_node(self, node: Int) -> Bool { 0 <= node < @exits.size }
+
 internal fn Network.check_node(self, node: Int) fails Problem {
   if not 0 <= node < @node_count() { fail :no_such_node(node) }
 }

@@ -1,11 +1,12 @@
 // A solved network, and the questions that it answers.
 
 import ./curve { Chance, Curve }
+import ./model { best_chance, is_best_advice, is_route }
 import ./network { Network }
 import ./problem { Problem }
-import ./route { check_route, route_curve }
-import ./schedule { Advice, Schedule, TimeRange }
-import ./solver { is_solved, solve }
+import ./route { check_route, is_curve_of_route, route_curve }
+import ./schedule { Advice, Schedule, TimeRange, covers_exactly_once, in_order_covers_once }
+import ./solver { is_best_curve, is_solved, solve }
 
 // The best way to reach one destination, from every node and with any budget up to `max_budget`.
 pub type Policy {
@@ -17,8 +18,17 @@ pub type Policy {
 }
   claim @max_budget >= 0 and is_solved(@network, @destination, @curves, @schedules, @max_budget)
 
+// Solves the network for every budget from 0 to `max_budget`. The work stops early once every node
+// that can reach the destination is certain to, so a generous limit costs nothing more than that.
 pub fn Policy.new(take network: Network, destination: Int, max_budget: Int) -> Policy
     fails Problem {
+  claim succeeds == ((old network).has_node(destination) and max_budget >= 0)
+  claim if succeeds {
+    identical(result.network, old network)
+      and result.destination == destination
+      and result.max_budget == max_budget
+  }
+
   network.check_node(destination)
   if max_budget < 0 { fail :negative_max_budget }
 
@@ -28,12 +38,28 @@ pub fn Policy.new(take network: Network, destination: Int, max_budget: Int) -> P
 
 // Returns what to do at `node` for every budget from 0 to `max_budget`, in order.
 pub fn Policy.ranges(self, node: Int) -> [TimeRange] fails Problem {
+  claim succeeds == @network.has_node(node)
+  claim if succeeds { covers_exactly_once(result, @max_budget) }
+  claim if succeeds {
+    every range in result {
+      every budget: Int {
+        if range.covers(budget) {
+          is_best_advice(@network, @destination, node, budget, range.advice)
+        }
+      }
+    }
+  }
+
   @network.check_node(node)
+  proof in_order_covers_once(@schedules[node].ranges, @max_budget)
   @schedules[node].ranges
 }
 
 // Returns what to do at `node`, with `budget` ticks left. A negative budget is hopeless.
 pub fn Policy.advice(self, node: Int, budget: Int) -> Advice fails Problem {
+  claim succeeds == (@network.has_node(node) and budget <= @max_budget)
+  claim if succeeds { is_best_advice(@network, @destination, node, budget, result) }
+
   @network.check_node(node)
   if budget > @max_budget { fail :beyond_max_budget(@max_budget) }
   @schedules[node].at(budget)
@@ -41,6 +67,11 @@ pub fn Policy.advice(self, node: Int, budget: Int) -> Advice fails Problem {
 
 // Returns the chance of arriving on time from `node`, with `budget` ticks left.
 pub fn Policy.chance(self, node: Int, budget: Int) -> Chance fails Problem {
+  claim succeeds == (@network.has_node(node) and budget <= @max_budget)
+  claim if succeeds {
+    result.units == best_chance(@network, @destination, node, budget)
+  }
+
   @network.check_node(node)
   @curves[node].chance(budget)
 }
@@ -48,6 +79,8 @@ pub fn Policy.chance(self, node: Int, budget: Int) -> Chance fails Problem {
 // Returns the smallest budget that gives at least this chance of arriving from `node`, or none if
 // even `max_budget` isn't enough.
 pub fn Policy.budget_for(self, node: Int, confidence: Chance) -> Int? fails Problem {
+  claim succeeds == @network.has_node(node)
+
   @network.check_node(node)
   @curves[node].budget_for(confidence)
 }
@@ -58,6 +91,16 @@ pub data Comparison { policy: Curve, route: Curve }
 // Sets the policy beside a fixed route, which is the numbers of the edges that lead from `start` to
 // the destination.
 pub fn Policy.compare(self, start: Int, route: [Int]) -> Comparison fails Problem {
+  claim succeeds == (@network.has_node(start) and is_route(@network, start, route, @destination))
+  claim if succeeds {
+    result.policy.max_budget == @max_budget
+      and is_best_curve(@network, @destination, start, result.policy)
+  }
+
+  claim if succeeds {
+    result.route.max_budget == @max_budget and is_curve_of_route(result.route, @network, route)
+  }
+
   check_route(@network, start, route, @destination)
   Comparison { policy: @curves[start], route: route_curve(@network, route, @max_budget) }
 }

@@ -11,8 +11,7 @@ import ./step { chance_by_edge }
 // Checks that the edges lead from `start` to `destination`, each beginning where the last ended.
 internal fn check_route(network: Network, start: Int, route: [Int], destination: Int)
     fails Problem {
-  claim succeeds
-    == (0 <= start < network.node_count() and is_route(network, start, route, destination))
+  claim succeeds == (network.has_node(start) and is_route(network, start, route, destination))
   claim if succeeds {
     every number in route { 0 <= number < network.edges.size }
   }

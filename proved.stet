@@ -1,0 +1,73 @@
+// The rules in NOTES.md, stated about the calls that a user makes. This file is only here for its
+// proofs, and users can't import it.
+
+import ./odds { Chance, Policy }
+import ./src/laws
+import ./src/model { can_arrive, is_route, is_safe }
+
+pub fn more_time_never_lowers_the_chance(policy: Policy, node: Int, less: Int, more: Int) -> Bool {
+  claim if policy.network.has_node(node) and less <= more <= policy.max_budget {
+    succeeds and result
+  }
+
+  proof laws.more_time_never_hurts(policy.network, policy.destination, node, min(less, more), more)
+  policy.chance(node, less) <= policy.chance(node, more)
+}
+
+pub fn no_route_beats_the_policy(policy: Policy, start: Int, route: [Int], budget: Int) -> Bool {
+  claim if policy.network.has_node(start)
+      and is_route(policy.network, start, route, policy.destination) {
+    if budget <= policy.max_budget { succeeds and result }
+  }
+
+  both = policy.compare(start, route)
+  proof laws.no_route_is_better(policy.network, policy.destination, start, route, budget)
+  both.route.chance(budget) <= both.policy.chance(budget) == policy.chance(start, budget)
+}
+
+pub fn advice_agrees_with_the_ranges(policy: Policy, node: Int, budget: Int) -> Bool {
+  claim if policy.network.has_node(node) and 0 <= budget <= policy.max_budget {
+    succeeds and result
+  }
+
+  advice = policy.advice(node, budget)
+  policy.ranges(node).any(range => range.first <= budget <= range.last and range.advice == advice)
+}
+
+pub fn is_marked_hopeless(policy: Policy, node: Int, budget: Int) -> Bool {
+  claim if succeeds {
+    result == not can_arrive(policy.network, policy.destination, node, budget)
+  }
+
+  proof laws.extremes_are_exact(policy.network, policy.destination, node, budget)
+  proof laws.chance_is_in_range(policy.network, policy.destination, node, budget)
+  policy.advice(node, budget) == :hopeless
+}
+
+pub fn quoted_chance(policy: Policy, node: Int, budget: Int) -> Chance {
+  claim if succeeds {
+    (result > 0) == can_arrive(policy.network, policy.destination, node, budget)
+  }
+
+  claim if succeeds {
+    (result == 1) == is_safe(policy.network, policy.destination, node, budget)
+  }
+
+  proof laws.extremes_are_exact(policy.network, policy.destination, node, budget)
+  policy.chance(node, budget)
+}
+
+pub fn the_budget_is_the_least_that_is_enough(
+  policy: Policy,
+  node: Int,
+  confidence: Chance,
+  budget: Int,
+) -> Bool {
+  claim if policy.network.has_node(node) and 0 <= budget <= policy.max_budget {
+    succeeds and result
+  }
+
+  is_enough = policy.chance(node, budget) >= confidence
+  needed = policy.budget_for(node, confidence) else return not is_enough
+  0 <= needed <= policy.max_budget and is_enough == (budget >= needed)
+}
