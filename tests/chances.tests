@@ -37,6 +37,12 @@ test "a long shot isn't rounded to 0, nor a tiny risk to certainty" {
   expect policy.chance(0, 299) < 1 and policy.chance(0, 300) == 1
 }
 
+test "rounding stays small over a long trip" {
+  // By symmetry, at most 150 of the 301 edges are slow on exactly half of all trips.
+  chance = Policy(chain(301, [(1, 1), (2, 1)]), 301, 451).chance(0, 451)
+  expect (chance - 0.5).units.abs() <= 301
+}
+
 test "an outcome with no weight is neither a hope nor a risk" {
   policy = Policy(chain(1, [(9, 0), (4, 1), (1, 0)]), 1, 10)
   expect policy.chance(0, 3) == 0 and policy.chance(0, 4) == 1
