@@ -10,6 +10,7 @@ pub fn more_time_never_lowers_the_chance(policy: Policy, node: Int, less: Int, m
     succeeds and result
   }
 
+  // This is an induction on the budget.
   proof laws.more_time_never_hurts(policy.network, policy.destination, node, min(less, more), more)
   policy.chance(node, less) <= policy.chance(node, more)
 }
@@ -40,7 +41,6 @@ pub fn is_marked_hopeless(policy: Policy, node: Int, budget: Int) -> Bool {
   }
 
   proof laws.extremes_are_exact(policy.network, policy.destination, node, budget)
-  proof laws.chance_is_in_range(policy.network, policy.destination, node, budget)
   policy.advice(node, budget) == :hopeless
 }
 

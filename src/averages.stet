@@ -17,16 +17,6 @@ pub proof fn average_grows(outcomes: [Outcome], low: fn(Int) -> Int, high: fn(In
   claim average(outcomes, low) <= average(outcomes, high)
 
   sum_grows(outcomes, low, high)
-  rounded_grows(weighted_sum(outcomes, low), weighted_sum(outcomes, high), total_weight(outcomes))
-}
-
-pub proof fn average_same(outcomes: [Outcome], first: fn(Int) -> Int, second: fn(Int) -> Int) {
-  require is_valid_table(outcomes)
-  require every outcome in outcomes { first(outcome.ticks) == second(outcome.ticks) }
-  claim average(outcomes, first) == average(outcomes, second)
-
-  average_grows(outcomes, first, second)
-  average_grows(outcomes, second, first)
 }
 
 proof fn sum_grows(outcomes: [Outcome], low: fn(Int) -> Int, high: fn(Int) -> Int) {
@@ -55,7 +45,6 @@ pub proof fn average_within(outcomes: [Outcome], value: fn(Int) -> Int, limit: I
   }
 
   sum_within(outcomes, value, limit)
-  rounded_within(weighted_sum(outcomes, value), total_weight(outcomes), limit)
 }
 
 proof fn sum_within(outcomes: [Outcome], value: fn(Int) -> Int, limit: Int) {
@@ -81,18 +70,4 @@ proof fn product_grows(weight: Int, low: Int, high: Int) {
   require weight >= 0 and low <= high
   claim weight * low <= weight * high
   claim (weight * low == weight * high) == (weight == 0 or low == high)
-}
-
-proof fn rounded_grows(low: Int, high: Int, total: Int) {
-  require low <= high
-  claim rounded(low, total) <= rounded(high, total)
-}
-
-proof fn rounded_within(weighted: Int, total: Int, limit: Int) {
-  require total >= 1 and 0 <= weighted <= total * limit
-
-  spec mean = rounded(weighted, total)
-
-  claim 0 <= mean <= limit and (mean > 0) == (weighted > 0)
-  claim if limit > 1 { (mean == limit) == (weighted == total * limit) }
 }

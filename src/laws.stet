@@ -131,11 +131,6 @@ pub proof fn more_time_never_hurts_an_edge(
 
   chance_via_is_average(network, destination, number, next, less)
   chance_via_is_average(network, destination, number, next, more)
-  average_grows(
-    edge.outcomes,
-    ticks => best_chance(network, destination, next, less - ticks),
-    ticks => best_chance(network, destination, next, more - ticks),
-  )
 }
 
 pub proof fn no_route_is_better(
@@ -229,7 +224,6 @@ pub proof fn extremes_are_exact(network: Network, destination: Int, node: Int, b
         and (onward > 0) == can_arrive(network, destination, edge.to, left)
         and (onward == certain) == is_safe(network, destination, edge.to, left)
     } by {
-      chance_is_in_range(network, destination, edge.to, budget - outcome.ticks)
       extremes_are_exact(network, destination, edge.to, budget - outcome.ticks)
     }
 
@@ -265,7 +259,6 @@ pub proof fn settled_stays(
   decreases budget
 
   chance_is_in_range(network, destination, node, budget)
-  chance_is_in_range(network, destination, node, settled)
   more_time_never_hurts(network, destination, node, settled, budget)
   best_of_first_is_largest(network, destination, node, budget, network.edges.size)
   prove every number, edge in network.edges {

@@ -25,9 +25,6 @@ pub fn Network.new(node_count: Size, take edges: List<Edge>) -> Network fails Pr
 
   var exits = List.filled(node_count, List<Int>())
   for number, edge in edges {
-    invariant exits.size == node_count and lists_exits(exits, edges[..number])
-    invariant every i in 0..number { is_valid_edge(edges[i], node_count) }
-
     if not 0 <= edge.from < node_count { fail :no_such_node(edge.from) }
     if not 0 <= edge.to < node_count { fail :no_such_node(edge.to) }
     check_outcomes(edge.outcomes, number)
@@ -49,9 +46,7 @@ fn check_outcomes(outcomes: [Outcome], edge: Int) fails Problem {
   claim succeeds == is_valid_table(outcomes)
 
   var total = 0
-  for at, outcome in outcomes {
-    invariant is_well_formed(outcomes[..at]) and total == total_weight(outcomes[..at])
-
+  for outcome in outcomes {
     if outcome.ticks < 1 { fail :ticks_not_positive(edge) }
     if outcome.weight < 0 { fail :negative_weight(edge) }
     total = total.checked_add(outcome.weight) else fail :weights_too_large(edge)

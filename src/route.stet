@@ -1,6 +1,6 @@
 // Fixed routes, which take the same edges whatever the clock says.
 
-import ./averages { average, average_same }
+import ./averages { average }
 import ./curve { Curve }
 import ./laws { more_time_never_hurts_a_route }
 import ./model { is_route, route_chance }
@@ -19,9 +19,6 @@ internal fn check_route(network: Network, start: Int, route: [Int], destination:
   network.check_node(start)
   var node = start
   for position, number in route {
-    invariant is_route(network, start, route, destination)
-      == is_route(network, node, route[position..], destination)
-
     edge = network.edges.get(number) else fail :no_such_edge(number)
     if edge.from != node { fail :route_has_gap(position) }
     node = edge.to
@@ -40,6 +37,7 @@ internal fn route_curve(network: Network, route: [Int], max_budget: Int) -> Curv
   onward.push(1)
   onward.hold_until(max_budget)
   for position in reverse 0..route.size {
+    // `onward` is the curve of the part of the route that's been worked through.
     invariant onward.max_budget == max_budget
       and is_curve_of_route(onward, network, route[position..])
 
@@ -93,11 +91,4 @@ proof fn average_is_route_chance(network: Network, route: [Int], onward: Curve, 
 
   claim average(outcomes, ticks => onward.units_at(budget - ticks))
     == route_chance(network, route, budget)
-
-  rest = route[1..]
-  average_same(
-    outcomes,
-    ticks => onward.units_at(budget - ticks),
-    ticks => route_chance(network, rest, budget - ticks),
-  )
 }

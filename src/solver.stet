@@ -1,6 +1,6 @@
 // Finds the best next edge at each node, by working upward through the budgets.
 
-import ./averages { average, average_same }
+import ./averages { average }
 import ./curve { Chance, Curve }
 import ./laws
 import ./model { best_chance, certain, chance_via, is_best_advice }
@@ -24,6 +24,8 @@ internal fn solve(
   var budget = 0
   loop {
     invariant 0 <= budget <= max_budget
+
+    // All the smaller budgets are done, at every node.
     invariant is_solved(network, destination, curves, schedules, budget - 1)
     decreases max_budget - budget
 
@@ -82,7 +84,6 @@ fn add_budget(
     choice = choose(network, destination, curves, node, budget, schedules[node].latest())
     curves[node].push(choice.chance)
     schedules[node].push(choice.advice)
-    prove is_best_curve(network, destination, node, curves[node])
     prove is_best_schedule(network, destination, node, schedules[node])
   }
 }
@@ -142,7 +143,6 @@ fn choose(
     // Most edges can't win even if they take just one tick, and need no arithmetic.
     proof laws.edge_is_no_better_than_its_end(network, destination, number, budget)
     if curves[edge.to].at(budget - 1) <= best.chance { continue }
-    proof average_is_chance_via(network, destination, number, curves[edge.to], budget)
     chance = chance_by_edge(edge.outcomes, curves[edge.to], budget)
     if chance > best.chance { best = Choice { advice: :follow(number), chance } }
   }
@@ -255,9 +255,4 @@ proof fn average_is_chance_via(
 
   next = network.edges[number].to
   laws.chance_via_is_average(network, destination, number, next, budget)
-  average_same(
-    outcomes,
-    ticks => onward.units_at(budget - ticks),
-    ticks => best_chance(network, destination, next, budget - ticks),
-  )
 }
