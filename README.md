@@ -1,4 +1,105 @@
 # odds
 
 A Stet package that finds how to choose among edges with uncertain travel times, so as to have the
-best chance of meeting a deadline.
+best chance of meeting a deadline. The route that's fastest on average may be a poor choice when
+lateness is what matters, and the best next edge depends on how much time is left. So the answer is
+a *policy*: for each node, ranges of the time left, and the edge to take in each.
+
+Add it to your program with `stet add PATH/TO/THIS/FOLDER routing/odds`.
+
+```stet
+import routing/odds { Edge, Network, Outcome, Policy }
+
+fn main() {
+  start = Edge {
+    from: 0,
+    to: 1,
+    outcomes: [Outcome { ticks: 1, weight: 50 }, Outcome { ticks: 5, weight: 50 }],
+  }
+
+  gamble = Edge {
+    from: 1,
+    to: 2,
+    outcomes: [Outcome { ticks: 2, weight: 60 }, Outcome { ticks: 20, weight: 40 }],
+  }
+
+  sure = Edge { from: 1, to: 2, outcomes: [Outcome { ticks: 6, weight: 100 }] }
+  network = Network(node_count: 3, edges: [start, gamble, sure])
+  policy = Policy(network, destination: 2, max_budget: 30)
+
+  for range in policy.ranges(1) {
+    Console.print("{range.first} to {range.last} ticks left: {range.advice}")
+  }
+
+  if policy.budget_for(0, 0.95) is some(ticks) { Console.print("allow {ticks} to be 95% sure") }
+
+  both = policy.compare(0, [0, 1])
+  Console.print("adapting: {both.policy.chance(7)}, always gambling: {both.route.chance(7)}")
+}
+```
+```text
+0 to 1 ticks left: hopeless
+2 to 5 ticks left: follow(1)
+6 to 30 ticks left: follow(2)
+allow 11 to be 95% sure
+adapting: 0.800000000000000000, always gambling: 0.600000000000000000
+```
+
+[demo/main.stet](demo/main.stet) is a longer example, with named places and roads.
+
+## The calls
+Nodes are numbered from 0, and an edge's number is its position in the list. Edges are one-way, and
+each trip along one is independent of every other. A duration is a positive whole number of ticks,
+and its chance is its weight out of the edge's total, so percentages and counts of observed trips
+both work. A *budget* is the number of ticks left, and arriving with 0 left is on time.
+
+| Call | What it gives |
+|-|-|
+| `Network(node_count, edges)` | A checked network. |
+| `Policy(network, destination, max_budget)` | The policy for every node, and every budget up to `max_budget`. |
+| `policy.ranges(node)` | The node's `TimeRange { first, last, advice }`s, in order. Both ends are included. |
+| `policy.advice(node, budget)` | `:follow(edge)`, `:arrived` or `:hopeless`. A negative budget is hopeless. |
+| `policy.chance(node, budget)` | The chance of arriving on time, if you follow the advice. |
+| `policy.budget_for(node, confidence)` | The least budget with that chance, or none if `max_budget` isn't enough. |
+| `policy.compare(start, route)` | `Comparison { policy, route }` for a list of edge numbers. Each side is a `Curve`, with `chance(budget)` and `budget_for(confidence)`. |
+
+A bad node, table or route, or a budget above `max_budget`, fails with a `Problem` that says why.
+
+A `Chance` is a decimal from 0 to 1 with 18 places, so 70% and 20% make exactly 0.9. Write one as
+`0.95`, and convert it with `F64(chance)`. Longer fractions are rounded down at each edge, though
+never to 0. That costs at most 10^-18 an edge, so a confidence that's met with nothing to spare, by
+way of thirds for example, may be given a larger budget than it needs.
+
+## Time and memory
+Solving takes time in proportion to the budgets times the outcomes in the network, and 8 bytes or
+so for each node and budget whose chance is between 0 and 1. It stops at `max_budget`, or sooner if
+every node that can reach the destination is certain to. So choose ticks no finer than you need.
+On one core, with [bench/grid.stet](bench/grid.stet)'s four outcomes an edge:
+
+| Nodes | Edges | `max_budget` | Time | Memory |
+|-:|-:|-:|-:|-:|
+| 900 | 3,480 | 600 | 0.02 s | 13 MB |
+| 10,000 | 39,600 | 2,000 | 1.2 s | 150 MB |
+| 62,500 | 249,000 | 4,500 | 54 s | 1.8 GB |
+
+## What's proved
+These hold for every network, and are about the chances as they're rounded.
+[proved.stet](proved.stet) and [src/policy.stet](src/policy.stet) state them, in terms that
+[src/model.stet](src/model.stet) defines.
+- A node's chance is that of its best edge, given the best choices afterward, and the advice names
+  an edge from that node which gives that chance.
+- More time never lowers the chance of arriving.
+- No fixed route has a better chance than the policy, even in the last digit.
+- A node's ranges cover each budget from 0 to `max_budget` exactly once, and agree with `advice`.
+- A budget is marked hopeless, and its chance is 0, exactly when even the luckiest route would be
+  late. Its chance is 1 exactly when there's a way to be on time whatever happens.
+- The budget for a confidence is the least whose chance reaches it.
+- A call fails exactly when its input is bad in one of the ways above. Every loop ends, and no sum
+  overflows.
+
+## What's only tested
+- That the rounded chances stay within 10^-18 for each tick of budget of the true ones, for the
+  policy, for a traveler who follows it, and for a fixed route. Small random networks are compared
+  with a model in exact fractions.
+- How ties are broken, and that a traveler who is certain to arrive isn't sent around in circles.
+- Which `Problem` a bad input gets.
