@@ -30,7 +30,7 @@ internal fn solve(
     decreases max_budget - budget
 
     add_budget(network, destination, budget, edit curves, edit schedules)
-    if budget == max_budget { return (curves, schedules) }
+    if budget >= max_budget { return (curves, schedules) }
     if is_settled(network, curves) { break }
     budget += 1
   }
