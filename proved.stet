@@ -36,6 +36,7 @@ pub fn advice_agrees_with_the_ranges(policy: Policy, node: Int, budget: Int) -> 
 }
 
 pub fn is_marked_hopeless(policy: Policy, node: Int, budget: Int) -> Bool {
+  claim succeeds == (policy.network.has_node(node) and budget <= policy.max_budget)
   claim if succeeds {
     result == not can_arrive(policy.network, policy.destination, node, budget)
   }
@@ -45,6 +46,7 @@ pub fn is_marked_hopeless(policy: Policy, node: Int, budget: Int) -> Bool {
 }
 
 pub fn quoted_chance(policy: Policy, node: Int, budget: Int) -> Chance {
+  claim succeeds == (policy.network.has_node(node) and budget <= policy.max_budget)
   claim if succeeds {
     (result > 0) == can_arrive(policy.network, policy.destination, node, budget)
   }
