@@ -63,7 +63,9 @@ both work. A *budget* is the number of ticks left, and arriving with 0 left is o
 | `policy.budget_for(node, confidence)` | The least budget with that chance, or none if `max_budget` isn't enough. |
 | `policy.compare(start, route)` | `Comparison { policy, route }` for a list of edge numbers. Each side is a `Curve`, with `chance(budget)` and `budget_for(confidence)`. |
 
-A bad node, table or route, or a budget above `max_budget`, fails with a `Problem` that says why.
+A call fails, with a `Problem` that says why, if it's given a node that doesn't exist, a negative
+`max_budget` or a budget above it, or a route that doesn't lead from its start to the destination.
+So does a table with a duration below 1, a negative weight, or a total that's 0 or overflows an Int.
 
 A `Chance` is a decimal from 0 to 1 with 18 places, so 70% and 20% make exactly 0.9. Write one as
 `0.95`, and convert it with `F64(chance)`. Longer fractions are rounded down at each edge, though
