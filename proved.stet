@@ -3,7 +3,7 @@
 
 import ./odds { Chance, Policy }
 import ./src/laws
-import ./src/model { can_arrive, is_route, is_safe }
+import ./src/model { can_arrive, is_route, is_safe, route_can_arrive, route_is_safe }
 
 pub fn more_time_never_lowers_the_chance(policy: Policy, node: Int, less: Int, more: Int) -> Bool {
   claim if policy.network.has_node(node) and less <= more <= policy.max_budget {
@@ -57,6 +57,18 @@ pub fn quoted_chance(policy: Policy, node: Int, budget: Int) -> Chance {
 
   proof laws.extremes_are_exact(policy.network, policy.destination, node, budget)
   policy.chance(node, budget)
+}
+
+pub fn quoted_route_chance(policy: Policy, start: Int, route: [Int], budget: Int) -> Chance {
+  spec network = policy.network
+  spec is_valid = network.has_node(start) and is_route(network, start, route, policy.destination)
+
+  claim succeeds == (is_valid and budget <= policy.max_budget)
+  claim if succeeds { (result > 0) == route_can_arrive(network, route, budget) }
+  claim if succeeds { (result == 1) == route_is_safe(network, route, budget) }
+
+  proof laws.route_extremes_are_exact(network, route, budget)
+  policy.compare(start, route).route.chance(budget)
 }
 
 pub fn the_budget_is_the_least_that_is_enough(

@@ -3,7 +3,7 @@
 import ./averages { average, average_grows, average_within, weighted_sum }
 import ./model {
   best_chance, best_of_first, can_arrive, certain, chance_via, is_best_advice, is_route, is_safe,
-  route_chance, sum_of_first,
+  route_can_arrive, route_chance, route_is_safe, sum_of_first,
 }
 import ./network { Network }
 import ./schedule { Advice }
@@ -298,6 +298,31 @@ pub proof fn more_time_never_hurts_a_route(network: Network, route: [Int], less:
     ticks => route_chance(network, rest, less - ticks),
     ticks => route_chance(network, rest, more - ticks),
   )
+}
+
+pub proof fn route_extremes_are_exact(network: Network, route: [Int], budget: Int) {
+  spec chance = route_chance(network, route, budget)
+
+  claim (chance > 0) == route_can_arrive(network, route, budget)
+  claim (chance == certain) == route_is_safe(network, route, budget)
+
+  decreases route.size
+
+  number = route.first() else return
+  edge = network.edges.get(number) else return
+  rest = route[1..]
+  prove every outcome in edge.outcomes {
+    left = budget - outcome.ticks
+    onward = route_chance(network, rest, left)
+    0 <= onward <= certain
+      and (onward > 0) == route_can_arrive(network, rest, left)
+      and (onward == certain) == route_is_safe(network, rest, left)
+  } by {
+    more_time_never_hurts_a_route(network, rest, budget - outcome.ticks, budget)
+    route_extremes_are_exact(network, rest, budget - outcome.ticks)
+  }
+
+  average_within(edge.outcomes, ticks => route_chance(network, rest, budget - ticks), certain)
 }
 
 // Advice stays the best for as long as more time doesn't raise the chance.

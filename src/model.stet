@@ -110,6 +110,28 @@ pub spec fn is_safe(network: Network, destination: Int, node: Int, budget: Int) 
   }
 }
 
+// The route is on time if each of its edges has the right outcome.
+pub spec fn route_can_arrive(network: Network, route: [Int], budget: Int) -> Bool {
+  decreases route.size
+
+  number = route.first() else return budget >= 0
+  edge = network.edges.get(number) else return false
+  any outcome in edge.outcomes {
+    outcome.weight > 0 and route_can_arrive(network, route[1..], budget - outcome.ticks)
+  }
+}
+
+// The route is on time whatever the outcomes are.
+pub spec fn route_is_safe(network: Network, route: [Int], budget: Int) -> Bool {
+  decreases route.size
+
+  number = route.first() else return budget >= 0
+  edge = network.edges.get(number) else return false
+  every outcome in edge.outcomes {
+    outcome.weight == 0 or route_is_safe(network, route[1..], budget - outcome.ticks)
+  }
+}
+
 // The advice is to take an edge that gives the best chance, unless there's no need or no hope.
 pub spec fn is_best_advice(
   network: Network,

@@ -59,15 +59,22 @@ pub fn best_chances(edges: [Edge], destination: Int) -> List<List<i128>> {
   chances
 }
 
+pub fn fewest_ticks(edge: Edge) -> Int { possible_ticks(edge)[0] }
+
+pub fn most_ticks(edge: Edge) -> Int { possible_ticks(edge).reversed()[0] }
+
+fn possible_ticks(edge: Edge) -> List<Int> {
+  edge.outcomes.filter(outcome => outcome.weight > 0).map(outcome => outcome.ticks).sorted()
+}
+
 // Returns each node's least time to the destination, if `ticks_of` says how long each edge takes.
-pub fn least_times(edges: [Edge], destination: Int, ticks_of: fn(List<Int>) -> Int?) -> List<Int?> {
+pub fn least_times(edges: [Edge], destination: Int, ticks_of: fn(Edge) -> Int) -> List<Int?> {
   var times = List<Int?>.filled(node_count, none)
   times[destination] = 0
   for _ in 0..node_count {
     for edge in edges {
-      possible = edge.outcomes.filter(outcome => outcome.weight > 0).map(outcome => outcome.ticks)
       rest = times[edge.to] else continue
-      time = rest + (ticks_of(possible) else panic("every edge has a possible outcome"))
+      time = rest + ticks_of(edge)
       times[edge.from] = min(time, times[edge.from] else time)
     }
   }

@@ -21,6 +21,14 @@ test "the only route ties with the policy to the last digit" {
   }
 }
 
+test "a route's long shot isn't rounded to 0, nor its tiny risk to certainty" {
+  network = chain(100, [(1, 0), (2, 1), (3, 999_998), (4, 1), (5, 0)])
+  route = Policy(network, 100, 500).compare(0, List.filled_by(100, i => i)).route
+  expect route.chance(199) == 0 and route.chance(200) > 0
+  expect route.chance(399) < 1 and route.chance(400) == 1
+  expect route.budget_for(1) == 400
+}
+
 test "a route that starts at the destination may stay, or go out and back" {
   policy = Policy(Network(2, [edge(0, 1, [(2, 1)]), edge(1, 0, [(3, 1)])]), 0, 9)
   expect policy.compare(0, []).route.budget_for(1) == 0
@@ -57,7 +65,11 @@ test "no route beats the policy" (sketches: List<Sketch>, start: Node, turns: [u
 
     policy = Policy(Network(node_count, edges), node, max_budget)
     both = policy.compare(start, route)
+    luckiest = route.sum(taken => exact.fewest_ticks(edges[taken]))
+    unluckiest = route.sum(taken => exact.most_ticks(edges[taken]))
     for budget in 0..=max_budget {
+      expect (both.route.chance(budget) > 0) == (luckiest <= budget)
+      expect (both.route.chance(budget) == 1) == (unluckiest <= budget)
       expect exact.is_close(both.route.chance(budget), exact_chance(edges, route, budget), budget)
       expect both.policy.chance(budget) == policy.chance(start, budget)
       expect both.route.chance(budget) <= both.policy.chance(budget)

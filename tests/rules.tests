@@ -48,8 +48,8 @@ test "following the advice gives the chance that was quoted" (sketches: List<Ske
 test "hopeless and certain match the best and worst luck" (sketches: List<Sketch>, goal: Node) {
   edges = exact.edges_of(sketches)
   policy = solve(edges, goal)
-  luckiest = exact.least_times(edges, goal, ticks => ticks.min())
-  safest = exact.least_times(edges, goal, ticks => ticks.max())
+  luckiest = exact.least_times(edges, goal, exact.fewest_ticks)
+  safest = exact.least_times(edges, goal, exact.most_ticks)
   for node in 0..node_count {
     for budget in -1..=max_budget {
       is_possible = luckiest[node] is some(time) and time <= budget
