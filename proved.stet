@@ -4,6 +4,7 @@
 import ./odds { Chance, Policy }
 import ./src/laws
 import ./src/model { can_arrive, is_route, is_safe, route_can_arrive, route_is_safe }
+import ./src/ties
 
 pub fn more_time_never_lowers_the_chance(policy: Policy, node: Int, less: Int, more: Int) -> Bool {
   claim if policy.network.has_node(node) and less <= more <= policy.max_budget {
@@ -84,4 +85,23 @@ pub fn the_budget_is_the_least_that_is_enough(
   is_enough = policy.chance(node, budget) >= confidence
   needed = policy.budget_for(node, confidence) else return not is_enough
   0 <= needed <= policy.max_budget and is_enough == (budget >= needed)
+}
+
+// Whichever outcome the advised edge has, the traveler is still certain, and is at a node that
+// needs less time to be certain. So no node is ever visited twice.
+pub fn a_certain_traveler_gets_closer(policy: Policy, node: Int, budget: Int, luck: Int) -> Bool {
+  claim if policy.network.has_node(node) and budget <= policy.max_budget { succeeds and result }
+
+  if policy.chance(node, budget) < 1 or node == policy.destination { return true }
+  :follow(number) = policy.advice(node, budget) else return false
+  edge = policy.network.edges[number]
+  outcome = edge.outcomes.get(luck) else return true
+  if outcome.weight == 0 { return true }
+
+  proof laws.certain_edge_has_no_risk(policy.network, policy.destination, number, budget)
+  if policy.chance(edge.to, budget - outcome.ticks) < 1 { return false }
+
+  needed_here = policy.budget_for(node, 1) else return false
+  proof ties.advised_gets_closer(policy.network, policy.destination, node, budget, needed_here)
+  policy.budget_for(edge.to, 1) is some(needed_there) and needed_there < needed_here
 }

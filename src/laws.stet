@@ -236,6 +236,37 @@ pub proof fn extremes_are_exact(network: Network, destination: Int, node: Int, b
   }
 }
 
+pub proof fn certain_edge_has_no_risk(
+  network: Network,
+  destination: Int,
+  number: Int,
+  budget: Int,
+) {
+  require budget >= 0 and 0 <= number < network.edges.size
+  require chance_via(network, destination, number, budget) == certain
+
+  spec edge = network.edges[number]
+
+  claim every outcome in edge.outcomes {
+    outcome.weight == 0
+      or best_chance(network, destination, edge.to, budget - outcome.ticks) == certain
+  }
+
+  next = edge.to
+  prove every outcome in edge.outcomes {
+    0 <= best_chance(network, destination, next, budget - outcome.ticks) <= certain
+  } by {
+    chance_is_in_range(network, destination, next, budget - outcome.ticks)
+  }
+
+  chance_via_is_average(network, destination, number, next, budget)
+  average_within(
+    edge.outcomes,
+    ticks => best_chance(network, destination, next, budget - ticks),
+    certain,
+  )
+}
+
 // If every edge into a node with any chance comes from a node that's certain, then no larger budget
 // changes anything.
 pub proof fn settled_stays(

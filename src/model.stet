@@ -152,3 +152,33 @@ pub spec fn is_best_advice(
       and chance_via(network, destination, number, budget) == best
   }
 }
+
+// The one piece of advice that's right. Of the edges that give the best chance, it's the one that
+// was advised for a tick less, or else the one with the lowest number.
+pub spec fn advised(network: Network, destination: Int, node: Int, budget: Int) -> Advice {
+  decreases max(budget + 1, 0)
+
+  if budget < 0 { return :hopeless }
+  if node == destination { return :arrived }
+  previous = advised(network, destination, node, budget - 1)
+  if is_best_advice(network, destination, node, budget, previous) { return previous }
+  lowest_best_edge(network, destination, node, budget, network.edges.size)
+}
+
+// Of the network's first `count` edges, the first that gives the best chance.
+pub spec fn lowest_best_edge(
+  network: Network,
+  destination: Int,
+  node: Int,
+  budget: Int,
+  count: Int,
+) -> Advice {
+  require 0 <= count <= network.edges.size
+  decreases count
+
+  if count == 0 { return :hopeless }
+  earlier = lowest_best_edge(network, destination, node, budget, count - 1)
+  last = Advice.follow(count - 1)
+  is_best = is_best_advice(network, destination, node, budget, last)
+  if earlier == :hopeless and is_best { last } else { earlier }
+}

@@ -16,6 +16,7 @@ pub type Network {
 }
   claim every edge in @edges { is_valid_edge(edge, @exits.size) }
   claim lists_exits(@exits, @edges)
+  claim every numbers in @exits { is_rising(numbers) }  // The rule for ties relies on this.
 
 pub fn Network.new(node_count: Size, take edges: List<Edge>) -> Network fails Problem {
   claim succeeds == every edge in old edges { is_valid_edge(edge, node_count) }
@@ -75,4 +76,10 @@ spec fn lists_exits(exits: [List<Int>], edges: [Edge]) -> Bool {
     every number in numbers { 0 <= number < edges.size and edges[number].from == node }
   })
     and every number, edge in edges { 0 <= edge.from < exits.size and exits[edge.from].has(number) }
+}
+
+spec fn is_rising(numbers: [Int]) -> Bool {
+  every j in 0..numbers.size {
+    every i in 0..j { numbers[i] < numbers[j] }
+  }
 }

@@ -1,7 +1,7 @@
 // A solved network, and the questions that it answers.
 
 import ./curve { Chance, Curve }
-import ./model { best_chance, is_best_advice, is_route }
+import ./model { advised, best_chance, is_best_advice, is_route }
 import ./network { Network }
 import ./problem { Problem }
 import ./route { check_route, is_curve_of_route, route_curve }
@@ -45,6 +45,7 @@ pub fn Policy.ranges(self, node: Int) -> [TimeRange] fails Problem {
       every budget: Int {
         if range.covers(budget) {
           is_best_advice(@network, @destination, node, budget, range.advice)
+            and range.advice == advised(@network, @destination, node, budget)
         }
       }
     }
@@ -59,6 +60,7 @@ pub fn Policy.ranges(self, node: Int) -> [TimeRange] fails Problem {
 pub fn Policy.advice(self, node: Int, budget: Int) -> Advice fails Problem {
   claim succeeds == (@network.has_node(node) and budget <= @max_budget)
   claim if succeeds { is_best_advice(@network, @destination, node, budget, result) }
+  claim if succeeds { result == advised(@network, @destination, node, budget) }
 
   @network.check_node(node)
   if budget > @max_budget { fail :beyond_max_budget(@max_budget) }

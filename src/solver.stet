@@ -3,10 +3,11 @@
 import ./averages { average }
 import ./curve { Chance, Curve }
 import ./laws
-import ./model { best_chance, certain, chance_via, is_best_advice }
+import ./model { advised, best_chance, certain, chance_via, is_best_advice }
 import ./network { Network }
 import ./schedule { Advice, Schedule }
 import ./step { chance_by_edge }
+import ./ties { only_advised_wins_ties, wins_ties }
 
 data Choice { advice: Advice, chance: Chance }
 
@@ -50,9 +51,11 @@ internal fn solve(
       best_chance(network, destination, node, later)
           == best_chance(network, destination, node, budget)
         and is_best_advice(network, destination, node, later, advice)
+        and advice == advised(network, destination, node, later)
     } by {
       laws.settled_stays(network, destination, budget, node, later)
       laws.advice_stays(network, destination, node, budget, later, advice)
+      ties.advised_stays(network, destination, node, budget, later)
     }
 
     curves[node].hold_until(max_budget)
@@ -82,6 +85,7 @@ fn add_budget(
     proof latest_is_best(network, destination, node, schedules[node])
     proof laws.more_time_never_hurts(network, destination, node, budget - 1, budget)
     choice = choose(network, destination, curves, node, budget, schedules[node].latest())
+    proof only_advised_wins_ties(network, destination, node, budget, choice.advice)
     curves[node].push(choice.chance)
     schedules[node].push(choice.advice)
     prove is_best_schedule(network, destination, node, schedules[node])
@@ -109,8 +113,9 @@ fn choose(
     and 0 <= node < curves.size
     and know_smaller_budgets(network, destination, curves, budget)
   proved require is_best_advice(network, destination, node, budget - 1, previous)
+  proved require previous == advised(network, destination, node, budget - 1)
   claim result.chance.units == best_chance(network, destination, node, budget)
-  claim is_best_advice(network, destination, node, budget, result.advice)
+  claim wins_ties(network, destination, node, budget, result.advice)
 
   if node == destination { return Choice { advice: :arrived, chance: 1 } }
   if curves[node].at(budget - 1) == 1 {
@@ -135,6 +140,15 @@ fn choose(
       or chance_via(network, destination, kept, budget) <= best.chance.units
     invariant every i in 0..at {
       chance_via(network, destination, exits[i], budget) <= best.chance.units
+    }
+
+    // An edge has only taken the lead by beating the previous advice, and every edge before it.
+    invariant if best.advice != previous {
+      best.advice is :follow(leader) and every other in 0..network.edges.size {
+        if network.edges[other].from == node and (other < leader or previous == :follow(other)) {
+          chance_via(network, destination, other, budget) < best.chance.units
+        }
+      }
     }
 
     if previous == :follow(number) { continue }
@@ -187,6 +201,7 @@ pub spec fn is_best_schedule(
     every budget: Int {
       if range.covers(budget) {
         is_best_advice(network, destination, node, budget, range.advice)
+          and range.advice == advised(network, destination, node, budget)
       }
     }
   }
@@ -235,6 +250,7 @@ spec fn know_smaller_budgets(
 proof fn latest_is_best(network: Network, destination: Int, node: Int, schedule: Schedule) {
   require is_best_schedule(network, destination, node, schedule)
   claim is_best_advice(network, destination, node, schedule.max_budget, schedule.latest())
+  claim schedule.latest() == advised(network, destination, node, schedule.max_budget)
 }
 
 proof fn average_is_chance_via(

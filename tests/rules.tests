@@ -1,6 +1,6 @@
 // The rules in NOTES.md, tried on random networks.
 
-import odds { Chance, Edge, Network, Policy }
+import odds { Advice, Chance, Edge, Network, Policy }
 import ./exact { Node, Sketch, max_budget, node_count }
 
 fn solve(edges: List<Edge>, destination: Int) -> Policy {
@@ -61,6 +61,33 @@ test "hopeless and certain match the best and worst luck" (sketches: List<Sketch
       if policy.chance(node, budget) == 1 and policy.advice(node, budget) is :follow(number) {
         expect safest[edges[number].to] is some(after) and safest[node] is some(now) and after < now
       }
+    }
+  }
+}
+
+test "a tie keeps the advice, or else goes to the lowest edge" (
+  sketches: List<Sketch>,
+  goal: Node,
+) {
+  // With totals of 1, 2 and 5 nothing is rounded, so the ties are those of the exact chances. Each
+  // edge has a twin, so that there's always one to tie with.
+  unrounded =
+    sketches.map(sketch => Sketch { ..sketch, draw_count: [5, 1, 2][sketch.draw_count % 3] })
+  edges = exact.edges_of(unrounded + unrounded.reversed())
+  policy = solve(edges, goal)
+  best = exact.best_chances(edges, goal)
+  for node in 0..node_count {
+    if node == goal { continue }
+    var expected = Advice.hopeless
+    for budget in 0..=max_budget {
+      var tied = List<Advice>()
+      for number, edge in edges {
+        chance = exact.average(edge, budget, left => best[left][edge.to])
+        if edge.from == node and 0 < chance == best[budget][node] { tied.push(:follow(number)) }
+      }
+
+      if not tied.has(expected) { expected = tied.first() else :hopeless }
+      expect policy.advice(node, budget) == expected
     }
   }
 }
