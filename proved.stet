@@ -4,7 +4,9 @@
 import ./odds { Chance, Policy }
 import ./src/laws
 import ./src/model { can_arrive, is_route, is_safe, route_can_arrive, route_is_safe }
+import ./src/rounding
 import ./src/ties
+import ./src/truth { is_close, true_chance, true_route_chance }
 
 pub fn more_time_never_lowers_the_chance(policy: Policy, node: Int, less: Int, more: Int) -> Bool {
   claim if policy.network.has_node(node) and less <= more <= policy.max_budget {
@@ -56,6 +58,17 @@ pub fn quoted_chance(policy: Policy, node: Int, budget: Int) -> Chance {
     (result == 1) == is_safe(policy.network, policy.destination, node, budget)
   }
 
+  // Rounding costs at most a unit for each tick, whether that's measured against what following the
+  // advice truly gives, or against the best that any choices could.
+  spec slack = max(budget, 0)
+  spec followed = true_chance(:obedient, policy.network, policy.destination, node, budget)
+  spec best = true_chance(:perfect, policy.network, policy.destination, node, budget)
+
+  claim if succeeds { is_close(result.units, followed, slack) }
+  claim if succeeds { is_close(result.units, best, slack) }
+
+  proof rounding.chance_is_close(:obedient, policy.network, policy.destination, node, budget, slack)
+  proof rounding.chance_is_close(:perfect, policy.network, policy.destination, node, budget, slack)
   proof laws.extremes_are_exact(policy.network, policy.destination, node, budget)
   policy.chance(node, budget)
 }
@@ -68,6 +81,13 @@ pub fn quoted_route_chance(policy: Policy, start: Int, route: [Int], budget: Int
   claim if succeeds { (result > 0) == route_can_arrive(network, route, budget) }
   claim if succeeds { (result == 1) == route_is_safe(network, route, budget) }
 
+  // Rounding costs at most a unit for each edge, and for each tick.
+  spec slack = min(route.size, max(budget, 0))
+  claim if succeeds {
+    is_close(result.units, true_route_chance(network, route, budget), slack)
+  }
+
+  proof rounding.route_is_close(network, route, budget, slack)
   proof laws.route_extremes_are_exact(network, route, budget)
   policy.compare(start, route).route.chance(budget)
 }

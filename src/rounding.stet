@@ -1,0 +1,223 @@
+// How far the rounded chances of model.stet can be from the true ones of truth.stet.
+
+import ./averages { average, weighted_sum }
+import ./fraction { Fraction }
+import ./laws
+import ./model { advised, best_chance, best_of_first, chance_via, rounded, route_chance }
+import ./network { Network, Outcome, is_valid_table, is_well_formed, total_weight }
+import ./ties
+import ./truth {
+  Traveler, is_close, true_average, true_best_of_first, true_chance, true_chance_via,
+  true_route_chance, true_sum, true_sum_of_first,
+}
+
+pub proof fn chance_is_close(
+  traveler: Traveler,
+  network: Network,
+  destination: Int,
+  node: Int,
+  budget: Int,
+  slack: Int,
+) {
+  require slack >= max(budget, 0)
+
+  spec quoted = best_chance(network, destination, node, budget)
+
+  claim is_close(quoted, true_chance(traveler, network, destination, node, budget), slack)
+
+  decreases (max(budget + 1, 0), 2, 0)
+
+  if budget < 0 or node == destination { return }
+  best_of_first_is_close(network, destination, node, budget, slack, network.edges.size)
+  ties.advised_is_best(network, destination, node, budget)
+  if advised(network, destination, node, budget) is :follow(number) {
+    chance_via_is_close(traveler, network, destination, number, budget, slack)
+  }
+}
+
+proof fn best_of_first_is_close(
+  network: Network,
+  destination: Int,
+  node: Int,
+  budget: Int,
+  slack: Int,
+  count: Int,
+) {
+  require slack >= budget >= 0 and 0 <= count <= network.edges.size
+
+  spec quoted = best_of_first(network, destination, node, budget, count)
+
+  claim is_close(quoted, true_best_of_first(network, destination, node, budget, count), slack)
+
+  decreases (budget + 1, 1, count)
+
+  if count == 0 { return }
+  best_of_first_is_close(network, destination, node, budget, slack, count - 1)
+  chance_via_is_close(:perfect, network, destination, count - 1, budget, slack)
+  others = best_of_first(network, destination, node, budget, count - 1)
+  via = chance_via(network, destination, count - 1, budget)
+  fraction.larger_is_between(
+    true_best_of_first(network, destination, node, budget, count - 1),
+    others - 1,
+    others + slack,
+    true_chance_via(:perfect, network, destination, count - 1, budget),
+    via - 1,
+    via + slack,
+  )
+}
+
+proof fn chance_via_is_close(
+  traveler: Traveler,
+  network: Network,
+  destination: Int,
+  number: Int,
+  budget: Int,
+  slack: Int,
+) {
+  require slack >= budget >= 0 and 0 <= number < network.edges.size
+
+  spec quoted = chance_via(network, destination, number, budget)
+
+  claim is_close(quoted, true_chance_via(traveler, network, destination, number, budget), slack)
+
+  decreases (budget + 1, 0, 0)
+
+  outcomes = network.edges[number].outcomes
+  next = network.edges[number].to
+  less = max(slack - 1, 0)
+  prove every outcome in outcomes {
+    left = budget - outcome.ticks
+    chance = best_chance(network, destination, next, left)
+    chance >= 0 and is_close(chance, true_chance(traveler, network, destination, next, left), less)
+  } by {
+    laws.chance_is_in_range(network, destination, next, budget - outcome.ticks)
+    chance_is_close(traveler, network, destination, next, budget - outcome.ticks, less)
+  }
+
+  onward = outcomes.map(
+    outcome => true_chance(traveler, network, destination, next, budget - outcome.ticks)
+  )
+  prove every count in 0..outcomes.size + 1 {
+    true_sum_of_first(traveler, network, destination, number, budget, count)
+      == true_sum(outcomes, onward, count)
+  }
+
+  laws.chance_via_is_average(network, destination, number, next, budget)
+  laws.edge_is_no_better_than_its_end(network, destination, number, budget)
+  average_is_close(
+    outcomes,
+    ticks => best_chance(network, destination, next, budget - ticks),
+    onward,
+    less,
+  )
+}
+
+pub proof fn route_is_close(network: Network, route: [Int], budget: Int, slack: Int) {
+  require slack >= 0 and slack >= min(route.size, budget)
+  claim is_close(
+    route_chance(network, route, budget),
+    true_route_chance(network, route, budget),
+    slack,
+  )
+  decreases route.size
+
+  if budget < 0 { return }
+  number = route.first() else return
+  edge = network.edges.get(number) else return
+  rest = route[1..]
+  less = max(slack - 1, 0)
+  prove every outcome in edge.outcomes {
+    left = budget - outcome.ticks
+    quoted = route_chance(network, rest, left)
+    quoted >= 0 and is_close(quoted, true_route_chance(network, rest, left), less)
+  } by {
+    route_is_close(network, rest, budget - outcome.ticks, less)
+  }
+
+  average_is_close(
+    edge.outcomes,
+    ticks => route_chance(network, rest, budget - ticks),
+    edge.outcomes.map(outcome => true_route_chance(network, rest, budget - outcome.ticks)),
+    less,
+  )
+}
+
+// An edge loses at most one more unit, and none if its chance is 0.
+proof fn average_is_close(
+  outcomes: [Outcome],
+  quoted: fn(Int) -> Int,
+  exact: [Fraction],
+  slack: Int,
+) {
+  require is_valid_table(outcomes) and exact.size == outcomes.size
+  require every at, outcome in outcomes {
+    quoted(outcome.ticks) >= 0 and is_close(quoted(outcome.ticks), exact[at], slack)
+  }
+
+  spec mean = average(outcomes, quoted)
+
+  claim is_close(mean, true_average(outcomes, exact), slack + min(mean, 1))
+
+  sum_is_close(outcomes, quoted, exact, slack, outcomes.size)
+  quotient_is_close(
+    true_sum(outcomes, exact, outcomes.size),
+    weighted_sum(outcomes, quoted),
+    total_weight(outcomes),
+    slack,
+  )
+}
+
+proof fn sum_is_close(
+  outcomes: [Outcome],
+  quoted: fn(Int) -> Int,
+  exact: [Fraction],
+  slack: Int,
+  count: Int,
+) {
+  require is_well_formed(outcomes) and 0 <= count <= outcomes.size == exact.size
+  require every at, outcome in outcomes { is_close(quoted(outcome.ticks), exact[at], slack) }
+
+  spec sum = weighted_sum(outcomes[..count], quoted)
+  spec total = total_weight(outcomes[..count])
+
+  claim true_sum(outcomes, exact, count).is_between(sum - total, sum + slack * total)
+  claim true_sum(outcomes, exact, count).numerator >= 0
+
+  decreases count
+
+  if count == 0 { return }
+  last = outcomes[count - 1]
+  rest = outcomes[..count - 1]
+  sum_is_close(outcomes, quoted, exact, slack, count - 1)
+  low = quoted(last.ticks) - 1
+  high = quoted(last.ticks) + slack
+  fraction.times_is_between(exact[count - 1], low, high, last.weight)
+  fraction.plus_is_between(
+    true_sum(outcomes, exact, count - 1),
+    weighted_sum(rest, quoted) - total_weight(rest),
+    weighted_sum(rest, quoted) + slack * total_weight(rest),
+    exact[count - 1].times(last.weight),
+    last.weight * low,
+    last.weight * high,
+  )
+}
+
+proof fn quotient_is_close(exact: Fraction, sum: Int, total: Int, slack: Int) {
+  require sum >= 0 and total > 0
+  require exact.numerator >= 0 and exact.is_between(sum - total, sum + slack * total)
+
+  spec quoted = rounded(sum, total)
+
+  claim is_close(quoted, exact.divided_by(total), slack + min(quoted, 1))
+
+  low = quoted - 1
+  high = quoted + slack + min(quoted, 1)
+  fraction.is_between_wider(
+    exact,
+    max(sum - total, 0),
+    sum + slack * total,
+    low * total,
+    high * total,
+  )
+  fraction.quotient_is_between(exact, total, low, high)
+}

@@ -1,0 +1,118 @@
+// The true chances, with no rounding, as definitions that are only used in claims. Like those in
+// model.stet they're counted in units of 10^-18, but here a unit can be divided without end.
+
+import ./fraction { Fraction, exactly, larger }
+import ./model { advised, certain }
+import ./network { Network, Outcome, is_valid_table, total_weight }
+
+// The quoted chance is at most one unit above the true one, and at most `slack` units below it.
+pub spec fn is_close(quoted: Int, truth: Fraction, slack: Int) -> Bool {
+  truth.numerator >= 0 and truth.is_between(quoted - 1, quoted + slack)
+}
+
+// The average of the values, each of which has the weight of the outcome in its position.
+pub spec fn true_average(outcomes: [Outcome], values: [Fraction]) -> Fraction {
+  require is_valid_table(outcomes) and values.size == outcomes.size
+
+  true_sum(outcomes, values, outcomes.size).divided_by(total_weight(outcomes))
+}
+
+// Adds up the first `count` values, times their weights.
+pub spec fn true_sum(outcomes: [Outcome], values: [Fraction], count: Int) -> Fraction {
+  require 0 <= count <= outcomes.size == values.size
+  decreases count
+
+  if count == 0 { return exactly(0) }
+  true_sum(outcomes, values, count - 1).plus(values[count - 1].times(outcomes[count - 1].weight))
+}
+
+// The chance for a traveler who takes all of these edges in turn.
+pub spec fn true_route_chance(network: Network, route: [Int], budget: Int) -> Fraction {
+  decreases route.size
+
+  if budget < 0 { return exactly(0) }
+  number = route.first() else return exactly(certain)
+  edge = network.edges.get(number) else return exactly(0)
+  rest = route[1..]
+  onward = edge.outcomes.map(outcome => true_route_chance(network, rest, budget - outcome.ticks))
+  true_average(edge.outcomes, onward)
+}
+
+pub spec type Traveler =
+  | obedient  // Follows the advice all the way.
+  | perfect   // Always takes the edge that's truly best.
+
+pub spec fn true_chance(
+  traveler: Traveler,
+  network: Network,
+  destination: Int,
+  node: Int,
+  budget: Int,
+) -> Fraction {
+  decreases (max(budget + 1, 0), 2, 0)
+
+  if budget < 0 { return exactly(0) }
+  if node == destination { return exactly(certain) }
+  if traveler == :perfect {
+    return true_best_of_first(network, destination, node, budget, network.edges.size)
+  }
+
+  :follow(number) = advised(network, destination, node, budget) else return exactly(0)
+  edge = network.edges.get(number) else return exactly(0)
+  if edge.from != node { return exactly(0) }
+  true_chance_via(traveler, network, destination, number, budget)
+}
+
+// The perfect traveler's chance, if the next edge has to be one of the network's first `count`.
+pub spec fn true_best_of_first(
+  network: Network,
+  destination: Int,
+  node: Int,
+  budget: Int,
+  count: Int,
+) -> Fraction {
+  require budget >= 0 and 0 <= count <= network.edges.size
+  decreases (budget + 1, 1, count)
+
+  if count == 0 { return exactly(0) }
+  others = true_best_of_first(network, destination, node, budget, count - 1)
+  if network.edges[count - 1].from != node { return others }
+  larger(others, true_chance_via(:perfect, network, destination, count - 1, budget))
+}
+
+// The chance for a traveler who takes this edge, and goes on in their own way.
+pub spec fn true_chance_via(
+  traveler: Traveler,
+  network: Network,
+  destination: Int,
+  number: Int,
+  budget: Int,
+) -> Fraction {
+  require budget >= 0 and 0 <= number < network.edges.size
+  decreases (budget + 1, 0, network.edges[number].outcomes.size + 1)
+
+  outcomes = network.edges[number].outcomes
+  sum = true_sum_of_first(traveler, network, destination, number, budget, outcomes.size)
+  sum.divided_by(total_weight(outcomes))
+}
+
+// Adds up the chance after each of the edge's first `count` outcomes, times its weight.
+pub spec fn true_sum_of_first(
+  traveler: Traveler,
+  network: Network,
+  destination: Int,
+  number: Int,
+  budget: Int,
+  count: Int,
+) -> Fraction {
+  require budget >= 0 and 0 <= number < network.edges.size
+  require 0 <= count <= network.edges[number].outcomes.size
+  decreases (budget + 1, 0, count)
+
+  if count == 0 { return exactly(0) }
+  edge = network.edges[number]
+  outcome = edge.outcomes[count - 1]
+  earlier = true_sum_of_first(traveler, network, destination, number, budget, count - 1)
+  onward = true_chance(traveler, network, destination, edge.to, budget - outcome.ticks)
+  earlier.plus(onward.times(outcome.weight))
+}
