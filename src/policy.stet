@@ -5,7 +5,9 @@ import ./model { advised, best_chance, is_best_advice, is_route }
 import ./network { Network }
 import ./problem { Problem }
 import ./route { check_route, is_curve_of_route, route_curve }
-import ./schedule { Advice, Schedule, TimeRange, covers_exactly_once, in_order_covers_once }
+import ./schedule {
+  Advice, Schedule, TimeRange, covers_exactly_once, covers_in_order, in_order_covers_once,
+}
 import ./solver { is_best_curve, is_solved, solve }
 
 // The best way to reach one destination, from every node and with any budget up to `max_budget`.
@@ -40,6 +42,7 @@ pub fn Policy.new(take network: Network, destination: Int, max_budget: Int) -> P
 pub fn Policy.ranges(self, node: Int) -> [TimeRange] fails Problem {
   claim succeeds == @network.has_node(node)
   claim if succeeds { covers_exactly_once(result, @max_budget) }
+  claim if succeeds { covers_in_order(result, @max_budget) }
   claim if succeeds {
     every range in result {
       every budget: Int {

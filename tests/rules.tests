@@ -95,6 +95,10 @@ test "a tie keeps the advice, or else goes to the lowest edge" (
 test "the ranges cover every budget once" (sketches: List<Sketch>, goal: Node, node: Node) {
   policy = solve(exact.edges_of(sketches), goal)
   ranges = policy.ranges(node)
+  for i in 1..ranges.size {
+    expect ranges[i].first == ranges[i - 1].last + 1 and ranges[i].advice != ranges[i - 1].advice
+  }
+
   for budget in -1..=max_budget + 1 {
     covering = ranges.filter(range => range.first <= budget <= range.last)
     expect covering.size == Int(0 <= budget <= max_budget)
