@@ -1,4 +1,6 @@
 fn curve_of(chances: [Chance]) -> Curve {
+  require chances.is_sorted()
+
   var curve = Curve.empty()
   for chance in chances { curve.push(chance) }
   curve
