@@ -6,6 +6,8 @@
   percentages which don't add up to 100 aren't noticed.
 - **How far does "every budget" go?** From 0 to a `max_budget` that the caller chooses, since time
   and memory grow with it. A question about a larger budget fails, and is never guessed at.
+- **When are two edges equally good?** When their chances are equal as rounded, to 18 places. So
+  rounding can decide between edges that are truly equal, and long shots below 10^-18 all tie.
 
 ## Rules that must always hold
 1. More time never lowers my chance of arriving.

@@ -85,23 +85,46 @@ On one core, with [bench/grid.stet](bench/grid.stet)'s four outcomes an edge:
 | 62,500 | 249,000 | 4,500 | 54 s | 1.8 GB |
 
 ## What's proved
-These hold for every network, and are about the chances as they're rounded.
-[proved.stet](proved.stet) and [src/policy.stet](src/policy.stet) state them, in terms that
-[src/model.stet](src/model.stet) defines.
-- A node's chance is that of its best edge, given the best choices afterward, and the advice names
-  an edge from that node which gives that chance.
-- More time never lowers the chance of arriving.
-- No fixed route has a better chance than the policy, even in the last digit.
-- A node's ranges cover each budget from 0 to `max_budget` exactly once, and agree with `advice`.
+These hold for every network, whatever its size and weights. [proved.stet](proved.stet) and
+[src/policy.stet](src/policy.stet) state them.
+
+**About the true chances,** which [src/truth.stet](src/truth.stet) defines in exact fractions:
+- A traveler who follows the advice to the end gets the quoted chance, apart from rounding. The
+  quote is at most 10^-18 too high, and at most 10^-18 too low for each tick of the budget.
+- The quote is just as close to the best chance that any choice of edges could give.
+- So is a fixed route's quote to its true chance, and it's at most 10^-18 too low for each edge.
+
+**Exactly, with no allowance for rounding:**
 - A budget is marked hopeless, and its chance is 0, exactly when even the luckiest route would be
   late. Its chance is 1 exactly when there's a way to be on time whatever happens.
-- The budget for a confidence is the least whose chance reaches it.
+- A fixed route's chance is 0 exactly when it's late with the best luck, and 1 exactly when it's on
+  time with the worst.
+- A traveler who is certain to arrive, and follows the advice, stays certain whatever happens. Each
+  edge leads to a node that needs less time to be certain, so they never go around in a circle.
+- A node's ranges cover each budget from 0 to `max_budget` exactly once, in order, and agree with
+  `advice`. Neighbors never have the same advice.
 - A call fails exactly when its input is bad in one of the ways above. Every loop ends, and no sum
   overflows.
 
+**About the chances as they're rounded,** which [src/model.stet](src/model.stet) defines:
+- A node's chance is that of its best edge, given the best choices afterward, and the advice names
+  an edge from that node which gives that chance.
+- If several edges give it, the advice is the one that was advised for a tick less, or if that isn't
+  among them, the one with the lowest number. Rounding can part two edges that are truly equal, or
+  make a tie of two that aren't, such as two long shots below 10^-18.
+- More time never lowers the chance of arriving.
+- No fixed route has a better chance than the policy, even in the last digit.
+- The budget for a confidence is the least whose quoted chance reaches it. The true chance may be
+  on the other side of a confidence that's within rounding of it.
+
 ## What's only tested
-- That the rounded chances stay within 10^-18 for each tick of budget of the true ones, for the
-  policy, for a traveler who follows it, and for a fixed route. Small random networks are compared
-  with a model in exact fractions.
-- How ties are broken, and that a traveler who is certain to arrive isn't sent around in circles.
-- Which `Problem` a bad input gets.
+- Which `Problem` a bad input gets, and its words.
+- That the example above prints what's shown, from a project that adds this package, and what the
+  demo prints.
+- The proofs take their definitions as given. So the answers are also compared with separate
+  models: in exact fractions on small random networks, and to 60 places on random ones with 41
+  nodes, budgets up to 120 and weights of every size.
+
+A `node_count` is a `Size` and a confidence is a `Chance`. Where your program can't prove that a
+value fits, that's checked at run time, and one that doesn't is a panic and not a `Problem`. The
+times and memory above were measured by hand.
