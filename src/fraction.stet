@@ -50,11 +50,6 @@ pub proof fn times_is_between(a: Fraction, low: Int, high: Int, factor: Int) {
   claim a.times(factor).is_between(factor * low, factor * high)
 }
 
-pub proof fn quotient_is_between(a: Fraction, divisor: Int, low: Int, high: Int) {
-  require divisor > 0 and a.is_between(low * divisor, high * divisor)
-  claim a.divided_by(divisor).is_between(low, high)
-}
-
 pub proof fn larger_is_between(
   a: Fraction,
   a_low: Int,
@@ -69,9 +64,4 @@ pub proof fn larger_is_between(
   // Each side is put over the common denominator.
   times_is_between(a, a_low, a_high, b.denominator)
   times_is_between(b, b_low, b_high, a.denominator)
-}
-
-pub proof fn is_between_wider(a: Fraction, low: Int, high: Int, lower: Int, higher: Int) {
-  require a.is_between(low, high) and lower <= low and high <= higher
-  claim a.is_between(lower, higher)
 }

@@ -103,7 +103,6 @@ proof fn chance_via_is_close(
   }
 
   laws.chance_via_is_average(network, destination, number, next, budget)
-  laws.edge_is_no_better_than_its_end(network, destination, number, budget)
   average_is_close(
     outcomes,
     ticks => best_chance(network, destination, next, budget - ticks),
@@ -209,15 +208,4 @@ proof fn quotient_is_close(exact: Fraction, sum: Int, total: Int, slack: Int) {
   spec quoted = rounded(sum, total)
 
   claim is_close(quoted, exact.divided_by(total), slack + min(quoted, 1))
-
-  low = quoted - 1
-  high = quoted + slack + min(quoted, 1)
-  fraction.is_between_wider(
-    exact,
-    max(sum - total, 0),
-    sum + slack * total,
-    low * total,
-    high * total,
-  )
-  fraction.quotient_is_between(exact, total, low, high)
 }

@@ -36,11 +36,6 @@ internal fn solve(
     budget += 1
   }
 
-  prove every edge in network.edges {
-    best_chance(network, destination, edge.from, budget) == certain
-      or best_chance(network, destination, edge.to, budget) == 0
-  }
-
   for node in 0..curves.size {
     invariant is_partly_solved(network, destination, curves, schedules, node, max_budget, budget)
 
@@ -55,6 +50,8 @@ internal fn solve(
     } by {
       laws.settled_stays(network, destination, budget, node, later)
       laws.advice_stays(network, destination, node, budget, later, advice)
+
+      // While the chance stays the same, the rule for ties keeps the same edge.
       ties.advised_stays(network, destination, node, budget, later)
     }
 
@@ -136,8 +133,6 @@ fn choose(
   exits = network.exits[node]
   for at, number in exits {
     invariant is_on_offer(network, destination, node, budget, best)
-    invariant previous is not :follow(kept)
-      or chance_via(network, destination, kept, budget) <= best.chance.units
     invariant every i in 0..at {
       chance_via(network, destination, exits[i], budget) <= best.chance.units
     }

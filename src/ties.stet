@@ -72,7 +72,6 @@ proof fn lowest_best_edge_is_lowest(
 
   decreases count
 
-  laws.best_of_first_is_largest(network, destination, node, budget, network.edges.size)
   if count > 0 {
     lowest_best_edge_is_lowest(network, destination, node, budget, count - 1)
   }
