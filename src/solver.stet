@@ -3,7 +3,7 @@
 import ./averages { average }
 import ./curve { Chance, Curve }
 import ./laws
-import ./model { advised, best_chance, certain, chance_via, is_best_advice }
+import ./model { advised, best_chance, chance_via, is_best_advice }
 import ./network { Network }
 import ./schedule { Advice, Schedule }
 import ./step { chance_by_edge }
