@@ -31,6 +31,19 @@ test "percentages add up to a confidence exactly" {
   expect policy.budget_for(0, 0.9) == 2
 }
 
+test "a confidence that's met exactly, by way of thirds, needs no more time" {
+  // Both edges are quick on 3/4 * 2/3 of all trips, which is half.
+  network = Network(3, [edge(0, 1, [(10, 3), (60, 1)]), edge(1, 2, [(10, 2), (60, 1)])])
+  policy = Policy(network, 2, each(200, 60))
+  expect policy.budget_for(0, 0.5) == 20
+  expect policy.compare(0, [0, 1]).route.budget_for(0.5) == 20
+}
+
+test "three dice come to 10 or less half of the time" {
+  dice = chain(3, List.filled_by(6, face => (face + 1, 1)))
+  expect Policy(dice, 3, 18).budget_for(0, 0.5) == 10
+}
+
 test "a long shot isn't rounded to 0, nor a tiny risk to certainty" {
   policy = Policy(chain(100, [(1, 1), (2, 999_998), (3, 1)]), 100, 300)
   expect policy.chance(0, 99) == 0 and policy.chance(0, 100) > 0
