@@ -107,6 +107,48 @@ pub fn the_budget_is_the_least_that_is_enough(
   0 <= needed <= policy.max_budget and is_enough == (budget >= needed)
 }
 
+pub fn is_said_to_be_enough(policy: Policy, node: Int, confidence: Chance, budget: Int) -> Bool {
+  require 0 <= budget <= policy.max_budget
+
+  spec followed = true_chance(:obedient, policy.network, policy.destination, node, budget)
+  spec best = true_chance(:perfect, policy.network, policy.destination, node, budget)
+
+  claim succeeds == policy.network.has_node(node)
+
+  // Nobody is told to allow more time than they truly need. This has no allowance for rounding.
+  claim if succeeds and not result { best.is_below(confidence.units) }
+
+  // The time that they're told to allow falls short of the confidence by at most a unit a tick.
+  claim if succeeds and result { not followed.is_below(confidence.units - budget) }
+
+  proof rounding.chance_is_close(
+    :obedient, policy.network, policy.destination, node, budget, budget,
+  )
+  proof rounding.chance_is_close(:perfect, policy.network, policy.destination, node, budget, budget)
+  policy.budget_for(node, confidence) is some(needed) and needed <= budget
+}
+
+pub fn is_said_to_be_enough_for_a_route(
+  policy: Policy,
+  start: Int,
+  route: [Int],
+  confidence: Chance,
+  budget: Int,
+) -> Bool {
+  require 0 <= budget <= policy.max_budget
+
+  spec network = policy.network
+  spec chance = true_route_chance(network, route, budget)
+
+  claim succeeds
+    == (network.has_node(start) and is_route(network, start, route, policy.destination))
+  claim if succeeds and not result { chance.is_below(confidence.units) }
+  claim if succeeds and result { not chance.is_below(confidence.units - route.size) }
+
+  proof rounding.route_is_close(network, route, budget, route.size)
+  policy.compare(start, route).route.budget_for(confidence) is some(needed) and needed <= budget
+}
+
 // Whichever outcome the advised edge has, the traveler is still certain, and is at a node that
 // needs less time to be certain. So no node is ever visited twice.
 pub fn a_certain_traveler_gets_closer(policy: Policy, node: Int, budget: Int, luck: Int) -> Bool {

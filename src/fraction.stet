@@ -29,6 +29,8 @@ pub spec fn Fraction.is_between(self, low: Int, high: Int) -> Bool {
   low * @denominator <= @numerator <= high * @denominator
 }
 
+pub spec fn Fraction.is_below(self, limit: Int) -> Bool { @numerator < limit * @denominator }
+
 pub proof fn plus_is_between(
   a: Fraction,
   a_low: Int,

@@ -86,3 +86,12 @@ pub fn least_times(edges: [Edge], destination: Int, ticks_of: fn(Edge) -> Int) -
 pub fn is_close(chance: Chance, exact: i128, budget: Int) -> Bool {
   (whole * chance.units - exact * 1_000_000_000_000_000_000).abs() <= whole * budget
 }
+
+// Returns the highest confidence that this chance meets.
+pub fn confidence_met_by(exact: i128) -> Chance {
+  Chance.units(Int(exact * 1_000_000_000_000_000_000 / whole))
+}
+
+pub fn meets(exact: i128, confidence: Chance) -> Bool {
+  exact * 1_000_000_000_000_000_000 >= whole * confidence.units
+}

@@ -67,10 +67,16 @@ test "no route beats the policy" (sketches: List<Sketch>, start: Node, turns: [u
     both = policy.compare(start, route)
     luckiest = route.sum(taken => exact.fewest_ticks(edges[taken]))
     unluckiest = route.sum(taken => exact.most_ticks(edges[taken]))
+    chances = List.filled_by(max_budget + 1, budget => exact_chance(edges, route, budget))
+    for confidence in chances.map(exact.confidence_met_by) {
+      needed = chances.find_where(chance => exact.meets(chance, confidence))
+      expect both.route.budget_for(confidence) == needed
+    }
+
     for budget in 0..=max_budget {
       expect (both.route.chance(budget) > 0) == (luckiest <= budget)
       expect (both.route.chance(budget) == 1) == (unluckiest <= budget)
-      expect exact.is_close(both.route.chance(budget), exact_chance(edges, route, budget), budget)
+      expect exact.is_close(both.route.chance(budget), chances[budget], budget)
       expect both.policy.chance(budget) == policy.chance(start, budget)
       expect both.route.chance(budget) <= both.policy.chance(budget)
     }

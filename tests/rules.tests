@@ -118,3 +118,19 @@ test "a confidence gets the least budget that's enough" (
     expect policy.budget_for(node, confidence) == chances.find_where(chance => chance >= confidence)
   }
 }
+
+test "a confidence that's only just met gets the budget that it truly needs" (
+  sketches: List<Sketch>,
+  goal: Node,
+) {
+  edges = exact.edges_of(sketches)
+  policy = solve(edges, goal)
+  best = exact.best_chances(edges, goal)
+  for node in 0..node_count {
+    chances = best.map(row => row[node])
+    for confidence in chances.map(exact.confidence_met_by) {
+      needed = chances.find_where(chance => exact.meets(chance, confidence))
+      expect policy.budget_for(node, confidence) == needed
+    }
+  }
+}
