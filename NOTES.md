@@ -6,6 +6,9 @@
   percentages which don't add up to 100 aren't noticed.
 - **How far does "every budget" go?** From 0 to a `max_budget` that the caller chooses, since time
   and memory grow with it. A question about a larger budget fails, and is never guessed at.
+- **Which way should rounding err?** Up, so that no budget is larger than it needs to be. The cost
+  is that a budget may miss its confidence by up to 10^-18 a tick, unless that confidence is 1.
+  Being exact both ways would take fractions that grow with every edge.
 - **When are two edges equally good?** When their chances are equal as rounded, to 18 places. So
   rounding can decide between edges that are truly equal, and long shots below 10^-18 all tie.
 
@@ -15,7 +18,8 @@
 3. A node's time ranges cover every budget exactly once.
 4. I'm told that it's hopeless exactly when even the luckiest route would be late.
 5. If I follow the advice, I get the chance that I was quoted, and no other edge would give me more.
-6. The budget that I'm given for a confidence is enough, and one tick less isn't.
+6. The budget that I'm given for a confidence is enough, apart from rounding, and one tick less
+   truly isn't.
 7. I'm told that I'm certain to arrive only if no bad luck can make me late.
 
 ## Other rules

@@ -68,9 +68,9 @@ A call fails, with a `Problem` that says why, if it's given a node that doesn't 
 So does a table with a duration below 1, a negative weight, or a total that's 0 or overflows an Int.
 
 A `Chance` is a decimal from 0 to 1 with 18 places, so 70% and 20% make exactly 0.9. Write one as
-`0.95`, and convert it with `F64(chance)`. Longer fractions are rounded down at each edge, though
-never to 0. That costs at most 10^-18 an edge, so a confidence that's met with nothing to spare, by
-way of thirds for example, may be given a larger budget than it needs.
+`0.95`, and convert it with `F64(chance)`. Longer fractions are rounded up at each edge, though
+never to 1. That adds at most 10^-18 an edge, and means that a confidence that's met with nothing to
+spare, by way of thirds for example, is never given a larger budget than it needs.
 
 ## Time and memory
 Solving takes time in proportion to the budgets times the outcomes in the network, and 8 bytes or
@@ -90,9 +90,12 @@ These hold for every network, whatever its size and weights. [proved.stet](prove
 
 **About the true chances,** which [src/truth.stet](src/truth.stet) defines in exact fractions:
 - A traveler who follows the advice to the end gets the quoted chance, apart from rounding. The
-  quote is at most 10^-18 too high, and at most 10^-18 too low for each tick of the budget.
+  quote is less than 10^-18 too low, and at most 10^-18 too high for each tick of the budget.
 - The quote is just as close to the best chance that any choice of edges could give.
-- So is a fixed route's quote to its true chance, and it's at most 10^-18 too low for each edge.
+- So is a fixed route's quote to its true chance, and it's at most 10^-18 too high for each edge.
+- The budget for a confidence is never more than is truly needed, and is none only if `max_budget`
+  truly isn't enough. Its true chance falls short of the confidence by no more than a quote can be
+  too high. That goes for the policy and for a fixed route.
 
 **Exactly, with no allowance for rounding:**
 - A budget is marked hopeless, and its chance is 0, exactly when even the luckiest route would be
@@ -114,8 +117,7 @@ These hold for every network, whatever its size and weights. [proved.stet](prove
   make a tie of two that aren't, such as two long shots below 10^-18.
 - More time never lowers the chance of arriving.
 - No fixed route has a better chance than the policy, even in the last digit.
-- The budget for a confidence is the least whose quoted chance reaches it. The true chance may be
-  on the other side of a confidence that's within rounding of it.
+- The budget for a confidence is the least whose quoted chance reaches it.
 
 ## What's only tested
 - Which `Problem` a bad input gets, and its words.

@@ -58,7 +58,7 @@ pub fn quoted_chance(policy: Policy, node: Int, budget: Int) -> Chance {
     (result == 1) == is_safe(policy.network, policy.destination, node, budget)
   }
 
-  // Rounding costs at most a unit for each tick, whether that's measured against what following the
+  // Rounding adds at most a unit for each tick, whether that's measured against what following the
   // advice truly gives, or against the best that any choices could.
   spec slack = max(budget, 0)
   spec followed = true_chance(:obedient, policy.network, policy.destination, node, budget)
@@ -81,7 +81,7 @@ pub fn quoted_route_chance(policy: Policy, start: Int, route: [Int], budget: Int
   claim if succeeds { (result > 0) == route_can_arrive(network, route, budget) }
   claim if succeeds { (result == 1) == route_is_safe(network, route, budget) }
 
-  // Rounding costs at most a unit for each edge, and for each tick.
+  // Rounding adds at most a unit for each edge, and for each tick.
   spec slack = min(route.size, max(budget, 0))
   claim if succeeds {
     is_close(result.units, true_route_chance(network, route, budget), slack)

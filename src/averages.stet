@@ -1,6 +1,6 @@
 // Lemmas about the rounded average over an edge's outcomes, of a value that depends on the ticks.
 
-import ./model { rounded }
+import ./model { certain, rounded }
 import ./network { Outcome, is_valid_table, is_well_formed, total_weight }
 
 pub spec fn average(outcomes: [Outcome], value: fn(Int) -> Int) -> Int {
@@ -30,7 +30,7 @@ proof fn sum_grows(outcomes: [Outcome], low: fn(Int) -> Int, high: fn(Int) -> In
   product_grows(last.weight, low(last.ticks), high(last.ticks))
 }
 
-// An average reaches 0 or its upper limit only if every possible outcome does.
+// An average stays within its values' limit, and is 0 or certain only if every possible outcome is.
 pub proof fn average_within(outcomes: [Outcome], value: fn(Int) -> Int, limit: Int) {
   require is_valid_table(outcomes)
   require every outcome in outcomes { 0 <= value(outcome.ticks) <= limit }
@@ -39,7 +39,7 @@ pub proof fn average_within(outcomes: [Outcome], value: fn(Int) -> Int, limit: I
 
   claim 0 <= mean <= limit
   claim (mean > 0) == any outcome in outcomes { outcome.weight > 0 and value(outcome.ticks) > 0 }
-  claim if limit > 1 {
+  claim if limit == certain {
     (mean == limit)
       == every outcome in outcomes { outcome.weight == 0 or value(outcome.ticks) == limit }
   }

@@ -41,6 +41,7 @@ pub proof fn plus_is_between(
 ) {
   require a.is_between(a_low, a_high) and b.is_between(b_low, b_high)
   claim a.plus(b).is_between(a_low + b_low, a_high + b_high)
+  claim if a.is_below(a_high) or b.is_below(b_high) { a.plus(b).is_below(a_high + b_high) }
 
   // Each side is put over the common denominator.
   times_is_between(a, a_low, a_high, b.denominator)
@@ -50,6 +51,7 @@ pub proof fn plus_is_between(
 pub proof fn times_is_between(a: Fraction, low: Int, high: Int, factor: Int) {
   require a.is_between(low, high) and factor >= 0
   claim a.times(factor).is_between(factor * low, factor * high)
+  claim if a.is_below(high) and factor > 0 { a.times(factor).is_below(factor * high) }
 }
 
 pub proof fn larger_is_between(

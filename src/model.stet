@@ -60,9 +60,11 @@ pub spec fn sum_of_first(
     + outcome.weight * best_chance(network, destination, edge.to, budget - outcome.ticks)
 }
 
-// The quotient, rounded down unless that would lose all of it.
+// The quotient, rounded up unless that would make it certain.
 pub spec fn rounded(weighted: Int, total: Int) -> Int {
-  if weighted <= 0 or total <= 0 { 0 } else if weighted < total { 1 } else { weighted / total }
+  if weighted <= 0 or total <= 0 { return 0 }
+  down = weighted / total
+  if down * total == weighted or down + 1 == certain { down } else { down + 1 }
 }
 
 // The chance for a traveler who takes all of these edges in turn.

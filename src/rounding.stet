@@ -3,7 +3,7 @@
 import ./averages { average, weighted_sum }
 import ./fraction { Fraction }
 import ./laws
-import ./model { advised, best_chance, best_of_first, chance_via, rounded, route_chance }
+import ./model { advised, best_chance, best_of_first, certain, chance_via, rounded, route_chance }
 import ./network { Network, Outcome, is_valid_table, is_well_formed, total_weight }
 import ./ties
 import ./truth {
@@ -58,11 +58,11 @@ proof fn best_of_first_is_close(
   via = chance_via(network, destination, count - 1, budget)
   fraction.larger_is_between(
     true_best_of_first(network, destination, node, budget, count - 1),
-    others - 1,
-    others + slack,
+    others - slack,
+    others + 1,
     true_chance_via(:perfect, network, destination, count - 1, budget),
-    via - 1,
-    via + slack,
+    via - slack,
+    via + 1,
   )
 }
 
@@ -141,7 +141,7 @@ pub proof fn route_is_close(network: Network, route: [Int], budget: Int, slack: 
   )
 }
 
-// An edge loses at most one more unit, and none if its chance is 0.
+// An edge gains at most one more unit, and none if its chance is 0.
 proof fn average_is_close(
   outcomes: [Outcome],
   quoted: fn(Int) -> Int,
@@ -158,6 +158,7 @@ proof fn average_is_close(
   claim is_close(mean, true_average(outcomes, exact), slack + min(mean, 1))
 
   sum_is_close(outcomes, quoted, exact, slack, outcomes.size)
+  sum_keeps_risks(outcomes, quoted, exact, slack, outcomes.size)
   quotient_is_close(
     true_sum(outcomes, exact, outcomes.size),
     weighted_sum(outcomes, quoted),
@@ -179,8 +180,8 @@ proof fn sum_is_close(
   spec sum = weighted_sum(outcomes[..count], quoted)
   spec total = total_weight(outcomes[..count])
 
-  claim true_sum(outcomes, exact, count).is_between(sum - total, sum + slack * total)
-  claim true_sum(outcomes, exact, count).numerator >= 0
+  claim true_sum(outcomes, exact, count).is_between(sum - slack * total, sum + total)
+  claim if total > 0 { true_sum(outcomes, exact, count).is_below(sum + total) }
 
   decreases count
 
@@ -188,22 +189,57 @@ proof fn sum_is_close(
   last = outcomes[count - 1]
   rest = outcomes[..count - 1]
   sum_is_close(outcomes, quoted, exact, slack, count - 1)
-  low = quoted(last.ticks) - 1
-  high = quoted(last.ticks) + slack
+  low = quoted(last.ticks) - slack
+  high = quoted(last.ticks) + 1
   fraction.times_is_between(exact[count - 1], low, high, last.weight)
   fraction.plus_is_between(
     true_sum(outcomes, exact, count - 1),
-    weighted_sum(rest, quoted) - total_weight(rest),
-    weighted_sum(rest, quoted) + slack * total_weight(rest),
+    weighted_sum(rest, quoted) - slack * total_weight(rest),
+    weighted_sum(rest, quoted) + total_weight(rest),
     exact[count - 1].times(last.weight),
     last.weight * low,
     last.weight * high,
   )
 }
 
+// If the quoted sum falls short of certainty, so does the true one.
+proof fn sum_keeps_risks(
+  outcomes: [Outcome],
+  quoted: fn(Int) -> Int,
+  exact: [Fraction],
+  slack: Int,
+  count: Int,
+) {
+  require is_well_formed(outcomes) and 0 <= count <= outcomes.size == exact.size
+  require every at, outcome in outcomes { is_close(quoted(outcome.ticks), exact[at], slack) }
+
+  spec sum = true_sum(outcomes, exact, count)
+  spec limit = certain * total_weight(outcomes[..count])
+
+  claim sum.is_between(0, limit)
+  claim if weighted_sum(outcomes[..count], quoted) < limit { sum.is_below(limit) }
+
+  decreases count
+
+  if count == 0 { return }
+  weight = outcomes[count - 1].weight
+  sum_keeps_risks(outcomes, quoted, exact, slack, count - 1)
+  fraction.times_is_between(exact[count - 1], 0, certain, weight)
+  fraction.plus_is_between(
+    true_sum(outcomes, exact, count - 1),
+    0,
+    certain * total_weight(outcomes[..count - 1]),
+    exact[count - 1].times(weight),
+    0,
+    weight * certain,
+  )
+}
+
 proof fn quotient_is_close(exact: Fraction, sum: Int, total: Int, slack: Int) {
   require sum >= 0 and total > 0
-  require exact.numerator >= 0 and exact.is_between(sum - total, sum + slack * total)
+  require exact.is_between(0, certain * total)
+  require if sum < certain * total { exact.is_below(certain * total) }
+  require exact.is_below(sum + total) and not exact.is_below(sum - slack * total)
 
   spec quoted = rounded(sum, total)
 

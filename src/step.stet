@@ -5,6 +5,8 @@ import ./curve { Chance, Curve }
 import ./model { certain }
 import ./network { Outcome, is_valid_table, total_weight }
 
+const sure: Chance = 1
+
 // Returns the chance of arriving within `budget` after first taking an edge with these outcomes.
 // `onward` has the chances from the edge's far end. Every outcome takes at least a tick, so it only
 // has to cover the smaller budgets.
@@ -22,7 +24,10 @@ internal fn chance_by_edge(outcomes: [Outcome], onward: Curve, budget: Int) -> C
     total += outcome.weight
   }
 
-  // This is the package's only rounding. It rounds down, so that a risk never turns into certainty,
-  // but stops short of 0, so that a long shot never turns hopeless.
-  if weighted == 0 { 0 } else { Chance.units(max(Int(weighted / total), 1)) }
+  if weighted == 0 { return 0 }
+  if weighted == i128(total) * sure.units { return sure }
+
+  // This is the package's only rounding. It rounds up, so that a confidence that's truly met is
+  // never missed, but stops short of 1, so that a risk never turns into certainty.
+  Chance.units(min(Int((weighted + total - 1) / total), sure.units - 1))
 }

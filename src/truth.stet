@@ -5,9 +5,9 @@ import ./fraction { Fraction, exactly, larger }
 import ./model { advised, certain }
 import ./network { Network, Outcome, is_valid_table, total_weight }
 
-// The quoted chance is at most one unit above the true one, and at most `slack` units below it.
+// The quoted chance is less than one unit below the true one, and at most `slack` units above it.
 pub spec fn is_close(quoted: Int, truth: Fraction, slack: Int) -> Bool {
-  truth.numerator >= 0 and truth.is_between(quoted - 1, quoted + slack)
+  truth.is_between(0, certain) and truth.is_below(quoted + 1) and not truth.is_below(quoted - slack)
 }
 
 // The average of the values, each of which has the weight of the outcome in its position.

@@ -64,7 +64,7 @@ test "an outcome with no weight is neither a hope nor a risk" {
 test "the largest durations and weights don't overflow" {
   largest = Int.max_value()
   policy = Policy(chain(2, [(1, largest - 1), (largest, 1)]), 2, 3)
-  expect policy.chance(0, 2) == 0.999999999999999998
+  expect policy.chance(0, 2) == 0.999999999999999999
 }
 
 test "a question outside the policy is refused" {

@@ -68,10 +68,10 @@ fn chances(edges: [Edge], may_take: fn(Int, Int) -> Bool) -> List<List<Integer>>
   found
 }
 
-// The quote is at most one unit too high, and at most `slack` units too low.
+// The quote is less than one unit too low, and at most `slack` units too high.
 fn is_close(quoted: Chance, truth: Integer, slack: Int) -> Bool {
-  truth.compare(unit.mul_int(quoted.units - 1)) >= 0
-    and truth.compare(unit.mul_int(quoted.units + slack)) <= 0
+  truth.compare(unit.mul_int(quoted.units - slack)) >= 0
+    and truth.compare(unit.mul_int(quoted.units + 1)) < 0
 }
 
 test "on a long trip, the quote is what the advice gives, and the best there is" (seed: Int) {

@@ -47,16 +47,16 @@ test "a tie between new edges goes to the lower number" {
 }
 
 test "edges tie by their chances as rounded" {
-  // Both ways are on time once in four trips, but the first gets there by way of a third.
+  // Both ways are on time once in four trips, but the second gets there by way of a third.
   network = Network(3, [
+    edge(0, 2, [(2, 1), (9, 3)]),
     edge(0, 1, [(1, 3), (9, 1)]),
     edge(1, 2, [(1, 1), (9, 2)]),
-    edge(0, 2, [(2, 1), (9, 3)]),
   ])
 
   policy = Policy(network, 2, 2)
-  expect policy.compare(0, [0, 1]).route.chance(2) == 0.249999999999999999
-  expect policy.advice(0, 2) == :follow(2) and policy.chance(0, 2) == 0.25
+  expect policy.compare(0, [0]).route.chance(2) == 0.25
+  expect policy.advice(0, 2) == :follow(1) and policy.chance(0, 2) == 0.250000000000000001
 }
 
 test "time to spare isn't spent going in circles" {
