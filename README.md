@@ -106,8 +106,8 @@ These hold for every network, whatever its size and weights. [proved.stet](prove
   edge leads to a node that needs less time to be certain, so they never go around in a circle.
 - A node's ranges cover each budget from 0 to `max_budget` exactly once, in order, and agree with
   `advice`. Neighbors never have the same advice.
-- A call fails exactly when its input is bad in one of the ways above. Every loop ends, and no sum
-  overflows.
+- A call fails exactly when its input is bad in one of the ways above. Every loop ends, no sum
+  overflows, and nothing in the package panics, though it can run out of memory.
 
 **About the chances as they're rounded,** which [src/model.stet](src/model.stet) defines:
 - A node's chance is that of its best edge, given the best choices afterward, and the advice names
