@@ -59,6 +59,16 @@ test "edges tie by their chances as rounded" {
   expect policy.advice(0, 2) == :follow(1) and policy.chance(0, 2) == 0.250000000000000001
 }
 
+test "long shots below the last place tie, however different they are" {
+  // The first way is on time about once in 10^36 trips, and the second once in 10^20.
+  worse = [(1, 1), (9, 1_000_000_000_000_000_000)]
+  better = [(1, 1), (9, 10_000_000_000)]
+  network =
+    Network(4, [edge(0, 1, worse), edge(1, 3, worse), edge(0, 2, better), edge(2, 3, better)])
+  policy = Policy(network, 3, 2)
+  expect policy.advice(0, 2) == :follow(0) and policy.chance(0, 2) == 0.000000000000000001
+}
+
 test "time to spare isn't spent going in circles" {
   network = Network(3, [
     edge(0, 0, [(1, 1)]),
