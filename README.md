@@ -68,14 +68,22 @@ A call fails, with a `Problem` that says why, if it's given a node that doesn't 
 So does a table with a duration below 1, a negative weight, or a total that's 0 or overflows an Int.
 
 A `Chance` is a decimal from 0 to 1 with 18 places, so 70% and 20% make exactly 0.9. Write one as
-`0.95`, and convert it with `F64(chance)`. Longer fractions are rounded up at each edge, though
-never to 1. That adds at most 10^-18 an edge, and means that a confidence that's met with nothing to
-spare, by way of thirds for example, is never given a larger budget than it needs.
+`0.95`. Convert it with `F64(chance)` before you scale it or add several up, since such a decimal
+overflows above 9.22, and `chance * 100` can panic.
+
+Longer fractions are rounded up at each edge, though never to 1. That adds at most 10^-18 an edge,
+and means that a confidence that's met with nothing to spare, by way of thirds for example, is never
+given a larger budget than it needs.
 
 ## Time and memory
-Solving takes time in proportion to the budgets times the outcomes in the network, and 8 bytes or
-so for each node and budget whose chance is between 0 and 1. It stops at `max_budget`, or sooner if
-every node that can reach the destination is certain to. So choose ticks no finer than you need.
+Solving takes time in proportion to the budgets times the network's nodes and outcomes, and 8 bytes
+or so for each node and budget whose chance is between 0 and 1. It stops at `max_budget`, or sooner
+if every node that can reach the destination is certain to. `compare` works through the budgets again
+for each edge of its route, until `max_budget` or until that route is certain.
+
+So choose ticks no finer than you need, and a `max_budget` no larger. With a huge one, a single rare
+duration of 10^8 ticks, such as a closed road, takes 800 MB.
+
 On one core, with [bench/grid.stet](bench/grid.stet)'s four outcomes an edge:
 
 | Nodes | Edges | `max_budget` | Time | Memory |
@@ -121,6 +129,7 @@ These hold for every network, whatever its size and weights. [proved.stet](prove
 
 ## What's only tested
 - Which `Problem` a bad input gets, and its words.
+- That the work stops early once more time would change nothing. That it's safe to stop is proved.
 - That the example above prints what's shown, from a project that adds this package, and what the
   demo prints.
 - The proofs take their definitions as given. So the answers are also compared with separate

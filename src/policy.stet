@@ -21,7 +21,7 @@ pub type Policy {
   claim @max_budget >= 0 and is_solved(@network, @destination, @curves, @schedules, @max_budget)
 
 // Solves the network for every budget from 0 to `max_budget`. The work stops early once every node
-// that can reach the destination is certain to, so a generous limit costs nothing more than that.
+// that can reach the destination is certain to, which one very long outcome can put far off.
 pub fn Policy.new(take network: Network, destination: Int, max_budget: Int) -> Policy
     fails Problem {
   claim succeeds == ((old network).has_node(destination) and max_budget >= 0)
