@@ -90,7 +90,6 @@ proof fn chance_via_is_close(
     chance = best_chance(network, destination, next, left)
     chance >= 0 and is_close(chance, true_chance(traveler, network, destination, next, left), less)
   } by {
-    laws.chance_is_in_range(network, destination, next, budget - outcome.ticks)
     chance_is_close(traveler, network, destination, next, budget - outcome.ticks, less)
   }
 
@@ -191,7 +190,6 @@ proof fn sum_is_close(
   sum_is_close(outcomes, quoted, exact, slack, count - 1)
   low = quoted(last.ticks) - slack
   high = quoted(last.ticks) + 1
-  fraction.times_is_between(exact[count - 1], low, high, last.weight)
   fraction.plus_is_between(
     true_sum(outcomes, exact, count - 1),
     weighted_sum(rest, quoted) - slack * total_weight(rest),
@@ -235,6 +233,8 @@ proof fn sum_keeps_risks(
   )
 }
 
+// Rounding up adds less than a unit. Where it stops short of certainty the true chance does too, so
+// the quote is still less than a unit too low.
 proof fn quotient_is_close(exact: Fraction, sum: Int, total: Int, slack: Int) {
   require sum >= 0 and total > 0
   require exact.is_between(0, certain * total)

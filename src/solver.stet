@@ -49,7 +49,6 @@ internal fn solve(
         and advice == advised(network, destination, node, later)
     } by {
       laws.settled_stays(network, destination, budget, node, later)
-      laws.advice_stays(network, destination, node, budget, later, advice)
 
       // While the chance stays the same, the rule for ties keeps the same edge.
       ties.advised_stays(network, destination, node, budget, later)
