@@ -139,13 +139,14 @@ pub fn is_said_to_be_enough_for_a_route(
 
   spec network = policy.network
   spec chance = true_route_chance(network, route, budget)
+  spec slack = min(route.size, budget)
 
   claim succeeds
     == (network.has_node(start) and is_route(network, start, route, policy.destination))
   claim if succeeds and not result { chance.is_below(confidence.units) }
-  claim if succeeds and result { not chance.is_below(confidence.units - route.size) }
+  claim if succeeds and result { not chance.is_below(confidence.units - slack) }
 
-  proof rounding.route_is_close(network, route, budget, route.size)
+  proof rounding.route_is_close(network, route, budget, slack)
   policy.compare(start, route).route.budget_for(confidence) is some(needed) and needed <= budget
 }
 
