@@ -1,35 +1,45 @@
 # Notes
 
 ## Open questions about the spec
-- **How are an edge's chances written?** As whole-number weights, each out of its table's total. So
-  90 and 10, 9 and 1, or counts of observed trips all work, and thirds are exact. The cost is that
-  percentages which don't add up to 100 aren't noticed.
-- **How far does "every budget" go?** From 0 to a `max_budget` that the caller chooses, since time
-  and memory grow with it. A question about a larger budget fails, and is never guessed at.
-- **Should a very long duration, such as a closed road, be cheap under a huge `max_budget`?** It
-  isn't: each tick up to it is worked through and stored, by the solver or by `compare`. The
-  alternative is to visit and store only the budgets where a chance changes.
-- **Which way should rounding err?** Up, so that no budget is larger than it needs to be. The cost
-  is that a budget may miss its confidence by up to 10^-18 a tick, unless that confidence is 1.
-  Being exact both ways would take fractions that grow with every edge.
-- **When are two edges equally good?** When their chances are equal as rounded, to 18 places. So
-  rounding can decide between edges that are truly equal, and long shots below 10^-18 all tie.
+- **May `Problem` have new cases?** The new refusals need them. So a program that matches on every
+  `Problem`, with no `else`, has to allow for those as well as for the new advice.
+- **Should I take an earlier train on another line, if it's just as good?** By the rule for ties I
+  let it go by, and wait for the edge that's advised at the smaller budgets. That costs none of my
+  chance. An earlier train on the same edge is taken.
+- **What if an edge is closed outside its periods, and has an ordinary table too?** It's accepted,
+  so that a road can be shut without losing its table. The table is checked, and never used.
 
 ## Rules that must always hold
+All of these hold with periods, and with waiting allowed.
+
 1. More time never lowers my chance of arriving.
 2. No fixed route gives me a better chance than the policy does, apart from rounding.
 3. A node's time ranges cover every budget exactly once.
 4. I'm told that it's hopeless exactly when even the luckiest route would be late.
-5. If I follow the advice, I get the chance that I was quoted, and no other edge would give me more,
-   apart from rounding.
+5. If I follow the advice, I get the chance that I was quoted, and neither another edge nor waiting
+   would give me more, apart from rounding.
 6. The budget that I'm given for a confidence is enough, apart from rounding, and one tick less
    truly isn't.
 7. I'm told that I'm certain to arrive only if no bad luck can make me late.
+8. I'm never sent onto an edge while it's closed.
+9. If I'm told to wait, that costs me none of my quoted chance, and the waiting ends with an edge to
+   take.
 
 ## Other rules
-- When edges tie, the one advised for a tick less is kept. If it isn't among them, the one with the
-  lowest number wins. So a traveler who is certain to arrive is never sent around in a circle.
+- An edge's periods come in any order, include both their ends, and don't repeat. Each has its own
+  table or is closed. Outside them the edge has its ordinary table, or is closed. Only the tick at
+  which I enter the edge counts.
+- With a budget of B left, the clock reads the deadline minus B. A reading below the smallest Int is
+  outside every period.
+- Of the choices that give the best chance, I'm advised the edge that this node last advised at a
+  smaller budget, skipping over waits. Failing that I'm told to wait, and failing that to take the
+  edge with the lowest number. So if I'm certain to arrive, I'm never sent around in a circle.
+- A period that ends before it starts, shares a tick with another of its edge, or has a bad or empty
+  table is refused. So is a policy with no deadline, if any edge has a period. An edge that's always
+  closed needs no deadline.
 - A confidence of 0 gets a budget of 0, even from a node that can never arrive.
 - Neighboring time ranges never have the same advice.
 - A fixed route may repeat edges, or pass through the destination and come back. It's on time only
   if its last edge ends on time. From the destination itself, the route with no edges is allowed.
+- A fixed route has the policy's deadline, and waits before each edge whenever that helps. It may
+  use an edge that's closed, even if that makes its chance 0.
