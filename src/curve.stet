@@ -1,23 +1,26 @@
 // How the chance of arriving grows with the budget.
 
-import ./model { certain }
 import ./problem { Problem }
 
 // Chances are decimals and not floats, so that 70% and 20% add up to a confidence of exactly 0.9.
 pub type Chance = Decimal(18) where 0 <= it <= 1
 
-// The chance of arriving on time, for each budget up to `max_budget`. Only the chances between 0
-// and 1 are stored, since most budgets are either hopeless or more than enough.
+// The chances for the budgets above `after`. Those past the end of the list have the chance `held`.
+data Run { after: Int, chances: List<Chance>, held: Chance }
+
+// The chance of arriving on time, for each budget up to `max_budget`. Most budgets are hopeless, or
+// more than enough, or spent waiting for an edge to open, and those take no memory.
 pub type Curve {
   pub readonly max_budget: Int,
-  last_hopeless: Int,
-  // The chances for the budgets after `last_hopeless`. Those past the end of this list are certain.
-  uncertain: List<Chance>,
+  // A run lasts until the next begins, and the budgets before the first are hopeless. The last run
+  // is kept apart for speed, since without periods it's the only one.
+  recent: Run,
+  earlier: List<Run>,
 }
-  claim -1 <= @last_hopeless and @last_hopeless + @uncertain.size <= @max_budget
-  claim every chance in @uncertain { 0 < chance < 1 }
-  claim every j in 0..@uncertain.size {
-    every i in 0..j { @uncertain[i] <= @uncertain[j] }
+  claim -1 <= @recent.after and @recent.after + @recent.chances.size <= @max_budget
+  claim every run in @earlier { -1 <= run.after <= @recent.after }
+  claim every j in 0..@earlier.size {
+    every i in 0..j { @earlier[i].after <= @earlier[j].after }
   }
 
 // A negative budget is already late, so its chance is 0.
@@ -37,45 +40,66 @@ pub fn Curve.budget_for(self, confidence: Chance) -> Int? {
     (@at(budget) >= confidence) == (result is some(needed) and needed <= budget)
   }
 
-  last_too_small = if confidence == 0 {
-    -1
-  } else {
-    @last_hopeless + @uncertain.partition_point(chance => chance < confidence)
+  if @max_budget < 0 or @latest() < confidence { return none }
+
+  // No chance changes after the first budget that's past the stored ones.
+  var low = 0, high = min(@recent.after + @recent.chances.size, @max_budget - 1) + 1
+  while low < high {
+    decreases high - low
+
+    middle = low + (high - low) / 2
+    if @at(middle) < confidence { low = middle + 1 } else { high = middle }
   }
 
-  if last_too_small < @max_budget { last_too_small + 1 } else { none }
+  high
 }
 
 // Returns a curve that covers no budgets yet.
 internal fn Curve.empty() -> Curve {
   claim result.max_budget == -1
 
-  Curve { max_budget: -1, last_hopeless: -1, uncertain: [] }
+  Curve { max_budget: -1, recent: Run { after: -1, chances: [], held: 0 }, earlier: [] }
 }
 
 // The answer means nothing for a budget above `max_budget`.
 internal fn Curve.at(self, budget: Int) -> Chance {
   claim result.units == @units_at(budget)
 
-  if budget <= @last_hopeless { return 0 }
-  position = budget - (@last_hopeless + 1)
-  if position < @uncertain.size { @uncertain[position] } else { 1 }
+  if budget > @recent.after { return @recent.at(budget) }
+  if @earlier.is_empty() { 0 } else { chance_in(@earlier, budget) }
 }
 
-// The same, for proofs, whose numbers have no limits.
+fn chance_in(runs: [Run], budget: Int) -> Chance {
+  begun = runs.partition_point(run => run.after < budget)
+  if begun == 0 { 0 } else { runs[begun - 1].at(budget) }
+}
+
+fn Run.at(self, budget: Int) -> Chance {
+  proved require -1 <= @after < budget
+
+  position = budget - (@after + 1)
+  if position < @chances.size { @chances[position] } else { @held }
+}
+
+// The same three, for proofs, whose numbers have no limits.
 internal spec fn Curve.units_at(self, budget: Int) -> Int {
-  position = budget - @last_hopeless - 1
-  if position < 0 {
-    0
-  } else if position < @uncertain.size {
-    @uncertain[position].units
-  } else {
-    certain
-  }
+  if budget > @recent.after { @recent.units_at(budget) } else { units_in(@earlier, budget) }
+}
+
+spec fn units_in(runs: [Run], budget: Int) -> Int {
+  decreases runs.size
+
+  last = runs.last() else return 0
+  if budget > last.after { last.units_at(budget) } else { units_in(runs[..runs.size - 1], budget) }
+}
+
+spec fn Run.units_at(self, budget: Int) -> Int {
+  position = budget - @after - 1
+  if 0 <= position < @chances.size { @chances[position].units } else { @held.units }
 }
 
 // Returns the chance for the largest budget that's covered so far.
-internal fn Curve.latest(self) -> Chance { @at(@max_budget) }
+internal fn Curve.latest(self) -> Chance { @recent.held }
 
 // Adds the chance for one more tick of budget.
 internal fn Curve.push(edit self, chance: Chance) {
@@ -85,19 +109,30 @@ internal fn Curve.push(edit self, chance: Chance) {
     if budget < @max_budget { @at(budget) == (old self).at(budget) }
   }
 
+  if chance == 0 {
+    @recent.after += 1
+  } else if @recent.after + @recent.chances.size == @max_budget {
+    if chance < 1 { @recent.chances.push(chance) }
+  } else if chance > @recent.held {
+    @earlier.push(replace(edit @recent, Run {
+      after: @max_budget,
+      chances: [chance],
+      held: chance,
+    }))
+  }
+
+  @recent.held = chance
   @max_budget += 1
-  if chance == 0 { @last_hopeless += 1 } else if chance < 1 { @uncertain.push(chance) }
 }
 
-// Covers the budgets up to `max_budget` with the latest chance, which has to be 0 or 1.
+// Covers the budgets up to `max_budget` with the latest chance.
 internal fn Curve.hold_until(edit self, max_budget: Int) {
   proved require max_budget >= @max_budget
-  proved require max_budget == @max_budget or @latest() == 0 or @latest() == 1
   claim @max_budget == max_budget
   claim every budget: Int {
     if budget <= max_budget { @at(budget) == (old self).at(min(budget, old @max_budget)) }
   }
 
-  if @latest() == 0 { @last_hopeless = max_budget }
+  if @latest() == 0 { @recent.after = max_budget }
   @max_budget = max_budget
 }
