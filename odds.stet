@@ -13,6 +13,8 @@ import ./src/problem
 import ./src/schedule
 
 pub type Outcome = network.Outcome
+pub type Period = network.Period
+pub type Status = network.Status
 pub type Edge = network.Edge
 pub type Network = network.Network
 pub type Policy = policy.Policy

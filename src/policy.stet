@@ -24,7 +24,8 @@ pub type Policy {
 // that can reach the destination is certain to, which one very long outcome can put far off.
 pub fn Policy.new(take network: Network, destination: Int, max_budget: Int) -> Policy
     fails Problem {
-  claim succeeds == ((old network).has_node(destination) and max_budget >= 0)
+  claim succeeds
+    == ((old network).has_node(destination) and max_budget >= 0 and not (old network).has_periods())
   claim if succeeds {
     identical(result.network, old network)
       and result.destination == destination
@@ -33,6 +34,7 @@ pub fn Policy.new(take network: Network, destination: Int, max_budget: Int) -> P
 
   network.check_node(destination)
   if max_budget < 0 { fail :negative_max_budget }
+  if network.has_periods() { fail :deadline_needed }
 
   (curves, schedules) = solve(network, destination, max_budget)
   Policy { network, destination, max_budget, curves, schedules }

@@ -10,6 +10,9 @@ pub type Problem =
   | no_such_edge(Int)
   | route_has_gap(position: Int)
   | route_ends_elsewhere(node: Int)
+  | period_is_backward(edge: Int, first: Int, last: Int)
+  | periods_overlap(edge: Int, tick: Int)
+  | deadline_needed
 
 Problem is Shown {
   fn text(self) -> Text {
@@ -24,6 +27,10 @@ Problem is Shown {
       :no_such_edge(edge) => "there is no edge {edge}"
       :route_has_gap(position) => "the route has a gap before its edge at position {position}"
       :route_ends_elsewhere(node) => "the route ends at node {node}, which isn't the destination"
+      :period_is_backward(edge, first, last) =>
+        "edge {edge} has a period whose first tick, {first}, is after its last, {last}"
+      :periods_overlap(edge, tick) => "edge {edge} has two periods that share tick {tick}"
+      :deadline_needed => "the network has periods, so the policy needs a deadline"
     }
   }
 }

@@ -1,7 +1,7 @@
 // The words that a caller sees for each way of being refused.
 
-import odds { Network, Policy, Problem }
-import ./samples { chain, edge }
+import odds { Network, Period, Policy, Problem }
+import ./samples { chain, closed, edge, open }
 
 fn refusal<T>(call: fn() -> T fails Problem) -> Text {
   _ = call() catch problem { return "{problem}" }
@@ -22,6 +22,30 @@ test table_refusal {
   []                             => "edge 2 has no outcome with a weight above zero"
   [(7, 0)]                       => "edge 2 has no outcome with a weight above zero"
   [(7, Int.max_value()), (8, 1)] => "the weights of edge 2 add up to more than an Int holds"
+}
+
+fn period_refusal(periods: [Period]) -> Text {
+  good = edge(0, 1, [(1, 1)], [closed(10, 30)])
+  refusal(() => Network(5, [good, good, edge(3, 4, [(1, 1)], periods), good]))
+}
+
+test period_refusal {
+  [closed(21, 30), open(10, 20, [(7, 1)])]       => "accepted"
+  [closed(Int.min_value(), Int.max_value())]     => "accepted"
+  [open(10, 20, [(7, 1)]), closed(20, 30)]       => "edge 2 has two periods that share tick 20"
+  [closed(5, 6), closed(40, 50), closed(0, 9)]   => "edge 2 has two periods that share tick 5"
+  [closed(7, 7), closed(7, 7)]                   => "edge 2 has two periods that share tick 7"
+  [closed(20, 10)]                               => "edge 2 has a period whose first tick, 20, is after its last, 10"
+  [open(10, 20, [(0, 1)])]                       => "edge 2 has a duration of less than one tick"
+  [open(10, 20, [(7, 9), (8, -1)])]              => "edge 2 has a negative weight"
+  [open(10, 20, [])]                             => "edge 2 has no outcome with a weight above zero"
+  [open(10, 20, [(7, Int.max_value()), (8, 1)])] => "the weights of edge 2 add up to more than an Int holds"
+}
+
+test "a policy needs a deadline if any edge has a period" {
+  network = Network(2, [edge(0, 1, [(15, 3), (40, 1)]), edge(1, 0, [(10, 1)], [closed(480, 539)])])
+  expect refusal(() => Policy(network, 1, 60))
+    == "the network has periods, so the policy needs a deadline"
 }
 
 test "every call names the node that doesn't exist" {

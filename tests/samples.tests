@@ -1,11 +1,21 @@
 // Networks that several test files use.
 
-import odds { Edge, Network, Outcome }
+import odds { Edge, Network, Outcome, Period }
 
 // Each row of the table is a number of ticks and its weight.
-pub fn edge(from: Int, to: Int, rows: [(Int, Int)]) -> Edge {
-  Edge { from, to, outcomes: rows.map(((ticks, weight)) => Outcome { ticks, weight }) }
+fn outcomes_of(rows: [(Int, Int)]) -> List<Outcome> {
+  rows.map(((ticks, weight)) => Outcome { ticks, weight })
 }
+
+pub fn edge(from: Int, to: Int, rows: [(Int, Int)], periods: [Period] = []) -> Edge {
+  Edge { from, to, outcomes: outcomes_of(rows), periods }
+}
+
+pub fn open(first: Int, last: Int, rows: [(Int, Int)]) -> Period {
+  Period { first, last, status: :open(outcomes_of(rows)) }
+}
+
+pub fn closed(first: Int, last: Int) -> Period { Period { first, last, status: :closed } }
 
 // Edge 0 leads from node 0 to a junction at node 1. From there to node 2, edge 1 is a gamble and
 // edge 2 is slow but sure. No edge reaches node 3, or leaves it.
