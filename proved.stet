@@ -3,10 +3,12 @@
 
 import ./odds { Chance, Policy }
 import ./src/laws
-import ./src/model { can_arrive, is_route, is_safe, route_can_arrive, route_is_safe }
+import ./src/model { Goal, can_arrive, is_route, is_safe, route_can_arrive, route_is_safe }
 import ./src/rounding
 import ./src/ties
 import ./src/truth { is_close, true_chance, true_route_chance }
+
+spec fn goal_of(policy: Policy) -> Goal { Goal(policy.destination, policy.deadline) }
 
 pub fn more_time_never_lowers_the_chance(policy: Policy, node: Int, less: Int, more: Int) -> Bool {
   claim if policy.network.has_node(node) and less <= more <= policy.max_budget {
@@ -14,7 +16,7 @@ pub fn more_time_never_lowers_the_chance(policy: Policy, node: Int, less: Int, m
   }
 
   // This is an induction on the budget.
-  proof laws.more_time_never_hurts(policy.network, policy.destination, node, min(less, more), more)
+  proof laws.more_time_never_hurts(policy.network, goal_of(policy), node, min(less, more), more)
   policy.chance(node, less) <= policy.chance(node, more)
 }
 
@@ -25,7 +27,7 @@ pub fn no_route_beats_the_policy(policy: Policy, start: Int, route: [Int], budge
   }
 
   both = policy.compare(start, route)
-  proof laws.no_route_is_better(policy.network, policy.destination, start, route, budget)
+  proof laws.no_route_is_better(policy.network, goal_of(policy), start, route, budget)
   both.route.chance(budget) <= both.policy.chance(budget) == policy.chance(start, budget)
 }
 
@@ -41,35 +43,35 @@ pub fn advice_agrees_with_the_ranges(policy: Policy, node: Int, budget: Int) -> 
 pub fn is_marked_hopeless(policy: Policy, node: Int, budget: Int) -> Bool {
   claim succeeds == (policy.network.has_node(node) and budget <= policy.max_budget)
   claim if succeeds {
-    result == not can_arrive(policy.network, policy.destination, node, budget)
+    result == not can_arrive(policy.network, goal_of(policy), node, budget)
   }
 
-  proof laws.extremes_are_exact(policy.network, policy.destination, node, budget)
+  proof laws.extremes_are_exact(policy.network, goal_of(policy), node, budget)
   policy.advice(node, budget) == :hopeless
 }
 
 pub fn quoted_chance(policy: Policy, node: Int, budget: Int) -> Chance {
   claim succeeds == (policy.network.has_node(node) and budget <= policy.max_budget)
   claim if succeeds {
-    (result > 0) == can_arrive(policy.network, policy.destination, node, budget)
+    (result > 0) == can_arrive(policy.network, goal_of(policy), node, budget)
   }
 
   claim if succeeds {
-    (result == 1) == is_safe(policy.network, policy.destination, node, budget)
+    (result == 1) == is_safe(policy.network, goal_of(policy), node, budget)
   }
 
   // Rounding adds at most a unit for each tick, whether that's measured against what following the
   // advice truly gives, or against the best that any choices could.
   spec slack = max(budget, 0)
-  spec followed = true_chance(:obedient, policy.network, policy.destination, node, budget)
-  spec best = true_chance(:perfect, policy.network, policy.destination, node, budget)
+  spec followed = true_chance(:obedient, policy.network, goal_of(policy), node, budget)
+  spec best = true_chance(:perfect, policy.network, goal_of(policy), node, budget)
 
   claim if succeeds { is_close(result.units, followed, slack) }
   claim if succeeds { is_close(result.units, best, slack) }
 
-  proof rounding.chance_is_close(:obedient, policy.network, policy.destination, node, budget, slack)
-  proof rounding.chance_is_close(:perfect, policy.network, policy.destination, node, budget, slack)
-  proof laws.extremes_are_exact(policy.network, policy.destination, node, budget)
+  proof rounding.chance_is_close(:obedient, policy.network, goal_of(policy), node, budget, slack)
+  proof rounding.chance_is_close(:perfect, policy.network, goal_of(policy), node, budget, slack)
+  proof laws.extremes_are_exact(policy.network, goal_of(policy), node, budget)
   policy.chance(node, budget)
 }
 
@@ -110,8 +112,8 @@ pub fn the_budget_is_the_least_that_is_enough(
 pub fn is_said_to_be_enough(policy: Policy, node: Int, confidence: Chance, budget: Int) -> Bool {
   require 0 <= budget <= policy.max_budget
 
-  spec followed = true_chance(:obedient, policy.network, policy.destination, node, budget)
-  spec best = true_chance(:perfect, policy.network, policy.destination, node, budget)
+  spec followed = true_chance(:obedient, policy.network, goal_of(policy), node, budget)
+  spec best = true_chance(:perfect, policy.network, goal_of(policy), node, budget)
 
   claim succeeds == policy.network.has_node(node)
 
@@ -121,10 +123,8 @@ pub fn is_said_to_be_enough(policy: Policy, node: Int, confidence: Chance, budge
   // The time that they're told to allow falls short of the confidence by at most a unit a tick.
   claim if succeeds and result { not followed.is_below(confidence.units - budget) }
 
-  proof rounding.chance_is_close(
-    :obedient, policy.network, policy.destination, node, budget, budget,
-  )
-  proof rounding.chance_is_close(:perfect, policy.network, policy.destination, node, budget, budget)
+  proof rounding.chance_is_close(:obedient, policy.network, goal_of(policy), node, budget, budget)
+  proof rounding.chance_is_close(:perfect, policy.network, goal_of(policy), node, budget, budget)
   policy.budget_for(node, confidence) is some(needed) and needed <= budget
 }
 
@@ -161,10 +161,10 @@ pub fn a_certain_traveler_gets_closer(policy: Policy, node: Int, budget: Int, lu
   outcome = edge.outcomes.get(luck) else return true
   if outcome.weight == 0 { return true }
 
-  proof laws.certain_edge_has_no_risk(policy.network, policy.destination, number, budget)
+  proof laws.certain_edge_has_no_risk(policy.network, goal_of(policy), number, budget)
   if policy.chance(edge.to, budget - outcome.ticks) < 1 { return false }
 
   needed_here = policy.budget_for(node, 1) else return false
-  proof ties.advised_gets_closer(policy.network, policy.destination, node, budget, needed_here)
+  proof ties.advised_gets_closer(policy.network, goal_of(policy), node, budget, needed_here)
   policy.budget_for(edge.to, 1) is some(needed_there) and needed_there < needed_here
 }

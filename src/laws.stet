@@ -2,44 +2,42 @@
 
 import ./averages { average, average_grows, average_within, weighted_sum }
 import ./model {
-  best_chance, best_of_first, can_arrive, certain, chance_via, is_best_advice, is_route, is_safe,
-  route_can_arrive, route_chance, route_is_safe, sum_of_first,
+  Goal, best_chance, best_of_first, can_arrive, certain, chance_via, is_best_advice, is_route,
+  is_safe, route_can_arrive, route_chance, route_is_safe, sum_of_first,
 }
 import ./network { Network }
 import ./schedule { Advice }
 
 pub proof fn best_of_first_is_largest(
   network: Network,
-  destination: Int,
+  goal: Goal,
   node: Int,
   budget: Int,
   count: Int,
 ) {
   require budget >= 0 and 0 <= count <= network.edges.size
 
-  spec best = best_of_first(network, destination, node, budget, count)
+  spec best = best_of_first(network, goal, node, budget, count)
 
   claim best >= 0
   claim every number in 0..count {
-    if network.edges[number].from == node {
-      chance_via(network, destination, number, budget) <= best
-    }
+    if network.edges[number].from == node { chance_via(network, goal, number, budget) <= best }
   }
 
   claim best == 0 or any number in 0..count {
-    network.edges[number].from == node and chance_via(network, destination, number, budget) == best
+    network.edges[number].from == node and chance_via(network, goal, number, budget) == best
   }
 
   decreases count
 
   if count > 0 {
-    best_of_first_is_largest(network, destination, node, budget, count - 1)
+    best_of_first_is_largest(network, goal, node, budget, count - 1)
   }
 }
 
 pub proof fn chance_via_is_average(
   network: Network,
-  destination: Int,
+  goal: Goal,
   number: Int,
   next: Int,
   budget: Int,
@@ -48,100 +46,90 @@ pub proof fn chance_via_is_average(
 
   spec outcomes = network.edges[number].outcomes
 
-  claim chance_via(network, destination, number, budget)
-    == average(outcomes, ticks => best_chance(network, destination, next, budget - ticks))
+  claim chance_via(network, goal, number, budget)
+    == average(outcomes, ticks => best_chance(network, goal, next, budget - ticks))
 
   prove every count in 0..outcomes.size + 1 {
-    sum_of_first(network, destination, number, budget, count) == weighted_sum(
-      outcomes[..count],
-      ticks => best_chance(network, destination, next, budget - ticks),
-    )
+    sum_of_first(network, goal, number, budget, count)
+      == weighted_sum(outcomes[..count], ticks => best_chance(network, goal, next, budget - ticks))
   }
 }
 
-pub proof fn chance_is_in_range(network: Network, destination: Int, node: Int, budget: Int) {
-  claim 0 <= best_chance(network, destination, node, budget) <= certain
+pub proof fn chance_is_in_range(network: Network, goal: Goal, node: Int, budget: Int) {
+  claim 0 <= best_chance(network, goal, node, budget) <= certain
   decreases max(budget + 1, 0)
 
   if budget < 0 { return }
-  best_of_first_is_largest(network, destination, node, budget, network.edges.size)
+  best_of_first_is_largest(network, goal, node, budget, network.edges.size)
   prove every number in 0..network.edges.size {
-    chance_via(network, destination, number, budget) <= certain
+    chance_via(network, goal, number, budget) <= certain
   } by {
     edge = network.edges[number]
     next = edge.to
     prove every outcome in edge.outcomes {
-      0 <= best_chance(network, destination, edge.to, budget - outcome.ticks) <= certain
+      0 <= best_chance(network, goal, edge.to, budget - outcome.ticks) <= certain
     } by {
-      chance_is_in_range(network, destination, edge.to, budget - outcome.ticks)
+      chance_is_in_range(network, goal, edge.to, budget - outcome.ticks)
     }
 
-    chance_via_is_average(network, destination, number, next, budget)
+    chance_via_is_average(network, goal, number, next, budget)
     average_within(
       edge.outcomes,
-      ticks => best_chance(network, destination, next, budget - ticks),
+      ticks => best_chance(network, goal, next, budget - ticks),
       certain,
     )
   }
 }
 
-pub proof fn more_time_never_hurts(
-  network: Network,
-  destination: Int,
-  node: Int,
-  less: Int,
-  more: Int,
-) {
+pub proof fn more_time_never_hurts(network: Network, goal: Goal, node: Int, less: Int, more: Int) {
   require less <= more
-  claim best_chance(network, destination, node, less)
-    <= best_chance(network, destination, node, more)
+  claim best_chance(network, goal, node, less) <= best_chance(network, goal, node, more)
   decreases (max(more + 1, 0), 1)
 
-  chance_is_in_range(network, destination, node, more)
+  chance_is_in_range(network, goal, node, more)
   if less < 0 { return }
-  best_of_first_is_largest(network, destination, node, less, network.edges.size)
-  best_of_first_is_largest(network, destination, node, more, network.edges.size)
+  best_of_first_is_largest(network, goal, node, less, network.edges.size)
+  best_of_first_is_largest(network, goal, node, more, network.edges.size)
   prove every number in 0..network.edges.size {
-    chance_via(network, destination, number, less) <= chance_via(network, destination, number, more)
+    chance_via(network, goal, number, less) <= chance_via(network, goal, number, more)
   } by {
-    more_time_never_hurts_an_edge(network, destination, number, less, more)
+    more_time_never_hurts_an_edge(network, goal, number, less, more)
   }
 }
 
 pub proof fn more_time_never_hurts_an_edge(
   network: Network,
-  destination: Int,
+  goal: Goal,
   number: Int,
   less: Int,
   more: Int,
 ) {
   require 0 <= less <= more and 0 <= number < network.edges.size
-  claim chance_via(network, destination, number, less)
-    <= chance_via(network, destination, number, more)
+  claim chance_via(network, goal, number, less) <= chance_via(network, goal, number, more)
   decreases (more + 1, 0)
 
   edge = network.edges[number]
   next = edge.to
   prove every outcome in edge.outcomes {
-    best_chance(network, destination, next, less - outcome.ticks)
-      <= best_chance(network, destination, next, more - outcome.ticks)
+    best_chance(network, goal, next, less - outcome.ticks)
+      <= best_chance(network, goal, next, more - outcome.ticks)
   } by {
-    more_time_never_hurts(network, destination, next, less - outcome.ticks, more - outcome.ticks)
+    more_time_never_hurts(network, goal, next, less - outcome.ticks, more - outcome.ticks)
   }
 
-  chance_via_is_average(network, destination, number, next, less)
-  chance_via_is_average(network, destination, number, next, more)
+  chance_via_is_average(network, goal, number, next, less)
+  chance_via_is_average(network, goal, number, next, more)
 }
 
 pub proof fn no_route_is_better(
   network: Network,
-  destination: Int,
+  goal: Goal,
   start: Int,
   route: [Int],
   budget: Int,
 ) {
-  require is_route(network, start, route, destination)
-  claim route_chance(network, route, budget) <= best_chance(network, destination, start, budget)
+  require is_route(network, start, route, goal.node)
+  claim route_chance(network, route, budget) <= best_chance(network, goal, start, budget)
   decreases route.size
 
   if budget < 0 or route.size == 0 { return }
@@ -150,158 +138,138 @@ pub proof fn no_route_is_better(
   rest = route[1..]
   prove every outcome in edge.outcomes {
     route_chance(network, rest, budget - outcome.ticks)
-      <= best_chance(network, destination, edge.to, budget - outcome.ticks)
+      <= best_chance(network, goal, edge.to, budget - outcome.ticks)
   } by {
-    no_route_is_better(network, destination, edge.to, rest, budget - outcome.ticks)
+    no_route_is_better(network, goal, edge.to, rest, budget - outcome.ticks)
   }
 
-  chance_via_is_average(network, destination, route[0], next, budget)
+  chance_via_is_average(network, goal, route[0], next, budget)
   average_grows(
     edge.outcomes,
     ticks => route_chance(network, rest, budget - ticks),
-    ticks => best_chance(network, destination, next, budget - ticks),
+    ticks => best_chance(network, goal, next, budget - ticks),
   )
-  best_of_first_is_largest(network, destination, start, budget, network.edges.size)
-  edge_is_no_better_than_its_end(network, destination, route[0], budget)
-  chance_is_in_range(network, destination, edge.to, budget - 1)
+  best_of_first_is_largest(network, goal, start, budget, network.edges.size)
+  edge_is_no_better_than_its_end(network, goal, route[0], budget)
+  chance_is_in_range(network, goal, edge.to, budget - 1)
 }
 
 pub proof fn edge_is_no_better_than_its_end(
   network: Network,
-  destination: Int,
+  goal: Goal,
   number: Int,
   budget: Int,
 ) {
   require budget >= 0 and 0 <= number < network.edges.size
 
   spec edge = network.edges[number]
-  spec limit = best_chance(network, destination, edge.to, budget - 1)
+  spec limit = best_chance(network, goal, edge.to, budget - 1)
 
-  claim chance_via(network, destination, number, budget) <= limit
+  claim chance_via(network, goal, number, budget) <= limit
 
   next = edge.to
   prove every outcome in edge.outcomes {
-    0 <= best_chance(network, destination, edge.to, budget - outcome.ticks) <= limit
+    0 <= best_chance(network, goal, edge.to, budget - outcome.ticks) <= limit
   } by {
-    chance_is_in_range(network, destination, edge.to, budget - outcome.ticks)
-    more_time_never_hurts(network, destination, edge.to, budget - outcome.ticks, budget - 1)
+    chance_is_in_range(network, goal, edge.to, budget - outcome.ticks)
+    more_time_never_hurts(network, goal, edge.to, budget - outcome.ticks, budget - 1)
   }
 
-  chance_via_is_average(network, destination, number, next, budget)
-  average_within(
-    edge.outcomes,
-    ticks => best_chance(network, destination, next, budget - ticks),
-    limit,
-  )
+  chance_via_is_average(network, goal, number, next, budget)
+  average_within(edge.outcomes, ticks => best_chance(network, goal, next, budget - ticks), limit)
 }
 
 // Rounding never moves a chance to 0 or 1, or away from either.
-pub proof fn extremes_are_exact(network: Network, destination: Int, node: Int, budget: Int) {
-  spec best = best_chance(network, destination, node, budget)
+pub proof fn extremes_are_exact(network: Network, goal: Goal, node: Int, budget: Int) {
+  spec best = best_chance(network, goal, node, budget)
 
-  claim (best > 0) == can_arrive(network, destination, node, budget)
-  claim (best == certain) == is_safe(network, destination, node, budget)
+  claim (best > 0) == can_arrive(network, goal, node, budget)
+  claim (best == certain) == is_safe(network, goal, node, budget)
 
   decreases max(budget + 1, 0)
 
-  if budget < 0 or node == destination { return }
-  best_of_first_is_largest(network, destination, node, budget, network.edges.size)
-  chance_is_in_range(network, destination, node, budget)
+  if budget < 0 or node == goal.node { return }
+  best_of_first_is_largest(network, goal, node, budget, network.edges.size)
+  chance_is_in_range(network, goal, node, budget)
   prove every number, edge in network.edges {
-    (chance_via(network, destination, number, budget) > 0) == (any outcome in edge.outcomes {
-      outcome.weight > 0 and can_arrive(network, destination, edge.to, budget - outcome.ticks)
+    (chance_via(network, goal, number, budget) > 0) == (any outcome in edge.outcomes {
+      outcome.weight > 0 and can_arrive(network, goal, edge.to, budget - outcome.ticks)
     })
-      and (chance_via(network, destination, number, budget) == certain)
+      and (chance_via(network, goal, number, budget) == certain)
         == (every outcome in edge.outcomes {
-          outcome.weight == 0 or is_safe(network, destination, edge.to, budget - outcome.ticks)
+          outcome.weight == 0 or is_safe(network, goal, edge.to, budget - outcome.ticks)
         })
   } by {
     next = edge.to
     prove every outcome in edge.outcomes {
       left = budget - outcome.ticks
-      onward = best_chance(network, destination, edge.to, left)
+      onward = best_chance(network, goal, edge.to, left)
       0 <= onward <= certain
-        and (onward > 0) == can_arrive(network, destination, edge.to, left)
-        and (onward == certain) == is_safe(network, destination, edge.to, left)
+        and (onward > 0) == can_arrive(network, goal, edge.to, left)
+        and (onward == certain) == is_safe(network, goal, edge.to, left)
     } by {
-      extremes_are_exact(network, destination, edge.to, budget - outcome.ticks)
+      extremes_are_exact(network, goal, edge.to, budget - outcome.ticks)
     }
 
-    chance_via_is_average(network, destination, number, next, budget)
+    chance_via_is_average(network, goal, number, next, budget)
     average_within(
       edge.outcomes,
-      ticks => best_chance(network, destination, next, budget - ticks),
+      ticks => best_chance(network, goal, next, budget - ticks),
       certain,
     )
   }
 }
 
-pub proof fn certain_edge_has_no_risk(
-  network: Network,
-  destination: Int,
-  number: Int,
-  budget: Int,
-) {
+pub proof fn certain_edge_has_no_risk(network: Network, goal: Goal, number: Int, budget: Int) {
   require budget >= 0 and 0 <= number < network.edges.size
-  require chance_via(network, destination, number, budget) == certain
+  require chance_via(network, goal, number, budget) == certain
 
   spec edge = network.edges[number]
 
   claim every outcome in edge.outcomes {
-    outcome.weight == 0
-      or best_chance(network, destination, edge.to, budget - outcome.ticks) == certain
+    outcome.weight == 0 or best_chance(network, goal, edge.to, budget - outcome.ticks) == certain
   }
 
   next = edge.to
   prove every outcome in edge.outcomes {
-    0 <= best_chance(network, destination, next, budget - outcome.ticks) <= certain
+    0 <= best_chance(network, goal, next, budget - outcome.ticks) <= certain
   } by {
-    chance_is_in_range(network, destination, next, budget - outcome.ticks)
+    chance_is_in_range(network, goal, next, budget - outcome.ticks)
   }
 
-  chance_via_is_average(network, destination, number, next, budget)
-  average_within(
-    edge.outcomes,
-    ticks => best_chance(network, destination, next, budget - ticks),
-    certain,
-  )
+  chance_via_is_average(network, goal, number, next, budget)
+  average_within(edge.outcomes, ticks => best_chance(network, goal, next, budget - ticks), certain)
 }
 
 // If every edge into a node with any chance comes from a node that's certain, then no larger budget
 // changes anything.
-pub proof fn settled_stays(
-  network: Network,
-  destination: Int,
-  settled: Int,
-  node: Int,
-  budget: Int,
-) {
+pub proof fn settled_stays(network: Network, goal: Goal, settled: Int, node: Int, budget: Int) {
   require 0 <= settled <= budget
   require every edge in network.edges {
-    best_chance(network, destination, edge.from, settled) == certain
-      or best_chance(network, destination, edge.to, settled) == 0
+    best_chance(network, goal, edge.from, settled) == certain
+      or best_chance(network, goal, edge.to, settled) == 0
   }
 
-  spec best = best_chance(network, destination, node, budget)
+  spec best = best_chance(network, goal, node, budget)
 
-  claim best == best_chance(network, destination, node, settled)
+  claim best == best_chance(network, goal, node, settled)
   claim best == 0 or best == certain
 
   decreases budget
 
-  chance_is_in_range(network, destination, node, budget)
-  more_time_never_hurts(network, destination, node, settled, budget)
-  best_of_first_is_largest(network, destination, node, budget, network.edges.size)
+  chance_is_in_range(network, goal, node, budget)
+  more_time_never_hurts(network, goal, node, settled, budget)
+  best_of_first_is_largest(network, goal, node, budget, network.edges.size)
   prove every number, edge in network.edges {
-    if best_chance(network, destination, edge.to, settled) == 0 {
-      chance_via(network, destination, number, budget) <= 0
+    if best_chance(network, goal, edge.to, settled) == 0 {
+      chance_via(network, goal, number, budget) <= 0
     }
   } by {
-    edge_is_no_better_than_its_end(network, destination, number, budget)
+    edge_is_no_better_than_its_end(network, goal, number, budget)
     if budget > settled {
-      settled_stays(network, destination, settled, edge.to, budget - 1)
+      settled_stays(network, goal, settled, edge.to, budget - 1)
     } else {
-      more_time_never_hurts(network, destination, edge.to, budget - 1, settled)
+      more_time_never_hurts(network, goal, edge.to, budget - 1, settled)
     }
   }
 }
@@ -359,19 +327,18 @@ pub proof fn route_extremes_are_exact(network: Network, route: [Int], budget: In
 // Advice stays the best for as long as more time doesn't raise the chance.
 pub proof fn advice_stays(
   network: Network,
-  destination: Int,
+  goal: Goal,
   node: Int,
   less: Int,
   more: Int,
   advice: Advice,
 ) {
-  require less <= more and is_best_advice(network, destination, node, less, advice)
-  require best_chance(network, destination, node, less)
-    == best_chance(network, destination, node, more)
-  claim is_best_advice(network, destination, node, more, advice)
+  require less <= more and is_best_advice(network, goal, node, less, advice)
+  require best_chance(network, goal, node, less) == best_chance(network, goal, node, more)
+  claim is_best_advice(network, goal, node, more, advice)
 
   if advice is :follow(number) {
-    more_time_never_hurts_an_edge(network, destination, number, less, more)
-    best_of_first_is_largest(network, destination, node, more, network.edges.size)
+    more_time_never_hurts_an_edge(network, goal, number, less, more)
+    best_of_first_is_largest(network, goal, node, more, network.edges.size)
   }
 }

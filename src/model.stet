@@ -6,45 +6,45 @@ import ./schedule { Advice }
 
 pub const certain = 1_000_000_000_000_000_000
 
+// Where to be, and by what tick of the clock. With a budget left, the clock reads that much less.
+pub data Goal { node: Int, deadline: Int }
+
+// Without periods the clock doesn't matter, so any deadline can stand for none.
+pub fn Goal.new(node: Int, deadline: Int?) -> Goal { Goal { node, deadline: deadline else 0 } }
+
 // The best chance of arriving from a node: that of its best edge, or 0 if it has none.
-pub spec fn best_chance(network: Network, destination: Int, node: Int, budget: Int) -> Int {
+pub spec fn best_chance(network: Network, goal: Goal, node: Int, budget: Int) -> Int {
   decreases (max(budget + 1, 0), 2, 0)
 
   if budget < 0 { return 0 }
-  if node == destination { return certain }
-  best_of_first(network, destination, node, budget, network.edges.size)
+  if node == goal.node { return certain }
+  best_of_first(network, goal, node, budget, network.edges.size)
 }
 
 // The same, if the next edge has to be one of the network's first `count`.
-pub spec fn best_of_first(
-  network: Network,
-  destination: Int,
-  node: Int,
-  budget: Int,
-  count: Int,
-) -> Int {
+pub spec fn best_of_first(network: Network, goal: Goal, node: Int, budget: Int, count: Int) -> Int {
   require budget >= 0 and 0 <= count <= network.edges.size
   decreases (budget + 1, 1, count)
 
   if count == 0 { return 0 }
-  others = best_of_first(network, destination, node, budget, count - 1)
+  others = best_of_first(network, goal, node, budget, count - 1)
   if network.edges[count - 1].from != node { return others }
-  max(others, chance_via(network, destination, count - 1, budget))
+  max(others, chance_via(network, goal, count - 1, budget))
 }
 
 // The chance for a traveler who takes this edge, and does what's best from then on.
-pub spec fn chance_via(network: Network, destination: Int, number: Int, budget: Int) -> Int {
+pub spec fn chance_via(network: Network, goal: Goal, number: Int, budget: Int) -> Int {
   require budget >= 0 and 0 <= number < network.edges.size
   decreases (budget + 1, 0, network.edges[number].outcomes.size + 1)
 
   outcomes = network.edges[number].outcomes
-  rounded(sum_of_first(network, destination, number, budget, outcomes.size), total_weight(outcomes))
+  rounded(sum_of_first(network, goal, number, budget, outcomes.size), total_weight(outcomes))
 }
 
 // Adds up the best chance after each of the edge's first `count` outcomes, times its weight.
 pub spec fn sum_of_first(
   network: Network,
-  destination: Int,
+  goal: Goal,
   number: Int,
   budget: Int,
   count: Int,
@@ -56,8 +56,8 @@ pub spec fn sum_of_first(
   if count == 0 { return 0 }
   edge = network.edges[number]
   outcome = edge.outcomes[count - 1]
-  sum_of_first(network, destination, number, budget, count - 1)
-    + outcome.weight * best_chance(network, destination, edge.to, budget - outcome.ticks)
+  sum_of_first(network, goal, number, budget, count - 1)
+    + outcome.weight * best_chance(network, goal, edge.to, budget - outcome.ticks)
 }
 
 // The quotient, rounded up unless that would make it certain.
@@ -89,25 +89,25 @@ pub spec fn is_route(network: Network, start: Int, route: [Int], end: Int) -> Bo
 }
 
 // Some route is on time, if each of its edges has the right outcome.
-pub spec fn can_arrive(network: Network, destination: Int, node: Int, budget: Int) -> Bool {
+pub spec fn can_arrive(network: Network, goal: Goal, node: Int, budget: Int) -> Bool {
   decreases max(budget + 1, 0)
 
   if budget < 0 { return false }
-  node == destination or any edge in network.edges {
+  node == goal.node or any edge in network.edges {
     edge.from == node and any outcome in edge.outcomes {
-      outcome.weight > 0 and can_arrive(network, destination, edge.to, budget - outcome.ticks)
+      outcome.weight > 0 and can_arrive(network, goal, edge.to, budget - outcome.ticks)
     }
   }
 }
 
 // There's a way to be on time whatever the outcomes are.
-pub spec fn is_safe(network: Network, destination: Int, node: Int, budget: Int) -> Bool {
+pub spec fn is_safe(network: Network, goal: Goal, node: Int, budget: Int) -> Bool {
   decreases max(budget + 1, 0)
 
   if budget < 0 { return false }
-  node == destination or any edge in network.edges {
+  node == goal.node or any edge in network.edges {
     edge.from == node and every outcome in edge.outcomes {
-      outcome.weight == 0 or is_safe(network, destination, edge.to, budget - outcome.ticks)
+      outcome.weight == 0 or is_safe(network, goal, edge.to, budget - outcome.ticks)
     }
   }
 }
@@ -137,40 +137,40 @@ pub spec fn route_is_safe(network: Network, route: [Int], budget: Int) -> Bool {
 // The advice is to take an edge that gives the best chance, unless there's no need or no hope.
 pub spec fn is_best_advice(
   network: Network,
-  destination: Int,
+  goal: Goal,
   node: Int,
   budget: Int,
   advice: Advice,
 ) -> Bool {
-  best = best_chance(network, destination, node, budget)
+  best = best_chance(network, goal, node, budget)
   match advice {
-    :arrived => node == destination and budget >= 0
+    :arrived => node == goal.node and budget >= 0
     :hopeless => best == 0
-    :follow(number) => node != destination
+    :follow(number) => node != goal.node
       and budget >= 0
       and best > 0
       and 0 <= number < network.edges.size
       and network.edges[number].from == node
-      and chance_via(network, destination, number, budget) == best
+      and chance_via(network, goal, number, budget) == best
   }
 }
 
 // The one piece of advice that's right. Of the edges that give the best chance, it's the one that
 // was advised for a tick less, or else the one with the lowest number.
-pub spec fn advised(network: Network, destination: Int, node: Int, budget: Int) -> Advice {
+pub spec fn advised(network: Network, goal: Goal, node: Int, budget: Int) -> Advice {
   decreases max(budget + 1, 0)
 
   if budget < 0 { return :hopeless }
-  if node == destination { return :arrived }
-  previous = advised(network, destination, node, budget - 1)
-  if is_best_advice(network, destination, node, budget, previous) { return previous }
-  lowest_best_edge(network, destination, node, budget, network.edges.size)
+  if node == goal.node { return :arrived }
+  previous = advised(network, goal, node, budget - 1)
+  if is_best_advice(network, goal, node, budget, previous) { return previous }
+  lowest_best_edge(network, goal, node, budget, network.edges.size)
 }
 
 // Of the network's first `count` edges, the first that gives the best chance.
 pub spec fn lowest_best_edge(
   network: Network,
-  destination: Int,
+  goal: Goal,
   node: Int,
   budget: Int,
   count: Int,
@@ -179,8 +179,8 @@ pub spec fn lowest_best_edge(
   decreases count
 
   if count == 0 { return :hopeless }
-  earlier = lowest_best_edge(network, destination, node, budget, count - 1)
+  earlier = lowest_best_edge(network, goal, node, budget, count - 1)
   last = Advice.follow(count - 1)
-  is_best = is_best_advice(network, destination, node, budget, last)
+  is_best = is_best_advice(network, goal, node, budget, last)
   if earlier == :hopeless and is_best { last } else { earlier }
 }

@@ -1,7 +1,7 @@
 // A solved network, and the questions that it answers.
 
 import ./curve { Chance, Curve }
-import ./model { advised, best_chance, is_best_advice, is_route }
+import ./model { Goal, advised, best_chance, is_best_advice, is_route }
 import ./network { Network }
 import ./problem { Problem }
 import ./route { check_route, is_curve_of_route, route_curve }
@@ -15,29 +15,40 @@ pub type Policy {
   pub readonly network: Network,
   pub readonly destination: Int,
   pub readonly max_budget: Int,
+  pub readonly deadline: Int?,
   curves: List<Curve>,
   schedules: List<Schedule>,
 }
-  claim @max_budget >= 0 and is_solved(@network, @destination, @curves, @schedules, @max_budget)
+  claim @max_budget >= 0 and is_solved(@network, @goal(), @curves, @schedules, @max_budget)
+
+spec fn Policy.goal(self) -> Goal { Goal(@destination, @deadline) }
 
 // Solves the network for every budget from 0 to `max_budget`. The work stops early once every node
 // that can reach the destination is certain to, which one very long outcome can put far off.
-pub fn Policy.new(take network: Network, destination: Int, max_budget: Int) -> Policy
-    fails Problem {
-  claim succeeds
-    == ((old network).has_node(destination) and max_budget >= 0 and not (old network).has_periods())
+//
+// A network with periods needs a `deadline`. With B ticks left, the clock reads `deadline` minus B.
+pub fn Policy.new(
+  take network: Network,
+  destination: Int,
+  max_budget: Int,
+  deadline: Int? = none,
+) -> Policy fails Problem {
+  spec lacks_deadline = deadline is none and (old network).has_periods()
+
+  claim succeeds == ((old network).has_node(destination) and max_budget >= 0 and not lacks_deadline)
   claim if succeeds {
     identical(result.network, old network)
       and result.destination == destination
       and result.max_budget == max_budget
+      and result.deadline == deadline
   }
 
   network.check_node(destination)
   if max_budget < 0 { fail :negative_max_budget }
-  if network.has_periods() { fail :deadline_needed }
+  if deadline is none and network.has_periods() { fail :deadline_needed }
 
-  (curves, schedules) = solve(network, destination, max_budget)
-  Policy { network, destination, max_budget, curves, schedules }
+  (curves, schedules) = solve(network, Goal(destination, deadline), max_budget)
+  Policy { network, destination, max_budget, deadline, curves, schedules }
 }
 
 // Returns what to do at `node` for every budget from 0 to `max_budget`, in order.
@@ -49,8 +60,8 @@ pub fn Policy.ranges(self, node: Int) -> [TimeRange] fails Problem {
     every range in result {
       every budget: Int {
         if range.covers(budget) {
-          is_best_advice(@network, @destination, node, budget, range.advice)
-            and range.advice == advised(@network, @destination, node, budget)
+          is_best_advice(@network, @goal(), node, budget, range.advice)
+            and range.advice == advised(@network, @goal(), node, budget)
         }
       }
     }
@@ -64,8 +75,8 @@ pub fn Policy.ranges(self, node: Int) -> [TimeRange] fails Problem {
 // Returns what to do at `node`, with `budget` ticks left. A negative budget is hopeless.
 pub fn Policy.advice(self, node: Int, budget: Int) -> Advice fails Problem {
   claim succeeds == (@network.has_node(node) and budget <= @max_budget)
-  claim if succeeds { is_best_advice(@network, @destination, node, budget, result) }
-  claim if succeeds { result == advised(@network, @destination, node, budget) }
+  claim if succeeds { is_best_advice(@network, @goal(), node, budget, result) }
+  claim if succeeds { result == advised(@network, @goal(), node, budget) }
 
   @network.check_node(node)
   if budget > @max_budget { fail :beyond_max_budget(@max_budget) }
@@ -75,9 +86,7 @@ pub fn Policy.advice(self, node: Int, budget: Int) -> Advice fails Problem {
 // Returns the chance of arriving on time from `node`, with `budget` ticks left.
 pub fn Policy.chance(self, node: Int, budget: Int) -> Chance fails Problem {
   claim succeeds == (@network.has_node(node) and budget <= @max_budget)
-  claim if succeeds {
-    result.units == best_chance(@network, @destination, node, budget)
-  }
+  claim if succeeds { result.units == best_chance(@network, @goal(), node, budget) }
 
   @network.check_node(node)
   @curves[node].chance(budget)
@@ -101,7 +110,7 @@ pub fn Policy.compare(self, start: Int, route: [Int]) -> Comparison fails Proble
   claim succeeds == (@network.has_node(start) and is_route(@network, start, route, @destination))
   claim if succeeds {
     result.policy.max_budget == @max_budget
-      and is_best_curve(@network, @destination, start, result.policy)
+      and is_best_curve(@network, @goal(), start, result.policy)
   }
 
   claim if succeeds {

@@ -3,7 +3,9 @@
 import ./averages { average, weighted_sum }
 import ./fraction { Fraction }
 import ./laws
-import ./model { advised, best_chance, best_of_first, certain, chance_via, rounded, route_chance }
+import ./model {
+  Goal, advised, best_chance, best_of_first, certain, chance_via, rounded, route_chance,
+}
 import ./network { Network, Outcome, is_valid_table, is_well_formed, total_weight }
 import ./ties
 import ./truth {
@@ -14,30 +16,30 @@ import ./truth {
 pub proof fn chance_is_close(
   traveler: Traveler,
   network: Network,
-  destination: Int,
+  goal: Goal,
   node: Int,
   budget: Int,
   slack: Int,
 ) {
   require slack >= max(budget, 0)
 
-  spec quoted = best_chance(network, destination, node, budget)
+  spec quoted = best_chance(network, goal, node, budget)
 
-  claim is_close(quoted, true_chance(traveler, network, destination, node, budget), slack)
+  claim is_close(quoted, true_chance(traveler, network, goal, node, budget), slack)
 
   decreases (max(budget + 1, 0), 2, 0)
 
-  if budget < 0 or node == destination { return }
-  best_of_first_is_close(network, destination, node, budget, slack, network.edges.size)
-  ties.advised_is_best(network, destination, node, budget)
-  if advised(network, destination, node, budget) is :follow(number) {
-    chance_via_is_close(traveler, network, destination, number, budget, slack)
+  if budget < 0 or node == goal.node { return }
+  best_of_first_is_close(network, goal, node, budget, slack, network.edges.size)
+  ties.advised_is_best(network, goal, node, budget)
+  if advised(network, goal, node, budget) is :follow(number) {
+    chance_via_is_close(traveler, network, goal, number, budget, slack)
   }
 }
 
 proof fn best_of_first_is_close(
   network: Network,
-  destination: Int,
+  goal: Goal,
   node: Int,
   budget: Int,
   slack: Int,
@@ -45,22 +47,22 @@ proof fn best_of_first_is_close(
 ) {
   require slack >= budget >= 0 and 0 <= count <= network.edges.size
 
-  spec quoted = best_of_first(network, destination, node, budget, count)
+  spec quoted = best_of_first(network, goal, node, budget, count)
 
-  claim is_close(quoted, true_best_of_first(network, destination, node, budget, count), slack)
+  claim is_close(quoted, true_best_of_first(network, goal, node, budget, count), slack)
 
   decreases (budget + 1, 1, count)
 
   if count == 0 { return }
-  best_of_first_is_close(network, destination, node, budget, slack, count - 1)
-  chance_via_is_close(:perfect, network, destination, count - 1, budget, slack)
-  others = best_of_first(network, destination, node, budget, count - 1)
-  via = chance_via(network, destination, count - 1, budget)
+  best_of_first_is_close(network, goal, node, budget, slack, count - 1)
+  chance_via_is_close(:perfect, network, goal, count - 1, budget, slack)
+  others = best_of_first(network, goal, node, budget, count - 1)
+  via = chance_via(network, goal, count - 1, budget)
   fraction.larger_is_between(
-    true_best_of_first(network, destination, node, budget, count - 1),
+    true_best_of_first(network, goal, node, budget, count - 1),
     others - slack,
     others + 1,
-    true_chance_via(:perfect, network, destination, count - 1, budget),
+    true_chance_via(:perfect, network, goal, count - 1, budget),
     via - slack,
     via + 1,
   )
@@ -69,16 +71,16 @@ proof fn best_of_first_is_close(
 proof fn chance_via_is_close(
   traveler: Traveler,
   network: Network,
-  destination: Int,
+  goal: Goal,
   number: Int,
   budget: Int,
   slack: Int,
 ) {
   require slack >= budget >= 0 and 0 <= number < network.edges.size
 
-  spec quoted = chance_via(network, destination, number, budget)
+  spec quoted = chance_via(network, goal, number, budget)
 
-  claim is_close(quoted, true_chance_via(traveler, network, destination, number, budget), slack)
+  claim is_close(quoted, true_chance_via(traveler, network, goal, number, budget), slack)
 
   decreases (budget + 1, 0, 0)
 
@@ -87,24 +89,23 @@ proof fn chance_via_is_close(
   less = max(slack - 1, 0)
   prove every outcome in outcomes {
     left = budget - outcome.ticks
-    chance = best_chance(network, destination, next, left)
-    chance >= 0 and is_close(chance, true_chance(traveler, network, destination, next, left), less)
+    chance = best_chance(network, goal, next, left)
+    chance >= 0 and is_close(chance, true_chance(traveler, network, goal, next, left), less)
   } by {
-    chance_is_close(traveler, network, destination, next, budget - outcome.ticks, less)
+    chance_is_close(traveler, network, goal, next, budget - outcome.ticks, less)
   }
 
-  onward = outcomes.map(
-    outcome => true_chance(traveler, network, destination, next, budget - outcome.ticks)
-  )
+  onward =
+    outcomes.map(outcome => true_chance(traveler, network, goal, next, budget - outcome.ticks))
   prove every count in 0..outcomes.size + 1 {
-    true_sum_of_first(traveler, network, destination, number, budget, count)
+    true_sum_of_first(traveler, network, goal, number, budget, count)
       == true_sum(outcomes, onward, count)
   }
 
-  laws.chance_via_is_average(network, destination, number, next, budget)
+  laws.chance_via_is_average(network, goal, number, next, budget)
   average_is_close(
     outcomes,
-    ticks => best_chance(network, destination, next, budget - ticks),
+    ticks => best_chance(network, goal, next, budget - ticks),
     onward,
     less,
   )

@@ -3,7 +3,7 @@
 import ./averages { average }
 import ./curve { Chance, Curve }
 import ./laws
-import ./model { advised, best_chance, chance_via, is_best_advice }
+import ./model { Goal, advised, best_chance, chance_via, is_best_advice }
 import ./network { Network }
 import ./schedule { Advice, Schedule }
 import ./step { chance_by_edge }
@@ -12,13 +12,9 @@ import ./ties { only_advised_wins_ties, wins_ties }
 data Choice { advice: Advice, chance: Chance }
 
 // Returns a curve and a schedule for each node.
-internal fn solve(
-  network: Network,
-  destination: Int,
-  max_budget: Int,
-) -> (List<Curve>, List<Schedule>) {
+internal fn solve(network: Network, goal: Goal, max_budget: Int) -> (List<Curve>, List<Schedule>) {
   proved require max_budget >= 0
-  claim is_solved(network, destination, result.0, result.1, max_budget)
+  claim is_solved(network, goal, result.0, result.1, max_budget)
 
   var curves = List.filled(network.node_count(), Curve.empty())
   var schedules = List.filled(network.node_count(), Schedule.empty())
@@ -27,37 +23,36 @@ internal fn solve(
     invariant 0 <= budget <= max_budget
 
     // All the smaller budgets are done, at every node.
-    invariant is_solved(network, destination, curves, schedules, budget - 1)
+    invariant is_solved(network, goal, curves, schedules, budget - 1)
     decreases max_budget - budget
 
-    add_budget(network, destination, budget, edit curves, edit schedules)
+    add_budget(network, goal, budget, edit curves, edit schedules)
     if budget >= max_budget { return (curves, schedules) }
     if is_settled(network, curves) { break }
     budget += 1
   }
 
   for node in 0..curves.size {
-    invariant is_partly_solved(network, destination, curves, schedules, node, max_budget, budget)
+    invariant is_partly_solved(network, goal, curves, schedules, node, max_budget, budget)
 
     spec advice = schedules[node].latest()
-    proof laws.settled_stays(network, destination, budget, node, budget)
-    proof latest_is_best(network, destination, node, schedules[node])
+    proof laws.settled_stays(network, goal, budget, node, budget)
+    proof latest_is_best(network, goal, node, schedules[node])
     prove every later in budget..max_budget + 1 {
-      best_chance(network, destination, node, later)
-          == best_chance(network, destination, node, budget)
-        and is_best_advice(network, destination, node, later, advice)
-        and advice == advised(network, destination, node, later)
+      best_chance(network, goal, node, later) == best_chance(network, goal, node, budget)
+        and is_best_advice(network, goal, node, later, advice)
+        and advice == advised(network, goal, node, later)
     } by {
-      laws.settled_stays(network, destination, budget, node, later)
+      laws.settled_stays(network, goal, budget, node, later)
 
       // While the chance stays the same, the rule for ties keeps the same edge.
-      ties.advised_stays(network, destination, node, budget, later)
+      ties.advised_stays(network, goal, node, budget, later)
     }
 
     curves[node].hold_until(max_budget)
     schedules[node].hold_until(max_budget)
-    prove is_best_curve(network, destination, node, curves[node])
-    prove is_best_schedule(network, destination, node, schedules[node])
+    prove is_best_curve(network, goal, node, curves[node])
+    prove is_best_schedule(network, goal, node, schedules[node])
   }
 
   (curves, schedules)
@@ -67,24 +62,24 @@ internal fn solve(
 // nodes can go in any order.
 fn add_budget(
   network: Network,
-  destination: Int,
+  goal: Goal,
   budget: Int,
   edit curves: [Curve],
   edit schedules: [Schedule],
 ) {
-  proved require budget >= 0 and is_solved(network, destination, curves, schedules, budget - 1)
-  claim is_solved(network, destination, curves, schedules, budget)
+  proved require budget >= 0 and is_solved(network, goal, curves, schedules, budget - 1)
+  claim is_solved(network, goal, curves, schedules, budget)
 
   for node in 0..curves.size {
-    invariant is_partly_solved(network, destination, curves, schedules, node, budget, budget - 1)
+    invariant is_partly_solved(network, goal, curves, schedules, node, budget, budget - 1)
 
-    proof latest_is_best(network, destination, node, schedules[node])
-    proof laws.more_time_never_hurts(network, destination, node, budget - 1, budget)
-    choice = choose(network, destination, curves, node, budget, schedules[node].latest())
-    proof only_advised_wins_ties(network, destination, node, budget, choice.advice)
+    proof latest_is_best(network, goal, node, schedules[node])
+    proof laws.more_time_never_hurts(network, goal, node, budget - 1, budget)
+    choice = choose(network, goal, curves, node, budget, schedules[node].latest())
+    proof only_advised_wins_ties(network, goal, node, budget, choice.advice)
     curves[node].push(choice.chance)
     schedules[node].push(choice.advice)
-    prove is_best_schedule(network, destination, node, schedules[node])
+    prove is_best_schedule(network, goal, node, schedules[node])
   }
 }
 
@@ -99,7 +94,7 @@ fn is_settled(network: Network, curves: [Curve]) -> Bool {
 // few, and stops a traveler with time to spare from being sent around in circles.
 fn choose(
   network: Network,
-  destination: Int,
+  goal: Goal,
   curves: [Curve],
   node: Int,
   budget: Int,
@@ -107,40 +102,40 @@ fn choose(
 ) -> Choice {
   proved require budget >= 0
     and 0 <= node < curves.size
-    and know_smaller_budgets(network, destination, curves, budget)
-  proved require is_best_advice(network, destination, node, budget - 1, previous)
-  proved require previous == advised(network, destination, node, budget - 1)
-  claim result.chance.units == best_chance(network, destination, node, budget)
-  claim wins_ties(network, destination, node, budget, result.advice)
+    and know_smaller_budgets(network, goal, curves, budget)
+  proved require is_best_advice(network, goal, node, budget - 1, previous)
+  proved require previous == advised(network, goal, node, budget - 1)
+  claim result.chance.units == best_chance(network, goal, node, budget)
+  claim wins_ties(network, goal, node, budget, result.advice)
 
-  if node == destination { return Choice { advice: :arrived, chance: 1 } }
+  if node == goal.node { return Choice { advice: :arrived, chance: 1 } }
   if curves[node].at(budget - 1) == 1 {
-    proof laws.chance_is_in_range(network, destination, node, budget)
-    proof laws.more_time_never_hurts(network, destination, node, budget - 1, budget)
-    proof laws.advice_stays(network, destination, node, budget - 1, budget, previous)
+    proof laws.chance_is_in_range(network, goal, node, budget)
+    proof laws.more_time_never_hurts(network, goal, node, budget - 1, budget)
+    proof laws.advice_stays(network, goal, node, budget - 1, budget, previous)
     return Choice { advice: previous, chance: 1 }
   }
 
   var best = Choice { advice: previous, chance: 0 }
   if previous is :follow(number) {
-    proof laws.more_time_never_hurts_an_edge(network, destination, number, budget - 1, budget)
+    proof laws.more_time_never_hurts_an_edge(network, goal, number, budget - 1, budget)
     edge = network.edges[number]
-    proof average_is_chance_via(network, destination, number, curves[edge.to], budget)
+    proof average_is_chance_via(network, goal, number, curves[edge.to], budget)
     best.chance = chance_by_edge(edge.outcomes, curves[edge.to], budget)
   }
 
   exits = network.exits[node]
   for at, number in exits {
-    invariant is_on_offer(network, destination, node, budget, best)
+    invariant is_on_offer(network, goal, node, budget, best)
     invariant every i in 0..at {
-      chance_via(network, destination, exits[i], budget) <= best.chance.units
+      chance_via(network, goal, exits[i], budget) <= best.chance.units
     }
 
     // An edge has only taken the lead by beating the previous advice, and every edge before it.
     invariant if best.advice != previous {
       best.advice is :follow(leader) and every other in 0..network.edges.size {
         if network.edges[other].from == node and (other < leader or previous == :follow(other)) {
-          chance_via(network, destination, other, budget) < best.chance.units
+          chance_via(network, goal, other, budget) < best.chance.units
         }
       }
     }
@@ -149,53 +144,42 @@ fn choose(
     edge = network.edges[number]
 
     // Most edges can't win even if they take just one tick, and need no arithmetic.
-    proof laws.edge_is_no_better_than_its_end(network, destination, number, budget)
+    proof laws.edge_is_no_better_than_its_end(network, goal, number, budget)
     if curves[edge.to].at(budget - 1) <= best.chance { continue }
     chance = chance_by_edge(edge.outcomes, curves[edge.to], budget)
     if chance > best.chance { best = Choice { advice: :follow(number), chance } }
   }
 
-  proof laws.best_of_first_is_largest(network, destination, node, budget, network.edges.size)
+  proof laws.best_of_first_is_largest(network, goal, node, budget, network.edges.size)
   best
 }
 
 // The choice is one of the node's exits with its true chance, or else it promises nothing.
-spec fn is_on_offer(
-  network: Network,
-  destination: Int,
-  node: Int,
-  budget: Int,
-  choice: Choice,
-) -> Bool {
+spec fn is_on_offer(network: Network, goal: Goal, node: Int, budget: Int, choice: Choice) -> Bool {
   match choice.advice {
     :arrived => false
     :hopeless => choice.chance == 0
     :follow(number) => budget >= 0
       and 0 <= number < network.edges.size
       and network.edges[number].from == node
-      and 0 < choice.chance.units == chance_via(network, destination, number, budget)
+      and 0 < choice.chance.units == chance_via(network, goal, number, budget)
   }
 }
 
-pub spec fn is_best_curve(network: Network, destination: Int, node: Int, curve: Curve) -> Bool {
+pub spec fn is_best_curve(network: Network, goal: Goal, node: Int, curve: Curve) -> Bool {
   every budget: Int {
     if budget <= curve.max_budget {
-      curve.units_at(budget) == best_chance(network, destination, node, budget)
+      curve.units_at(budget) == best_chance(network, goal, node, budget)
     }
   }
 }
 
-pub spec fn is_best_schedule(
-  network: Network,
-  destination: Int,
-  node: Int,
-  schedule: Schedule,
-) -> Bool {
+pub spec fn is_best_schedule(network: Network, goal: Goal, node: Int, schedule: Schedule) -> Bool {
   every range in schedule.ranges {
     every budget: Int {
       if range.covers(budget) {
-        is_best_advice(network, destination, node, budget, range.advice)
-          and range.advice == advised(network, destination, node, budget)
+        is_best_advice(network, goal, node, budget, range.advice)
+          and range.advice == advised(network, goal, node, budget)
       }
     }
   }
@@ -203,18 +187,18 @@ pub spec fn is_best_schedule(
 
 pub spec fn is_solved(
   network: Network,
-  destination: Int,
+  goal: Goal,
   curves: [Curve],
   schedules: [Schedule],
   max_budget: Int,
 ) -> Bool {
-  is_partly_solved(network, destination, curves, schedules, 0, max_budget, max_budget)
+  is_partly_solved(network, goal, curves, schedules, 0, max_budget, max_budget)
 }
 
 // The first `count` nodes are solved up to the budget `ahead`, and the rest up to `behind`.
 pub spec fn is_partly_solved(
   network: Network,
-  destination: Int,
+  goal: Goal,
   curves: [Curve],
   schedules: [Schedule],
   count: Int,
@@ -225,44 +209,39 @@ pub spec fn is_partly_solved(
     curves[node].max_budget
         == schedules[node].max_budget
         == (if node < count { ahead } else { behind })
-      and is_best_curve(network, destination, node, curves[node])
-      and is_best_schedule(network, destination, node, schedules[node])
+      and is_best_curve(network, goal, node, curves[node])
+      and is_best_schedule(network, goal, node, schedules[node])
   }
 }
 
-spec fn know_smaller_budgets(
-  network: Network,
-  destination: Int,
-  curves: [Curve],
-  budget: Int,
-) -> Bool {
+spec fn know_smaller_budgets(network: Network, goal: Goal, curves: [Curve], budget: Int) -> Bool {
   curves.size == network.exits.size and every node, curve in curves {
-    curve.max_budget >= budget - 1 and is_best_curve(network, destination, node, curve)
+    curve.max_budget >= budget - 1 and is_best_curve(network, goal, node, curve)
   }
 }
 
-proof fn latest_is_best(network: Network, destination: Int, node: Int, schedule: Schedule) {
-  require is_best_schedule(network, destination, node, schedule)
-  claim is_best_advice(network, destination, node, schedule.max_budget, schedule.latest())
-  claim schedule.latest() == advised(network, destination, node, schedule.max_budget)
+proof fn latest_is_best(network: Network, goal: Goal, node: Int, schedule: Schedule) {
+  require is_best_schedule(network, goal, node, schedule)
+  claim is_best_advice(network, goal, node, schedule.max_budget, schedule.latest())
+  claim schedule.latest() == advised(network, goal, node, schedule.max_budget)
 }
 
 proof fn average_is_chance_via(
   network: Network,
-  destination: Int,
+  goal: Goal,
   number: Int,
   onward: Curve,
   budget: Int,
 ) {
   require budget >= 0 and 0 <= number < network.edges.size and onward.max_budget >= budget - 1
   require budget <= Int.max_value()
-    and is_best_curve(network, destination, network.edges[number].to, onward)
+    and is_best_curve(network, goal, network.edges[number].to, onward)
 
   spec outcomes = network.edges[number].outcomes
 
   claim average(outcomes, ticks => onward.units_at(budget - ticks))
-    == chance_via(network, destination, number, budget)
+    == chance_via(network, goal, number, budget)
 
   next = network.edges[number].to
-  laws.chance_via_is_average(network, destination, number, next, budget)
+  laws.chance_via_is_average(network, goal, number, next, budget)
 }

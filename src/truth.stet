@@ -2,7 +2,7 @@
 // model.stet they're counted in units of 10^-18, but here a unit can be divided without end.
 
 import ./fraction { Fraction, exactly, larger }
-import ./model { advised, certain }
+import ./model { Goal, advised, certain }
 import ./network { Network, Outcome, is_valid_table, total_weight }
 
 // The quoted chance is less than one unit below the true one, and at most `slack` units above it.
@@ -45,28 +45,28 @@ pub spec type Traveler =
 pub spec fn true_chance(
   traveler: Traveler,
   network: Network,
-  destination: Int,
+  goal: Goal,
   node: Int,
   budget: Int,
 ) -> Fraction {
   decreases (max(budget + 1, 0), 2, 0)
 
   if budget < 0 { return exactly(0) }
-  if node == destination { return exactly(certain) }
+  if node == goal.node { return exactly(certain) }
   if traveler == :perfect {
-    return true_best_of_first(network, destination, node, budget, network.edges.size)
+    return true_best_of_first(network, goal, node, budget, network.edges.size)
   }
 
-  :follow(number) = advised(network, destination, node, budget) else return exactly(0)
+  :follow(number) = advised(network, goal, node, budget) else return exactly(0)
   edge = network.edges.get(number) else return exactly(0)
   if edge.from != node { return exactly(0) }
-  true_chance_via(traveler, network, destination, number, budget)
+  true_chance_via(traveler, network, goal, number, budget)
 }
 
 // The perfect traveler's chance, if the next edge has to be one of the network's first `count`.
 pub spec fn true_best_of_first(
   network: Network,
-  destination: Int,
+  goal: Goal,
   node: Int,
   budget: Int,
   count: Int,
@@ -75,16 +75,16 @@ pub spec fn true_best_of_first(
   decreases (budget + 1, 1, count)
 
   if count == 0 { return exactly(0) }
-  others = true_best_of_first(network, destination, node, budget, count - 1)
+  others = true_best_of_first(network, goal, node, budget, count - 1)
   if network.edges[count - 1].from != node { return others }
-  larger(others, true_chance_via(:perfect, network, destination, count - 1, budget))
+  larger(others, true_chance_via(:perfect, network, goal, count - 1, budget))
 }
 
 // The chance for a traveler who takes this edge, and goes on in their own way.
 pub spec fn true_chance_via(
   traveler: Traveler,
   network: Network,
-  destination: Int,
+  goal: Goal,
   number: Int,
   budget: Int,
 ) -> Fraction {
@@ -92,7 +92,7 @@ pub spec fn true_chance_via(
   decreases (budget + 1, 0, network.edges[number].outcomes.size + 1)
 
   outcomes = network.edges[number].outcomes
-  sum = true_sum_of_first(traveler, network, destination, number, budget, outcomes.size)
+  sum = true_sum_of_first(traveler, network, goal, number, budget, outcomes.size)
   sum.divided_by(total_weight(outcomes))
 }
 
@@ -100,7 +100,7 @@ pub spec fn true_chance_via(
 pub spec fn true_sum_of_first(
   traveler: Traveler,
   network: Network,
-  destination: Int,
+  goal: Goal,
   number: Int,
   budget: Int,
   count: Int,
@@ -112,7 +112,7 @@ pub spec fn true_sum_of_first(
   if count == 0 { return exactly(0) }
   edge = network.edges[number]
   outcome = edge.outcomes[count - 1]
-  earlier = true_sum_of_first(traveler, network, destination, number, budget, count - 1)
-  onward = true_chance(traveler, network, destination, edge.to, budget - outcome.ticks)
+  earlier = true_sum_of_first(traveler, network, goal, number, budget, count - 1)
+  onward = true_chance(traveler, network, goal, edge.to, budget - outcome.ticks)
   earlier.plus(onward.times(outcome.weight))
 }
