@@ -12,6 +12,15 @@ pub data Goal { node: Int, deadline: Int }
 // Without periods the clock doesn't matter, so any deadline can stand for none.
 pub fn Goal.new(node: Int, deadline: Int?) -> Goal { Goal { node, deadline: deadline else 0 } }
 
+// The outcomes for a traveler who enters the edge at this tick. There are none while it's closed.
+pub spec fn table_at(edge: Edge, tick: Int) -> [Outcome] {
+  at = edge.periods.find_where(period => period.first <= tick <= period.last) else {
+    return if edge.is_closed { [] } else { edge.outcomes }
+  }
+
+  if edge.periods[at].status is :open(outcomes) { outcomes } else { [] }
+}
+
 // The best chance of arriving from a node: that of its best edge, or 0 if it has none.
 pub spec fn best_chance(network: Network, goal: Goal, node: Int, budget: Int) -> Int {
   decreases (max(budget + 1, 0), 2, 0)
