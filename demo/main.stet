@@ -53,6 +53,7 @@ fn describe(advice: Advice) -> Text {
     :arrived => "you're there"
     :follow(edge) => "take the {legs[edge].name}"
     :hopeless => "hopeless"
+    :wait => "wait"
   }
 }
 

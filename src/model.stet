@@ -1,7 +1,7 @@
 // What the answers mean, as definitions that are only used in claims. Chances are counted in units
 // of 10^-18. These recursions follow every sequence of outcomes, and share no code with the solver.
 
-import ./network { Edge, Network, Outcome, total_weight }
+import ./network { Edge, Network, Outcome, is_valid_table, is_well_formed, total_weight }
 import ./schedule { Advice }
 
 pub const certain = 1_000_000_000_000_000_000
@@ -21,7 +21,17 @@ pub spec fn table_at(edge: Edge, tick: Int) -> [Outcome] {
   if edge.periods[at].status is :open(outcomes) { outcomes } else { [] }
 }
 
-// The best chance of arriving from a node: that of its best edge, or 0 if it has none.
+// The table of edge `number`, for a traveler who enters it with this budget left.
+pub spec fn table_of(network: Network, deadline: Int, number: Int, budget: Int) -> [Outcome] {
+  opaque
+
+  require 0 <= number < network.edges.size
+  claim is_well_formed(result) and (result.size == 0 or is_valid_table(result))
+
+  table_at(network.edges[number], deadline - budget)
+}
+
+// The best chance of arriving from a node, by waiting a tick or by taking one of its edges.
 pub spec fn best_chance(network: Network, goal: Goal, node: Int, budget: Int) -> Int {
   decreases (max(budget + 1, 0), 2, 0)
 
@@ -30,23 +40,24 @@ pub spec fn best_chance(network: Network, goal: Goal, node: Int, budget: Int) ->
   best_of_first(network, goal, node, budget, network.edges.size)
 }
 
-// The same, if the next edge has to be one of the network's first `count`.
+// The same, if the traveler has to wait or take one of the network's first `count` edges.
 pub spec fn best_of_first(network: Network, goal: Goal, node: Int, budget: Int, count: Int) -> Int {
   require budget >= 0 and 0 <= count <= network.edges.size
   decreases (budget + 1, 1, count)
 
-  if count == 0 { return 0 }
+  if count == 0 { return best_chance(network, goal, node, budget - 1) }
   others = best_of_first(network, goal, node, budget, count - 1)
   if network.edges[count - 1].from != node { return others }
   max(others, chance_via(network, goal, count - 1, budget))
 }
 
-// The chance for a traveler who takes this edge, and does what's best from then on.
+// The chance for a traveler who takes this edge now, and does what's best from then on. It's 0 if
+// the edge is closed.
 pub spec fn chance_via(network: Network, goal: Goal, number: Int, budget: Int) -> Int {
   require budget >= 0 and 0 <= number < network.edges.size
-  decreases (budget + 1, 0, network.edges[number].outcomes.size + 1)
+  decreases (budget + 1, 0, table_of(network, goal.deadline, number, budget).size + 1)
 
-  outcomes = network.edges[number].outcomes
+  outcomes = table_of(network, goal.deadline, number, budget)
   rounded(sum_of_first(network, goal, number, budget, outcomes.size), total_weight(outcomes))
 }
 
@@ -59,12 +70,12 @@ pub spec fn sum_of_first(
   count: Int,
 ) -> Int {
   require budget >= 0 and 0 <= number < network.edges.size
-  require 0 <= count <= network.edges[number].outcomes.size
+  require 0 <= count <= table_of(network, goal.deadline, number, budget).size
   decreases (budget + 1, 0, count)
 
   if count == 0 { return 0 }
   edge = network.edges[number]
-  outcome = edge.outcomes[count - 1]
+  outcome = table_of(network, goal.deadline, number, budget)[count - 1]
   sum_of_first(network, goal, number, budget, count - 1)
     + outcome.weight * best_chance(network, goal, edge.to, budget - outcome.ticks)
 }
@@ -97,13 +108,14 @@ pub spec fn is_route(network: Network, start: Int, route: [Int], end: Int) -> Bo
   edge.from == start and is_route(network, edge.to, route[1..], end)
 }
 
-// Some route is on time, if each of its edges has the right outcome.
+// Some route is on time, with the right waits, if each of its edges has the right outcome.
 pub spec fn can_arrive(network: Network, goal: Goal, node: Int, budget: Int) -> Bool {
   decreases max(budget + 1, 0)
 
   if budget < 0 { return false }
-  node == goal.node or any edge in network.edges {
-    edge.from == node and any outcome in edge.outcomes {
+  if node == goal.node or can_arrive(network, goal, node, budget - 1) { return true }
+  any number, edge in network.edges {
+    edge.from == node and any outcome in table_of(network, goal.deadline, number, budget) {
       outcome.weight > 0 and can_arrive(network, goal, edge.to, budget - outcome.ticks)
     }
   }
@@ -114,8 +126,10 @@ pub spec fn is_safe(network: Network, goal: Goal, node: Int, budget: Int) -> Boo
   decreases max(budget + 1, 0)
 
   if budget < 0 { return false }
-  node == goal.node or any edge in network.edges {
-    edge.from == node and every outcome in edge.outcomes {
+  if node == goal.node or is_safe(network, goal, node, budget - 1) { return true }
+  any number, edge in network.edges {
+    outcomes = table_of(network, goal.deadline, number, budget)
+    edge.from == node and outcomes.size > 0 and every outcome in outcomes {
       outcome.weight == 0 or is_safe(network, goal, edge.to, budget - outcome.ticks)
     }
   }
@@ -143,7 +157,7 @@ pub spec fn route_is_safe(network: Network, route: [Int], budget: Int) -> Bool {
   }
 }
 
-// The advice is to take an edge that gives the best chance, unless there's no need or no hope.
+// The advice is a wait or an edge that gives the best chance, unless there's no need or no hope.
 pub spec fn is_best_advice(
   network: Network,
   goal: Goal,
@@ -155,6 +169,7 @@ pub spec fn is_best_advice(
   match advice {
     :arrived => node == goal.node and budget >= 0
     :hopeless => best == 0
+    :wait => node != goal.node and 0 < best == best_chance(network, goal, node, budget - 1)
     :follow(number) => node != goal.node
       and budget >= 0
       and best > 0
@@ -164,16 +179,28 @@ pub spec fn is_best_advice(
   }
 }
 
-// The one piece of advice that's right. Of the edges that give the best chance, it's the one that
-// was advised for a tick less, or else the one with the lowest number.
+// The one piece of advice that's right. Of the choices that give the best chance, it's the edge
+// that was last advised at a smaller budget, or else to wait, or else the edge with the lowest
+// number.
 pub spec fn advised(network: Network, goal: Goal, node: Int, budget: Int) -> Advice {
-  decreases max(budget + 1, 0)
+  decreases (max(budget + 1, 0), 0)
 
   if budget < 0 { return :hopeless }
   if node == goal.node { return :arrived }
-  previous = advised(network, goal, node, budget - 1)
-  if is_best_advice(network, goal, node, budget, previous) { return previous }
+  kept = advised_move(network, goal, node, budget - 1)
+  if is_best_advice(network, goal, node, budget, kept) { return kept }
+  if is_best_advice(network, goal, node, budget, :wait) { return :wait }
   lowest_best_edge(network, goal, node, budget, network.edges.size)
+}
+
+// The advice at the largest budget, up to this one, where it isn't to wait.
+pub spec fn advised_move(network: Network, goal: Goal, node: Int, budget: Int) -> Advice {
+  claim result != :wait
+  decreases (max(budget + 1, 0), 1)
+
+  if budget < 0 { return :hopeless }
+  advice = advised(network, goal, node, budget)
+  if advice == :wait { advised_move(network, goal, node, budget - 1) } else { advice }
 }
 
 // Of the network's first `count` edges, the first that gives the best chance.

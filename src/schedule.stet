@@ -4,6 +4,7 @@ pub type Advice =
   | arrived  // This is the destination, and the deadline hasn't passed.
   | follow(edge: Int)
   | hopeless  // Even the luckiest route would be late.
+  | wait      // Let one tick pass, and ask again.
 
 // The advice for the budgets from `first` to `last`, including both.
 pub data TimeRange { first: Int, last: Int, advice: Advice }
@@ -21,6 +22,12 @@ internal fn Schedule.empty() -> Schedule {
 
 // Returns the advice for the largest budget that's covered so far.
 internal fn Schedule.latest(self) -> Advice { @ranges.last()?.advice else :hopeless }
+
+// The same, skipping over any waits. Those are all in one range, since neighbors differ.
+internal fn Schedule.latest_move(self) -> Advice {
+  if @latest() != :wait { return @latest() }
+  @ranges.get(@ranges.size - 2)?.advice else :hopeless
+}
 
 internal fn Schedule.at(self, budget: Int) -> Advice {
   proved require budget <= @max_budget

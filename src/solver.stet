@@ -8,6 +8,7 @@ import ./network { Network }
 import ./schedule { Advice, Schedule }
 import ./step { chance_by_edge }
 import ./ties { only_advised_wins_ties, wins_ties }
+import ./timetable { Timetable }
 
 data Choice { advice: Advice, chance: Chance }
 
@@ -18,6 +19,8 @@ internal fn solve(network: Network, goal: Goal, max_budget: Int) -> (List<Curve>
 
   var curves = List.filled(network.node_count(), Curve.empty())
   var schedules = List.filled(network.node_count(), Schedule.empty())
+  var timetable = Timetable(network, goal.deadline)
+  has_periods = network.has_periods()
   var budget = 0
   loop {
     invariant 0 <= budget <= max_budget
@@ -26,9 +29,9 @@ internal fn solve(network: Network, goal: Goal, max_budget: Int) -> (List<Curve>
     invariant is_solved(network, goal, curves, schedules, budget - 1)
     decreases max_budget - budget
 
-    add_budget(network, goal, budget, edit curves, edit schedules)
+    add_budget(network, goal, budget, edit timetable, edit curves, edit schedules)
     if budget >= max_budget { return (curves, schedules) }
-    if is_settled(network, curves) { break }
+    if not has_periods and is_settled(network, curves) { break }
     budget += 1
   }
 
@@ -64,6 +67,7 @@ fn add_budget(
   network: Network,
   goal: Goal,
   budget: Int,
+  edit timetable: Timetable,
   edit curves: [Curve],
   edit schedules: [Schedule],
 ) {
@@ -75,7 +79,7 @@ fn add_budget(
 
     proof latest_is_best(network, goal, node, schedules[node])
     proof laws.more_time_never_hurts(network, goal, node, budget - 1, budget)
-    choice = choose(network, goal, curves, node, budget, schedules[node].latest())
+    choice = choose(network, goal, edit timetable, curves, node, budget, schedules[node])
     proof only_advised_wins_ties(network, goal, node, budget, choice.advice)
     curves[node].push(choice.chance)
     schedules[node].push(choice.advice)
@@ -90,38 +94,41 @@ fn is_settled(network: Network, curves: [Curve]) -> Bool {
   network.edges.all(edge => curves[edge.from].latest() == 1 or curves[edge.to].latest() == 0)
 }
 
-// `previous` is the node's advice for one tick less, and it wins any tie. That keeps the ranges
-// few, and stops a traveler with time to spare from being sent around in circles.
+// The edge that the node's `schedule` last advised wins any tie, and after it waiting does. That
+// keeps the ranges few, and stops a traveler with time to spare from being sent around in circles.
 fn choose(
   network: Network,
   goal: Goal,
+  edit timetable: Timetable,
   curves: [Curve],
   node: Int,
   budget: Int,
-  previous: Advice,
+  schedule: Schedule,
 ) -> Choice {
   proved require budget >= 0
     and 0 <= node < curves.size
     and know_smaller_budgets(network, goal, curves, budget)
-  proved require is_best_advice(network, goal, node, budget - 1, previous)
-  proved require previous == advised(network, goal, node, budget - 1)
+  proved require schedule.max_budget == curves[node].max_budget == budget - 1
+  proved require is_best_schedule(network, goal, node, schedule)
   claim result.chance.units == best_chance(network, goal, node, budget)
   claim wins_ties(network, goal, node, budget, result.advice)
 
   if node == goal.node { return Choice { advice: :arrived, chance: 1 } }
-  if curves[node].at(budget - 1) == 1 {
-    proof laws.chance_is_in_range(network, goal, node, budget)
-    proof laws.more_time_never_hurts(network, goal, node, budget - 1, budget)
-    proof laws.advice_stays(network, goal, node, budget - 1, budget, previous)
-    return Choice { advice: previous, chance: 1 }
+
+  // An edge that's certain stays so until its table changes.
+  by_waiting = curves[node].latest()
+  if by_waiting == 1 and schedule.latest() is :follow(number) {
+    if timetable.stretch(number, budget).first < budget {
+      return Choice { advice: :follow(number), chance: 1 }
+    }
   }
 
-  var best = Choice { advice: previous, chance: 0 }
-  if previous is :follow(number) {
-    proof laws.more_time_never_hurts_an_edge(network, goal, number, budget - 1, budget)
-    edge = network.edges[number]
-    proof average_is_chance_via(network, goal, number, curves[edge.to], budget)
-    best.chance = chance_by_edge(edge.outcomes, curves[edge.to], budget)
+  var best = Choice { advice: if by_waiting > 0 { :wait } else { :hopeless }, chance: by_waiting }
+  kept = schedule.latest_move()
+  if kept is :follow(number) {
+    outcomes = timetable.stretch(number, budget).outcomes
+    chance = chance_by_edge(outcomes, curves[network.edges[number].to], budget)
+    if chance >= by_waiting { best = Choice { advice: kept, chance } }
   }
 
   exits = network.exits[node]
@@ -131,22 +138,13 @@ fn choose(
       chance_via(network, goal, exits[i], budget) <= best.chance.units
     }
 
-    // An edge has only taken the lead by beating the previous advice, and every edge before it.
-    invariant if best.advice != previous {
-      best.advice is :follow(leader) and every other in 0..network.edges.size {
-        if network.edges[other].from == node and (other < leader or previous == :follow(other)) {
-          chance_via(network, goal, other, budget) < best.chance.units
-        }
-      }
-    }
-
-    if previous == :follow(number) { continue }
+    if kept == :follow(number) { continue }
     edge = network.edges[number]
 
     // Most edges can't win even if they take just one tick, and need no arithmetic.
     proof laws.edge_is_no_better_than_its_end(network, goal, number, budget)
     if curves[edge.to].at(budget - 1) <= best.chance { continue }
-    chance = chance_by_edge(edge.outcomes, curves[edge.to], budget)
+    chance = chance_by_edge(timetable.stretch(number, budget).outcomes, curves[edge.to], budget)
     if chance > best.chance { best = Choice { advice: :follow(number), chance } }
   }
 
@@ -154,11 +152,13 @@ fn choose(
   best
 }
 
-// The choice is one of the node's exits with its true chance, or else it promises nothing.
+// The choice is to wait or take one of the node's exits, with its true chance, or else it promises
+// nothing.
 spec fn is_on_offer(network: Network, goal: Goal, node: Int, budget: Int, choice: Choice) -> Bool {
   match choice.advice {
     :arrived => false
     :hopeless => choice.chance == 0
+    :wait => 0 < choice.chance.units == best_chance(network, goal, node, budget - 1)
     :follow(number) => budget >= 0
       and 0 <= number < network.edges.size
       and network.edges[number].from == node

@@ -63,7 +63,7 @@ proof fn lowest_best_edge_is_lowest(
   spec lowest = lowest_best_edge(network, goal, node, budget, count)
 
   claim match lowest {
-    :arrived => false
+    :arrived | :wait => false
     :hopeless => best_chance(network, goal, node, budget) == 0
       or are_all_worse(network, goal, node, budget, count)
     :follow(number) => is_best_advice(network, goal, node, budget, lowest)

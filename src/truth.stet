@@ -2,7 +2,7 @@
 // model.stet they're counted in units of 10^-18, but here a unit can be divided without end.
 
 import ./fraction { Fraction, exactly, larger }
-import ./model { Goal, advised, certain }
+import ./model { Goal, advised, certain, table_of }
 import ./network { Network, Outcome, is_valid_table, total_weight }
 
 // The quoted chance is less than one unit below the true one, and at most `slack` units above it.
@@ -40,7 +40,7 @@ pub spec fn true_route_chance(network: Network, route: [Int], budget: Int) -> Fr
 
 pub spec type Traveler =
   | obedient  // Follows the advice all the way.
-  | perfect   // Always takes the edge that's truly best.
+  | perfect   // Always does what's truly best.
 
 pub spec fn true_chance(
   traveler: Traveler,
@@ -57,13 +57,18 @@ pub spec fn true_chance(
     return true_best_of_first(network, goal, node, budget, network.edges.size)
   }
 
-  :follow(number) = advised(network, goal, node, budget) else return exactly(0)
+  advice = advised(network, goal, node, budget)
+  if advice == :wait {
+    return true_chance(traveler, network, goal, node, budget - 1)
+  }
+
+  :follow(number) = advice else return exactly(0)
   edge = network.edges.get(number) else return exactly(0)
   if edge.from != node { return exactly(0) }
   true_chance_via(traveler, network, goal, number, budget)
 }
 
-// The perfect traveler's chance, if the next edge has to be one of the network's first `count`.
+// The perfect traveler's chance, if they have to wait or take one of the first `count` edges.
 pub spec fn true_best_of_first(
   network: Network,
   goal: Goal,
@@ -74,7 +79,10 @@ pub spec fn true_best_of_first(
   require budget >= 0 and 0 <= count <= network.edges.size
   decreases (budget + 1, 1, count)
 
-  if count == 0 { return exactly(0) }
+  if count == 0 {
+    return true_chance(:perfect, network, goal, node, budget - 1)
+  }
+
   others = true_best_of_first(network, goal, node, budget, count - 1)
   if network.edges[count - 1].from != node { return others }
   larger(others, true_chance_via(:perfect, network, goal, count - 1, budget))
@@ -89,9 +97,10 @@ pub spec fn true_chance_via(
   budget: Int,
 ) -> Fraction {
   require budget >= 0 and 0 <= number < network.edges.size
-  decreases (budget + 1, 0, network.edges[number].outcomes.size + 1)
+  decreases (budget + 1, 0, table_of(network, goal.deadline, number, budget).size + 1)
 
-  outcomes = network.edges[number].outcomes
+  outcomes = table_of(network, goal.deadline, number, budget)
+  if outcomes.size == 0 { return exactly(0) }
   sum = true_sum_of_first(traveler, network, goal, number, budget, outcomes.size)
   sum.divided_by(total_weight(outcomes))
 }
@@ -106,12 +115,12 @@ pub spec fn true_sum_of_first(
   count: Int,
 ) -> Fraction {
   require budget >= 0 and 0 <= number < network.edges.size
-  require 0 <= count <= network.edges[number].outcomes.size
+  require 0 <= count <= table_of(network, goal.deadline, number, budget).size
   decreases (budget + 1, 0, count)
 
   if count == 0 { return exactly(0) }
   edge = network.edges[number]
-  outcome = edge.outcomes[count - 1]
+  outcome = table_of(network, goal.deadline, number, budget)[count - 1]
   earlier = true_sum_of_first(traveler, network, goal, number, budget, count - 1)
   onward = true_chance(traveler, network, goal, edge.to, budget - outcome.ticks)
   earlier.plus(onward.times(outcome.weight))

@@ -22,6 +22,7 @@ test "each chance is the best possible, and never falls" (sketches: List<Sketch>
 fn chance_by_obeying(policy: Policy, edges: [Edge], node: Int, budget: Int) -> i128 {
   match policy.advice(node, budget) {
     :hopeless => 0
+    :wait => chance_by_obeying(policy, edges, node, budget - 1)
     :arrived => {
       expect node == policy.destination
       exact.whole

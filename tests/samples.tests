@@ -27,3 +27,8 @@ pub fn junction() -> Network {
 pub fn chain(length: Size, rows: [(Int, Int)]) -> Network {
   Network(length + 1, List.filled_by(length, node => edge(node, node + 1, rows)))
 }
+
+// An edge that's closed but for one tick at each departure.
+pub fn train(from: Int, to: Int, rows: [(Int, Int)], departures: [Int]) -> Edge {
+  Edge { from, to, is_closed: true, periods: departures.map(tick => open(tick, tick, rows)) }
+}
