@@ -77,20 +77,26 @@ pub fn quoted_chance(policy: Policy, node: Int, budget: Int) -> Chance {
 
 pub fn quoted_route_chance(policy: Policy, start: Int, route: [Int], budget: Int) -> Chance {
   spec network = policy.network
+  spec deadline = goal_of(policy).deadline
   spec is_valid = network.has_node(start) and is_route(network, start, route, policy.destination)
 
   claim succeeds == (is_valid and budget <= policy.max_budget)
-  claim if succeeds { (result > 0) == route_can_arrive(network, route, budget) }
-  claim if succeeds { (result == 1) == route_is_safe(network, route, budget) }
+  claim if succeeds {
+    (result > 0) == route_can_arrive(network, deadline, route, budget)
+  }
+
+  claim if succeeds {
+    (result == 1) == route_is_safe(network, deadline, route, budget)
+  }
 
   // Rounding adds at most a unit for each edge, and for each tick.
   spec slack = min(route.size, max(budget, 0))
   claim if succeeds {
-    is_close(result.units, true_route_chance(network, route, budget), slack)
+    is_close(result.units, true_route_chance(network, deadline, route, budget), slack)
   }
 
-  proof rounding.route_is_close(network, route, budget, slack)
-  proof laws.route_extremes_are_exact(network, route, budget)
+  proof rounding.route_is_close(network, deadline, route, budget, slack)
+  proof laws.route_extremes_are_exact(network, deadline, route, budget)
   policy.compare(start, route).route.chance(budget)
 }
 
@@ -138,7 +144,8 @@ pub fn is_said_to_be_enough_for_a_route(
   require 0 <= budget <= policy.max_budget
 
   spec network = policy.network
-  spec chance = true_route_chance(network, route, budget)
+  spec deadline = goal_of(policy).deadline
+  spec chance = true_route_chance(network, deadline, route, budget)
   spec slack = min(route.size, budget)
 
   claim succeeds
@@ -146,7 +153,7 @@ pub fn is_said_to_be_enough_for_a_route(
   claim if succeeds and not result { chance.is_below(confidence.units) }
   claim if succeeds and result { not chance.is_below(confidence.units - slack) }
 
-  proof rounding.route_is_close(network, route, budget, slack)
+  proof rounding.route_is_close(network, deadline, route, budget, slack)
   policy.compare(start, route).route.budget_for(confidence) is some(needed) and needed <= budget
 }
 

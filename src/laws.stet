@@ -129,7 +129,8 @@ pub proof fn no_route_is_better(
   budget: Int,
 ) {
   require is_route(network, start, route, goal.node)
-  claim route_chance(network, route, budget) <= best_chance(network, goal, start, budget)
+  claim route_chance(network, goal.deadline, route, budget)
+    <= best_chance(network, goal, start, budget)
   decreases route.size
 
   if budget < 0 or route.size == 0 { return }
@@ -137,7 +138,7 @@ pub proof fn no_route_is_better(
   next = edge.to
   rest = route[1..]
   prove every outcome in edge.outcomes {
-    route_chance(network, rest, budget - outcome.ticks)
+    route_chance(network, goal.deadline, rest, budget - outcome.ticks)
       <= best_chance(network, goal, edge.to, budget - outcome.ticks)
   } by {
     no_route_is_better(network, goal, edge.to, rest, budget - outcome.ticks)
@@ -146,7 +147,7 @@ pub proof fn no_route_is_better(
   chance_via_is_average(network, goal, route[0], next, budget)
   average_grows(
     edge.outcomes,
-    ticks => route_chance(network, rest, budget - ticks),
+    ticks => route_chance(network, goal.deadline, rest, budget - ticks),
     ticks => best_chance(network, goal, next, budget - ticks),
   )
   best_of_first_is_largest(network, goal, start, budget, network.edges.size)
@@ -274,9 +275,18 @@ pub proof fn settled_stays(network: Network, goal: Goal, settled: Int, node: Int
   }
 }
 
-pub proof fn more_time_never_hurts_a_route(network: Network, route: [Int], less: Int, more: Int) {
+pub proof fn more_time_never_hurts_a_route(
+  network: Network,
+  deadline: Int,
+  route: [Int],
+  less: Int,
+  more: Int,
+) {
   require less <= more
-  claim 0 <= route_chance(network, route, less) <= route_chance(network, route, more) <= certain
+  claim 0
+    <= route_chance(network, deadline, route, less)
+    <= route_chance(network, deadline, route, more)
+    <= certain
   decreases route.size
 
   number = route.first() else return
@@ -284,26 +294,36 @@ pub proof fn more_time_never_hurts_a_route(network: Network, route: [Int], less:
   rest = route[1..]
   prove every outcome in edge.outcomes {
     0
-      <= route_chance(network, rest, less - outcome.ticks)
-      <= route_chance(network, rest, more - outcome.ticks)
+      <= route_chance(network, deadline, rest, less - outcome.ticks)
+      <= route_chance(network, deadline, rest, more - outcome.ticks)
       <= certain
   } by {
-    more_time_never_hurts_a_route(network, rest, less - outcome.ticks, more - outcome.ticks)
+    more_time_never_hurts_a_route(
+      network,
+      deadline,
+      rest,
+      less - outcome.ticks,
+      more - outcome.ticks,
+    )
   }
 
-  average_within(edge.outcomes, ticks => route_chance(network, rest, more - ticks), certain)
+  average_within(
+    edge.outcomes,
+    ticks => route_chance(network, deadline, rest, more - ticks),
+    certain,
+  )
   average_grows(
     edge.outcomes,
-    ticks => route_chance(network, rest, less - ticks),
-    ticks => route_chance(network, rest, more - ticks),
+    ticks => route_chance(network, deadline, rest, less - ticks),
+    ticks => route_chance(network, deadline, rest, more - ticks),
   )
 }
 
-pub proof fn route_extremes_are_exact(network: Network, route: [Int], budget: Int) {
-  spec chance = route_chance(network, route, budget)
+pub proof fn route_extremes_are_exact(network: Network, deadline: Int, route: [Int], budget: Int) {
+  spec chance = route_chance(network, deadline, route, budget)
 
-  claim (chance > 0) == route_can_arrive(network, route, budget)
-  claim (chance == certain) == route_is_safe(network, route, budget)
+  claim (chance > 0) == route_can_arrive(network, deadline, route, budget)
+  claim (chance == certain) == route_is_safe(network, deadline, route, budget)
 
   decreases route.size
 
@@ -312,16 +332,20 @@ pub proof fn route_extremes_are_exact(network: Network, route: [Int], budget: In
   rest = route[1..]
   prove every outcome in edge.outcomes {
     left = budget - outcome.ticks
-    onward = route_chance(network, rest, left)
+    onward = route_chance(network, deadline, rest, left)
     0 <= onward <= certain
-      and (onward > 0) == route_can_arrive(network, rest, left)
-      and (onward == certain) == route_is_safe(network, rest, left)
+      and (onward > 0) == route_can_arrive(network, deadline, rest, left)
+      and (onward == certain) == route_is_safe(network, deadline, rest, left)
   } by {
-    more_time_never_hurts_a_route(network, rest, budget - outcome.ticks, budget)
-    route_extremes_are_exact(network, rest, budget - outcome.ticks)
+    more_time_never_hurts_a_route(network, deadline, rest, budget - outcome.ticks, budget)
+    route_extremes_are_exact(network, deadline, rest, budget - outcome.ticks)
   }
 
-  average_within(edge.outcomes, ticks => route_chance(network, rest, budget - ticks), certain)
+  average_within(
+    edge.outcomes,
+    ticks => route_chance(network, deadline, rest, budget - ticks),
+    certain,
+  )
 }
 
 // Advice stays the best for as long as more time doesn't raise the chance.

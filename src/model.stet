@@ -87,17 +87,18 @@ pub spec fn rounded(weighted: Int, total: Int) -> Int {
   if down * total == weighted or down + 1 == certain { down } else { down + 1 }
 }
 
-// The chance for a traveler who takes all of these edges in turn.
-pub spec fn route_chance(network: Network, route: [Int], budget: Int) -> Int {
-  decreases route.size
+// The chance for a traveler who takes all of these edges in turn, and waits whenever that helps.
+pub spec fn route_chance(network: Network, deadline: Int, route: [Int], budget: Int) -> Int {
+  decreases (route.size, max(budget + 1, 0))
 
   if budget < 0 { return 0 }
   number = route.first() else return certain
-  edge = network.edges.get(number) else return 0
-  weighted = edge.outcomes.sum(
-    outcome => outcome.weight * route_chance(network, route[1..], budget - outcome.ticks)
+  if not 0 <= number < network.edges.size { return 0 }
+  outcomes = table_of(network, deadline, number, budget)
+  weighted = outcomes.sum(
+    outcome => outcome.weight * route_chance(network, deadline, route[1..], budget - outcome.ticks)
   )
-  rounded(weighted, total_weight(edge.outcomes))
+  max(route_chance(network, deadline, route, budget - 1), rounded(weighted, total_weight(outcomes)))
 }
 
 pub spec fn is_route(network: Network, start: Int, route: [Int], end: Int) -> Bool {
@@ -135,25 +136,30 @@ pub spec fn is_safe(network: Network, goal: Goal, node: Int, budget: Int) -> Boo
   }
 }
 
-// The route is on time if each of its edges has the right outcome.
-pub spec fn route_can_arrive(network: Network, route: [Int], budget: Int) -> Bool {
-  decreases route.size
+// The route is on time, with the right waits, if each of its edges has the right outcome.
+pub spec fn route_can_arrive(network: Network, deadline: Int, route: [Int], budget: Int) -> Bool {
+  decreases (route.size, max(budget + 1, 0))
 
-  number = route.first() else return budget >= 0
-  edge = network.edges.get(number) else return false
-  any outcome in edge.outcomes {
-    outcome.weight > 0 and route_can_arrive(network, route[1..], budget - outcome.ticks)
+  if budget < 0 { return false }
+  number = route.first() else return true
+  if not 0 <= number < network.edges.size { return false }
+  if route_can_arrive(network, deadline, route, budget - 1) { return true }
+  any outcome in table_of(network, deadline, number, budget) {
+    outcome.weight > 0 and route_can_arrive(network, deadline, route[1..], budget - outcome.ticks)
   }
 }
 
-// The route is on time whatever the outcomes are.
-pub spec fn route_is_safe(network: Network, route: [Int], budget: Int) -> Bool {
-  decreases route.size
+// The route is on time, with the right waits, whatever the outcomes are.
+pub spec fn route_is_safe(network: Network, deadline: Int, route: [Int], budget: Int) -> Bool {
+  decreases (route.size, max(budget + 1, 0))
 
-  number = route.first() else return budget >= 0
-  edge = network.edges.get(number) else return false
-  every outcome in edge.outcomes {
-    outcome.weight == 0 or route_is_safe(network, route[1..], budget - outcome.ticks)
+  if budget < 0 { return false }
+  number = route.first() else return true
+  if not 0 <= number < network.edges.size { return false }
+  if route_is_safe(network, deadline, route, budget - 1) { return true }
+  outcomes = table_of(network, deadline, number, budget)
+  outcomes.size > 0 and every outcome in outcomes {
+    outcome.weight == 0 or route_is_safe(network, deadline, route[1..], budget - outcome.ticks)
   }
 }
 

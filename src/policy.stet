@@ -21,7 +21,7 @@ pub type Policy {
 }
   claim @max_budget >= 0 and is_solved(@network, @goal(), @curves, @schedules, @max_budget)
 
-spec fn Policy.goal(self) -> Goal { Goal(@destination, @deadline) }
+fn Policy.goal(self) -> Goal { Goal(@destination, @deadline) }
 
 // Solves the network for every budget from 0 to `max_budget`. The work stops early once every node
 // that can reach the destination is certain to, which one very long outcome can put far off.
@@ -105,7 +105,8 @@ pub fn Policy.budget_for(self, node: Int, confidence: Chance) -> Int? fails Prob
 pub data Comparison { policy: Curve, route: Curve }
 
 // Sets the policy beside a fixed route, which is the numbers of the edges that lead from `start` to
-// the destination.
+// the destination. Its traveler has the same deadline, and waits before an edge whenever that
+// helps.
 pub fn Policy.compare(self, start: Int, route: [Int]) -> Comparison fails Problem {
   claim succeeds == (@network.has_node(start) and is_route(@network, start, route, @destination))
   claim if succeeds {
@@ -114,9 +115,13 @@ pub fn Policy.compare(self, start: Int, route: [Int]) -> Comparison fails Proble
   }
 
   claim if succeeds {
-    result.route.max_budget == @max_budget and is_curve_of_route(result.route, @network, route)
+    result.route.max_budget == @max_budget
+      and is_curve_of_route(result.route, @network, @goal().deadline, route)
   }
 
   check_route(@network, start, route, @destination)
-  Comparison { policy: @curves[start], route: route_curve(@network, route, @max_budget) }
+  Comparison {
+    policy: @curves[start],
+    route: route_curve(@network, @goal().deadline, route, @max_budget),
+  }
 }

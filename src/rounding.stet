@@ -111,11 +111,17 @@ proof fn chance_via_is_close(
   )
 }
 
-pub proof fn route_is_close(network: Network, route: [Int], budget: Int, slack: Int) {
+pub proof fn route_is_close(
+  network: Network,
+  deadline: Int,
+  route: [Int],
+  budget: Int,
+  slack: Int,
+) {
   require slack >= 0 and slack >= min(route.size, budget)
   claim is_close(
-    route_chance(network, route, budget),
-    true_route_chance(network, route, budget),
+    route_chance(network, deadline, route, budget),
+    true_route_chance(network, deadline, route, budget),
     slack,
   )
   decreases route.size
@@ -127,16 +133,18 @@ pub proof fn route_is_close(network: Network, route: [Int], budget: Int, slack: 
   less = max(slack - 1, 0)
   prove every outcome in edge.outcomes {
     left = budget - outcome.ticks
-    quoted = route_chance(network, rest, left)
-    quoted >= 0 and is_close(quoted, true_route_chance(network, rest, left), less)
+    quoted = route_chance(network, deadline, rest, left)
+    quoted >= 0 and is_close(quoted, true_route_chance(network, deadline, rest, left), less)
   } by {
-    route_is_close(network, rest, budget - outcome.ticks, less)
+    route_is_close(network, deadline, rest, budget - outcome.ticks, less)
   }
 
   average_is_close(
     edge.outcomes,
-    ticks => route_chance(network, rest, budget - ticks),
-    edge.outcomes.map(outcome => true_route_chance(network, rest, budget - outcome.ticks)),
+    ticks => route_chance(network, deadline, rest, budget - ticks),
+    edge.outcomes.map(
+      outcome => true_route_chance(network, deadline, rest, budget - outcome.ticks)
+    ),
     less,
   )
 }

@@ -26,16 +26,25 @@ pub spec fn true_sum(outcomes: [Outcome], values: [Fraction], count: Int) -> Fra
   true_sum(outcomes, values, count - 1).plus(values[count - 1].times(outcomes[count - 1].weight))
 }
 
-// The chance for a traveler who takes all of these edges in turn.
-pub spec fn true_route_chance(network: Network, route: [Int], budget: Int) -> Fraction {
-  decreases route.size
+// The chance for a traveler who takes all of these edges in turn, and waits whenever that helps.
+pub spec fn true_route_chance(
+  network: Network,
+  deadline: Int,
+  route: [Int],
+  budget: Int,
+) -> Fraction {
+  decreases (route.size, max(budget + 1, 0))
 
   if budget < 0 { return exactly(0) }
   number = route.first() else return exactly(certain)
-  edge = network.edges.get(number) else return exactly(0)
+  if not 0 <= number < network.edges.size { return exactly(0) }
+  by_waiting = true_route_chance(network, deadline, route, budget - 1)
+  outcomes = table_of(network, deadline, number, budget)
+  if outcomes.size == 0 { return by_waiting }
   rest = route[1..]
-  onward = edge.outcomes.map(outcome => true_route_chance(network, rest, budget - outcome.ticks))
-  true_average(edge.outcomes, onward)
+  onward =
+    outcomes.map(outcome => true_route_chance(network, deadline, rest, budget - outcome.ticks))
+  larger(by_waiting, true_average(outcomes, onward))
 }
 
 pub spec type Traveler =

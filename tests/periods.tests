@@ -47,6 +47,8 @@ test "a traveler who misses the last train gambles on a taxi" {
   expect ranges(policy, 1)
     == "0-7 hopeless, 8-19 follow(2), 20-20 follow(1), 21-29 wait, 30-30 follow(1), 31-60 wait"
   expect policy.chance(0, 28) == 0.875
+  expect policy.compare(0, [0, 1]).route.chance(28) == 0.75
+  expect policy.compare(0, [0, 2]).route.chance(28) == 0.5
 }
 
 test "nobody drives around the block to pass the time" {
@@ -64,6 +66,7 @@ test "a road can be entered until it closes" {
   road = edge(0, 1, [(10, 1)], [closed(-5, 1_000_000_000_000)])
   expect ranges(solve([road], deadline: 10), 0) == "0-15 hopeless, 16-60 follow(0)"
   expect ranges(solve([road], deadline: 1000), 0) == "0-60 hopeless"
+  expect solve([road], deadline: 1000).compare(0, [0]).route.chance(60) == 0
 }
 
 test "an edge that's always closed needs no deadline, and its table isn't used" {
