@@ -23,8 +23,8 @@ pub type Policy {
 
 fn Policy.goal(self) -> Goal { Goal(@destination, @deadline) }
 
-// Solves the network for every budget from 0 to `max_budget`. The work stops early once every node
-// that can reach the destination is certain to, which one very long outcome can put far off.
+// Solves the network for every budget from 0 to `max_budget`. The work skips the budgets at which
+// no open edge leads to a better chance, which one very long outcome can put far off.
 //
 // A network with periods needs a `deadline`. With B ticks left, the clock reads `deadline` minus B.
 pub fn Policy.new(

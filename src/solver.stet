@@ -20,42 +20,19 @@ internal fn solve(network: Network, goal: Goal, max_budget: Int) -> (List<Curve>
   var curves = List.filled(network.node_count(), Curve.empty())
   var schedules = List.filled(network.node_count(), Schedule.empty())
   var timetable = Timetable(network, goal.deadline)
-  has_periods = network.has_periods()
-  var budget = 0
-  loop {
-    invariant 0 <= budget <= max_budget
+  var done = -1
+  while done < max_budget {
+    invariant -1 <= done <= max_budget and timetable.is_for(network, goal.deadline)
+    invariant is_solved(network, goal, curves, schedules, done)
+    decreases max_budget - done
 
-    // All the smaller budgets are done, at every node.
-    invariant is_solved(network, goal, curves, schedules, budget - 1)
-    decreases max_budget - budget
-
-    add_budget(network, goal, budget, edit timetable, edit curves, edit schedules)
-    if budget >= max_budget { return (curves, schedules) }
-    if not has_periods and is_settled(network, curves) { break }
-    budget += 1
-  }
-
-  for node in 0..curves.size {
-    invariant is_partly_solved(network, goal, curves, schedules, node, max_budget, budget)
-
-    spec advice = schedules[node].latest()
-    proof laws.settled_stays(network, goal, budget, node, budget)
-    proof latest_is_best(network, goal, node, schedules[node])
-    prove every later in budget..max_budget + 1 {
-      best_chance(network, goal, node, later) == best_chance(network, goal, node, budget)
-        and is_best_advice(network, goal, node, later, advice)
-        and advice == advised(network, goal, node, later)
-    } by {
-      laws.settled_stays(network, goal, budget, node, later)
-
-      // While the chance stays the same, the rule for ties keeps the same edge.
-      ties.advised_stays(network, goal, node, budget, later)
+    done += 1
+    add_budget(network, goal, done, edit timetable, edit curves, edit schedules)
+    last = steady_until(network, goal, edit timetable, curves, done, max_budget)
+    if last > done {
+      skip_ahead(network, goal, last, edit timetable, edit curves, edit schedules)
+      done = last
     }
-
-    curves[node].hold_until(max_budget)
-    schedules[node].hold_until(max_budget)
-    prove is_best_curve(network, goal, node, curves[node])
-    prove is_best_schedule(network, goal, node, schedules[node])
   }
 
   (curves, schedules)
@@ -87,11 +64,75 @@ fn add_budget(
   }
 }
 
-// More time changes nothing once every node that can reach the destination is certain to.
-fn is_settled(network: Network, curves: [Curve]) -> Bool {
-  require curves.size == network.node_count()
+// Returns a budget up to which more time than `done` changes no chance. None can rise while all the
+// edges that lead to a better chance are closed.
+fn steady_until(
+  network: Network,
+  goal: Goal,
+  edit timetable: Timetable,
+  curves: [Curve],
+  done: Int,
+  max_budget: Int,
+) -> Int {
+  proved require 0 <= done <= max_budget and curves.size == network.node_count()
+  claim done <= result <= max_budget
 
-  network.edges.all(edge => curves[edge.from].latest() == 1 or curves[edge.to].latest() == 0)
+  if done == max_budget { return done }
+  var last = max_budget
+  for number, edge in network.edges {
+    if curves[edge.from].latest() >= curves[edge.to].latest() { continue }
+    stretch = timetable.stretch(number, done + 1)
+    if not stretch.is_closed() { return done }
+    last = min(last, stretch.last)
+  }
+
+  last
+}
+
+// Adds the budgets up to `last`, at which no chance changes.
+fn skip_ahead(
+  network: Network,
+  goal: Goal,
+  last: Int,
+  edit timetable: Timetable,
+  edit curves: [Curve],
+  edit schedules: [Schedule],
+) {
+  for edit curve in curves { curve.hold_until(last) }
+  for node, edit schedule in schedules {
+    extend_schedule(network, goal, edit timetable, curves, node, edit schedule)
+  }
+}
+
+// Brings a node's schedule level with its curve, over budgets at which its chance doesn't change.
+// Waiting ties at each of those, so the only question is whether the edge that was last advised
+// does.
+fn extend_schedule(
+  network: Network,
+  goal: Goal,
+  edit timetable: Timetable,
+  curves: [Curve],
+  node: Int,
+  edit schedule: Schedule,
+) {
+  last = curves[node].max_budget
+  :follow(number) = schedule.latest_move() else {
+    schedule.hold_until(last)
+    return
+  }
+
+  onward = curves[network.edges[number].to]
+  while schedule.max_budget < last {
+    decreases last - schedule.max_budget
+
+    budget = schedule.max_budget + 1
+    stretch = timetable.stretch(number, budget)
+    is_tied = chance_by_edge(stretch.outcomes, onward, budget) == curves[node].latest()
+    schedule.push(if is_tied { :follow(number) } else { :wait })
+
+    // An open edge that's too slow for now may be quick enough with another tick.
+    if is_tied or stretch.is_closed() { schedule.hold_until(min(stretch.last, last)) }
+  }
 }
 
 // The edge that the node's `schedule` last advised wins any tie, and after it waiting does. That

@@ -97,3 +97,30 @@ test "a deadline changes nothing if there are no periods" {
 
   expect timed.budget_for(0, 0.95) == 11 and timed.compare(0, [0, 1]).route.chance(7) == 0.6
 }
+
+const far = 1_000_000_000_000
+
+// These would never end if a period's length cost anything.
+test "a long closure is skipped, whatever the chance is meanwhile" {
+  road = edge(1, 2, [(10, 1)], [closed(0, far)])
+  risky = train(1, 2, [(20, 1), (50, 1)], [far - 30])
+  policy = solve([walk, risky, road], deadline: far, max_budget: Int.max_value())
+  expect ranges(policy, 1)
+    == "0-29 hopeless, 30-30 follow(1), 31-{far} wait, {far + 1}-{Int.max_value()} follow(2)"
+  expect policy.chance(0, far) == 0.5 and policy.chance(0, far + 6) == 0.875
+  expect policy.budget_for(0, 0.5) == 45 and policy.budget_for(0, 1) == far + 16
+}
+
+test "a long rush hour is skipped, and so is the time between periods" {
+  periods = [open(0, far, [(30, 1)]), closed(-2 * far, -far)]
+  policy = solve([edge(0, 1, [(10, 1)], periods)], deadline: far + 16, max_budget: 4 * far)
+  expect ranges(policy, 0)
+    == "0-9 hopeless, 10-15 follow(0), 16-29 wait, 30-{2 * far + 15} follow(0), "
+      + "{2 * far + 16}-{3 * far + 16} wait, {3 * far + 17}-{4 * far} follow(0)"
+}
+
+test "the work stops before the first train, though nobody is ever certain" {
+  risky = train(1, 2, [(20, 1), (50, 1)], [100])
+  policy = solve([walk, risky, edge(1, 0, [(1, 1)])], deadline: 130, max_budget: Int.max_value())
+  expect policy.chance(0, Int.max_value()) == 0.5 and policy.budget_for(0, 0.6) is none
+}

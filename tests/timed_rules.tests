@@ -174,3 +174,19 @@ test "a route waits whenever that helps, and never beats the policy" (seed: Int,
     }
   }
 }
+
+test "with periods, the largest max_budget is quick, and changes no answer" (
+  seed: Int,
+  deadline: Int,
+) {
+  var rng = random.new(seed)
+  network = Network(node_count, random_edges(edit rng, deadline))
+  limited = Policy(network, destination, max_budget, deadline)
+  unlimited = Policy(network, destination, Int.max_value(), deadline)
+  for node in 0..node_count {
+    for budget in 0..=max_budget {
+      expect unlimited.chance(node, budget) == limited.chance(node, budget)
+      expect unlimited.advice(node, budget) == limited.advice(node, budget)
+    }
+  }
+}
