@@ -101,6 +101,27 @@ spec fn Run.units_at(self, budget: Int) -> Int {
 // Returns the chance for the largest budget that's covered so far.
 internal fn Curve.latest(self) -> Chance { @recent.held }
 
+// Returns a budget up to which the chance stays what it is at `budget`. It's larger if that chance
+// is being held.
+internal fn Curve.held_until(self, budget: Int) -> Int {
+  proved require 0 <= budget <= @max_budget
+  claim budget <= result <= @max_budget and @at(result) == @at(budget)
+
+  if budget > @recent.after {
+    return if @recent.is_held_at(budget) { @max_budget } else { budget }
+  }
+
+  begun = @earlier.partition_point(run => run.after < budget)
+  if begun > 0 and not @earlier[begun - 1].is_held_at(budget) { return budget }
+  @earlier.get(begun)?.after else @recent.after
+}
+
+fn Run.is_held_at(self, budget: Int) -> Bool {
+  proved require budget >= 0
+
+  budget - @chances.size > @after
+}
+
 // Adds the chance for one more tick of budget.
 internal fn Curve.push(edit self, chance: Chance) {
   proved require @max_budget < Int.max_value() and chance >= @latest()

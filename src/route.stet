@@ -57,7 +57,7 @@ fn add_first_edge(network: Network, deadline: Int, route: [Int], onward: Curve) 
 
   edge = network.edges[route[0]]
   var curve = Curve.empty(), stretch = stretch_from(edge, deadline, 0)
-  while curve.max_budget < onward.max_budget and curve.latest() < 1 {
+  while curve.max_budget < onward.max_budget {
     invariant curve.max_budget <= onward.max_budget
       and is_curve_of_route(curve, network, deadline, route)
     decreases onward.max_budget - curve.max_budget
@@ -70,15 +70,15 @@ fn add_first_edge(network: Network, deadline: Int, route: [Int], onward: Curve) 
     }
 
     curve.push(max(curve.latest(), chance_by_edge(stretch.outcomes, onward, budget)))
+
+    // More time is no help while the edge is closed, or leads to no better chance.
+    if stretch.is_closed() {
+      curve.hold_until(min(stretch.last, onward.max_budget))
+    } else if curve.latest() >= onward.at(budget) {
+      curve.hold_until(onward.held_until(budget))
+    }
   }
 
-  prove every budget in curve.max_budget..onward.max_budget + 1 {
-    route_chance(network, deadline, route, budget) == curve.units_at(curve.max_budget)
-  } by {
-    more_time_never_hurts_a_route(network, deadline, route, curve.max_budget, budget)
-  }
-
-  curve.hold_until(onward.max_budget)
   curve
 }
 

@@ -109,6 +109,15 @@ test "a long closure is skipped, whatever the chance is meanwhile" {
     == "0-29 hopeless, 30-30 follow(1), 31-{far} wait, {far + 1}-{Int.max_value()} follow(2)"
   expect policy.chance(0, far) == 0.5 and policy.chance(0, far + 6) == 0.875
   expect policy.budget_for(0, 0.5) == 45 and policy.budget_for(0, 1) == far + 16
+  expect policy.compare(0, [0, 1]).route.chance(Int.max_value()) == 0.5
+  expect policy.compare(0, [0, 2]).route.budget_for(1) == far + 16
+}
+
+test "a route skips the long waits between trains" {
+  risky = train(1, 2, [(20, 1), (50, 1)], [0, far - 30])
+  route = solve([walk, risky], deadline: far, max_budget: 2 * far).compare(0, [0, 1]).route
+  expect route.chance(44) == 0.375 and route.chance(each(45, far + 4)) == 0.5
+  expect route.chance(far + 5) == 0.875 and route.budget_for(1) == far + 15
 }
 
 test "a long rush hour is skipped, and so is the time between periods" {
