@@ -41,17 +41,9 @@ pub fn Curve.budget_for(self, confidence: Chance) -> Int? {
   }
 
   if @max_budget < 0 or @latest() < confidence { return none }
-
-  // No chance changes after the first budget that's past the stored ones.
-  var low = 0, high = min(@recent.after + @recent.chances.size, @max_budget - 1) + 1
-  while low < high {
-    decreases high - low
-
-    middle = low + (high - low) / 2
-    if @at(middle) < confidence { low = middle + 1 } else { high = middle }
-  }
-
-  high
+  if confidence == 0 { return 0 }
+  run = @earlier.get(@earlier.partition_point(each => each.held < confidence)) else @recent
+  run.after + 1 + run.chances.partition_point(chance => chance < confidence)
 }
 
 // Returns a curve that covers no budgets yet.

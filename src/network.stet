@@ -27,7 +27,11 @@ pub type Network {
   pub readonly edges: List<Edge>,
   // For each node, the numbers of the edges that leave it.
   pub readonly exits: List<List<Int>>,
+  // Each edge's `to`, packed together, since the solver's speed depends on the memory that it
+  // reads.
+  internal readonly ends: List<Int>,
 }
+  claim @ends.size == @edges.size and every number, edge in @edges { @ends[number] == edge.to }
   claim every edge in @edges { is_valid_edge(edge, @exits.size) }
   claim every edge in @edges { are_in_order(edge.periods) }
   claim lists_exits(@exits, @edges)
@@ -52,7 +56,8 @@ pub fn Network.new(node_count: Size, take edges: List<Edge>) -> Network fails Pr
     exits[edge.from].push(number)
   }
 
-  Network { edges, exits }
+  ends = edges.map(edge => edge.to)
+  Network { edges, exits, ends }
 }
 
 pub fn Network.node_count(self) -> Size { @exits.size }

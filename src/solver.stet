@@ -35,6 +35,7 @@ internal fn solve(network: Network, goal: Goal, max_budget: Int) -> (List<Curve>
     }
   }
 
+  skip_ahead(network, goal, max_budget, edit timetable, edit curves, edit schedules)
   (curves, schedules)
 }
 
@@ -54,7 +55,12 @@ fn add_budget(
   for node in 0..curves.size {
     invariant is_partly_solved(network, goal, curves, schedules, node, budget, budget - 1)
 
-    proof latest_is_best(network, goal, node, schedules[node])
+    // A certain node's chance can't rise, so its schedule is left for `skip_ahead` to finish.
+    if curves[node].latest() == 1 {
+      curves[node].hold_until(budget)
+      continue
+    }
+
     proof laws.more_time_never_hurts(network, goal, node, budget - 1, budget)
     choice = choose(network, goal, edit timetable, curves, node, budget, schedules[node])
     proof only_advised_wins_ties(network, goal, node, budget, choice.advice)
@@ -89,7 +95,7 @@ fn steady_until(
   last
 }
 
-// Adds the budgets up to `last`, at which no chance changes.
+// Adds the budgets up to `last`, at which no chance changes, and brings every schedule that far.
 fn skip_ahead(
   network: Network,
   goal: Goal,
@@ -121,7 +127,7 @@ fn extend_schedule(
     return
   }
 
-  onward = curves[network.edges[number].to]
+  onward = curves[network.ends[number]]
   while schedule.max_budget < last {
     decreases last - schedule.max_budget
 
@@ -156,19 +162,12 @@ fn choose(
 
   if node == goal.node { return Choice { advice: :arrived, chance: 1 } }
 
-  // An edge that's certain stays so until its table changes.
   by_waiting = curves[node].latest()
-  if by_waiting == 1 and schedule.latest() is :follow(number) {
-    if timetable.stretch(number, budget).first < budget {
-      return Choice { advice: :follow(number), chance: 1 }
-    }
-  }
-
   var best = Choice { advice: if by_waiting > 0 { :wait } else { :hopeless }, chance: by_waiting }
   kept = schedule.latest_move()
   if kept is :follow(number) {
     outcomes = timetable.stretch(number, budget).outcomes
-    chance = chance_by_edge(outcomes, curves[network.edges[number].to], budget)
+    chance = chance_by_edge(outcomes, curves[network.ends[number]], budget)
     if chance >= by_waiting { best = Choice { advice: kept, chance } }
   }
 
@@ -180,12 +179,12 @@ fn choose(
     }
 
     if kept == :follow(number) { continue }
-    edge = network.edges[number]
+    onward = curves[network.ends[number]]
 
-    // Most edges can't win even if they take just one tick, and need no arithmetic.
+    // Most edges can't win even if they take no time, and need no arithmetic.
     proof laws.edge_is_no_better_than_its_end(network, goal, number, budget)
-    if curves[edge.to].at(budget - 1) <= best.chance { continue }
-    chance = chance_by_edge(timetable.stretch(number, budget).outcomes, curves[edge.to], budget)
+    if onward.latest() <= best.chance { continue }
+    chance = chance_by_edge(timetable.stretch(number, budget).outcomes, onward, budget)
     if chance > best.chance { best = Choice { advice: :follow(number), chance } }
   }
 

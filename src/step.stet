@@ -10,7 +10,7 @@ const sure: Chance = 1
 // Returns the chance of arriving within `budget` after first taking an edge with these outcomes.
 // `onward` has the chances from the edge's far end. Every outcome takes at least a tick, so it only
 // has to cover the smaller budgets. A closed edge has no outcomes, and so no chance.
-internal fn chance_by_edge(outcomes: [Outcome], onward: Curve, budget: Int) -> Chance {
+internal inline fn chance_by_edge(outcomes: [Outcome], onward: Curve, budget: Int) -> Chance {
   proved require (outcomes.size == 0 or is_valid_table(outcomes)) and budget >= 0
   claim result.units == average(outcomes, ticks => onward.units_at(budget - ticks))
 
