@@ -1,9 +1,11 @@
 // The rules in NOTES.md, stated about the calls that a user makes. This file is only here for its
 // proofs, and users can't import it.
 
-import ./odds { Chance, Policy }
+import ./odds { Chance, Outcome, Policy }
 import ./src/laws
-import ./src/model { Goal, can_arrive, is_route, is_safe, route_can_arrive, route_is_safe }
+import ./src/model {
+  Goal, advised, table_at, can_arrive, is_route, is_safe, route_can_arrive, route_is_safe,
+}
 import ./src/rounding
 import ./src/ties
 import ./src/truth { is_close, true_chance, true_route_chance }
@@ -158,14 +160,30 @@ pub fn is_said_to_be_enough_for_a_route(
 }
 
 // Whichever outcome the advised edge has, the traveler is still certain, and is at a node that
-// needs less time to be certain. So no node is ever visited twice.
-pub fn a_certain_traveler_gets_closer(policy: Policy, node: Int, budget: Int, luck: Int) -> Bool {
-  claim if policy.network.has_node(node) and budget <= policy.max_budget { succeeds and result }
+// needs less time to be certain. So no node is ever visited twice. A wait leaves them certain too.
+pub fn a_certain_traveler_gets_closer(
+  policy: Policy,
+  node: Int,
+  budget: Int,
+  outcome: Outcome,
+) -> Bool {
+  spec goal = goal_of(policy)
+  spec is_in_table = if advised(policy.network, goal, node, budget) is :follow(taken)
+      and policy.network.edges.get(taken) is some(entered) {
+    table_at(entered, goal.deadline - budget).has(outcome)
+  } else {
+    true
+  }
+
+  claim if policy.network.has_node(node) and budget <= policy.max_budget and is_in_table {
+    succeeds and result
+  }
 
   if policy.chance(node, budget) < 1 or node == policy.destination { return true }
-  :follow(number) = policy.advice(node, budget) else return false
+  advice = policy.advice(node, budget)
+  if advice == :wait { return policy.chance(node, budget - 1) == 1 }
+  :follow(number) = advice else return false
   edge = policy.network.edges[number]
-  outcome = edge.outcomes.get(luck) else return true
   if outcome.weight == 0 { return true }
 
   proof laws.certain_edge_has_no_risk(policy.network, goal_of(policy), number, budget)

@@ -12,7 +12,7 @@ pub spec fn weighted_sum(outcomes: [Outcome], value: fn(Int) -> Int) -> Int {
 }
 
 pub proof fn average_grows(outcomes: [Outcome], low: fn(Int) -> Int, high: fn(Int) -> Int) {
-  require is_valid_table(outcomes)
+  require outcomes.size == 0 or is_valid_table(outcomes)
   require every outcome in outcomes { low(outcome.ticks) <= high(outcome.ticks) }
   claim average(outcomes, low) <= average(outcomes, high)
 
@@ -32,8 +32,9 @@ proof fn sum_grows(outcomes: [Outcome], low: fn(Int) -> Int, high: fn(Int) -> In
 
 // An average stays within its values' limit, and is 0 or certain only if every possible outcome is.
 pub proof fn average_within(outcomes: [Outcome], value: fn(Int) -> Int, limit: Int) {
-  require is_valid_table(outcomes)
+  require outcomes.size == 0 or is_valid_table(outcomes)
   require every outcome in outcomes { 0 <= value(outcome.ticks) <= limit }
+  require limit >= 0
 
   spec mean = average(outcomes, value)
 
@@ -41,7 +42,8 @@ pub proof fn average_within(outcomes: [Outcome], value: fn(Int) -> Int, limit: I
   claim (mean > 0) == any outcome in outcomes { outcome.weight > 0 and value(outcome.ticks) > 0 }
   claim if limit == certain {
     (mean == limit)
-      == every outcome in outcomes { outcome.weight == 0 or value(outcome.ticks) == limit }
+      == (outcomes.size > 0
+        and every outcome in outcomes { outcome.weight == 0 or value(outcome.ticks) == limit })
   }
 
   sum_within(outcomes, value, limit)

@@ -17,11 +17,28 @@ pub type Curve {
   recent: Run,
   earlier: List<Run>,
 }
-  claim -1 <= @recent.after and @recent.after + @recent.chances.size <= @max_budget
-  claim every run in @earlier { -1 <= run.after <= @recent.after }
-  claim every j in 0..@earlier.size {
-    every i in 0..j { @earlier[i].after <= @earlier[j].after }
+  claim @recent.after >= -1 and @recent.end() <= @max_budget
+  claim every run in @earlier { run.after >= -1 and run.end() < @recent.after }
+  claim are_in_order(@earlier)
+  claim @recent.held.units == @units_at(@max_budget)
+  claim if @recent.held == 0 {
+    @recent.after == @max_budget and @earlier.size == 0
+  } else {
+    @recent.after < @max_budget
   }
+  claim every less: Int {
+    every more: Int {
+      if less <= more { @units_at(less) <= @units_at(more) }
+    }
+  }
+
+spec fn Run.end(self) -> Int { @after + @chances.size }
+
+spec fn are_in_order(runs: [Run]) -> Bool {
+  every j in 0..runs.size {
+    every i in 0..j { runs[i].end() < runs[j].after }
+  }
+}
 
 // A negative budget is already late, so its chance is 0.
 pub fn Curve.chance(self, budget: Int) -> Chance fails Problem {
@@ -42,8 +59,19 @@ pub fn Curve.budget_for(self, confidence: Chance) -> Int? {
 
   if @max_budget < 0 or @latest() < confidence { return none }
   if confidence == 0 { return 0 }
-  run = @earlier.get(@earlier.partition_point(each => each.held < confidence)) else @recent
-  run.after + 1 + run.chances.partition_point(chance => chance < confidence)
+  too_low = @earlier.partition_point(each => each.held < confidence)
+  run = @earlier.get(too_low) else @recent
+  first = run.after + 1 + run.chances.partition_point(chance => chance < confidence)
+  proof last_begun_decides(@earlier, too_low, run.after)
+  prove if too_low < @earlier.size {
+    @units_at(first - 1) < confidence.units <= @units_at(first)
+  } by {
+    last_begun_decides(@earlier, too_low + 1, first)
+    last_begun_decides(@earlier, too_low + 1, max(first - 1, run.after + 1))
+  }
+
+  prove @units_at(first - 1) < confidence.units <= @units_at(first)
+  first
 }
 
 // Returns a curve that covers no budgets yet.
@@ -62,7 +90,11 @@ internal fn Curve.at(self, budget: Int) -> Chance {
 }
 
 fn chance_in(runs: [Run], budget: Int) -> Chance {
+  proved require are_in_order(runs) and every run in runs { run.after >= -1 }
+  claim result.units == units_in(runs, budget)
+
   begun = runs.partition_point(run => run.after < budget)
+  proof last_begun_decides(runs, begun, budget)
   if begun == 0 { 0 } else { runs[begun - 1].at(budget) }
 }
 
@@ -105,7 +137,10 @@ internal fn Curve.held_until(self, budget: Int) -> Int {
 
   begun = @earlier.partition_point(run => run.after < budget)
   if begun > 0 and not @earlier[begun - 1].is_held_at(budget) { return budget }
-  @earlier.get(begun)?.after else @recent.after
+  last = @earlier.get(begun)?.after else @recent.after
+  proof last_begun_decides(@earlier, begun, budget)
+  proof last_begun_decides(@earlier, begun, last)
+  last
 }
 
 fn Run.is_held_at(self, budget: Int) -> Bool {
@@ -148,4 +183,14 @@ internal fn Curve.hold_until(edit self, max_budget: Int) {
 
   if @latest() == 0 { @recent.after = max_budget }
   @max_budget = max_budget
+}
+
+proof fn last_begun_decides(runs: [Run], begun: Int, budget: Int) {
+  require are_in_order(runs) and 0 <= begun <= runs.size
+  require begun == 0 or runs[begun - 1].after < budget
+  require begun == runs.size or budget <= runs[begun].after
+  claim units_in(runs, budget) == if begun == 0 { 0 } else { runs[begun - 1].units_at(budget) }
+  decreases runs.size
+
+  if begun < runs.size { last_begun_decides(runs[..runs.size - 1], begun, budget) }
 }

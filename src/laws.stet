@@ -3,7 +3,7 @@
 import ./averages { average, average_grows, average_within, weighted_sum }
 import ./model {
   Goal, best_chance, best_of_first, can_arrive, certain, chance_via, is_best_advice, is_route,
-  is_safe, route_can_arrive, route_chance, route_is_safe, sum_of_first,
+  is_safe, route_can_arrive, route_chance, route_is_safe, sum_of_first, table_of,
 }
 import ./network { Network }
 import ./schedule { Advice }
@@ -18,13 +18,14 @@ pub proof fn best_of_first_is_largest(
   require budget >= 0 and 0 <= count <= network.edges.size
 
   spec best = best_of_first(network, goal, node, budget, count)
+  spec by_waiting = best_chance(network, goal, node, budget - 1)
 
-  claim best >= 0
+  claim best >= by_waiting
   claim every number in 0..count {
     if network.edges[number].from == node { chance_via(network, goal, number, budget) <= best }
   }
 
-  claim best == 0 or any number in 0..count {
+  claim best == by_waiting or any number in 0..count {
     network.edges[number].from == node and chance_via(network, goal, number, budget) == best
   }
 
@@ -44,7 +45,7 @@ pub proof fn chance_via_is_average(
 ) {
   require budget >= 0 and 0 <= number < network.edges.size and next == network.edges[number].to
 
-  spec outcomes = network.edges[number].outcomes
+  spec outcomes = table_of(network, goal.deadline, number, budget)
 
   claim chance_via(network, goal, number, budget)
     == average(outcomes, ticks => best_chance(network, goal, next, budget - ticks))
@@ -60,40 +61,34 @@ pub proof fn chance_is_in_range(network: Network, goal: Goal, node: Int, budget:
   decreases max(budget + 1, 0)
 
   if budget < 0 { return }
+  chance_is_in_range(network, goal, node, budget - 1)
   best_of_first_is_largest(network, goal, node, budget, network.edges.size)
   prove every number in 0..network.edges.size {
     chance_via(network, goal, number, budget) <= certain
   } by {
     edge = network.edges[number]
     next = edge.to
-    prove every outcome in edge.outcomes {
+    outcomes = table_of(network, goal.deadline, number, budget)
+    prove every outcome in outcomes {
       0 <= best_chance(network, goal, edge.to, budget - outcome.ticks) <= certain
     } by {
       chance_is_in_range(network, goal, edge.to, budget - outcome.ticks)
     }
 
     chance_via_is_average(network, goal, number, next, budget)
-    average_within(
-      edge.outcomes,
-      ticks => best_chance(network, goal, next, budget - ticks),
-      certain,
-    )
+    average_within(outcomes, ticks => best_chance(network, goal, next, budget - ticks), certain)
   }
 }
 
 pub proof fn more_time_never_hurts(network: Network, goal: Goal, node: Int, less: Int, more: Int) {
   require less <= more
   claim best_chance(network, goal, node, less) <= best_chance(network, goal, node, more)
-  decreases (max(more + 1, 0), 1)
+  decreases more - less
 
-  chance_is_in_range(network, goal, node, more)
-  if less < 0 { return }
-  best_of_first_is_largest(network, goal, node, less, network.edges.size)
-  best_of_first_is_largest(network, goal, node, more, network.edges.size)
-  prove every number in 0..network.edges.size {
-    chance_via(network, goal, number, less) <= chance_via(network, goal, number, more)
-  } by {
-    more_time_never_hurts_an_edge(network, goal, number, less, more)
+  if less == more { return }
+  more_time_never_hurts(network, goal, node, less, more - 1)
+  if more >= 0 {
+    best_of_first_is_largest(network, goal, node, more, network.edges.size)
   }
 }
 
@@ -105,12 +100,13 @@ pub proof fn more_time_never_hurts_an_edge(
   more: Int,
 ) {
   require 0 <= less <= more and 0 <= number < network.edges.size
+  require table_of(network, goal.deadline, number, less)
+    == table_of(network, goal.deadline, number, more)
   claim chance_via(network, goal, number, less) <= chance_via(network, goal, number, more)
-  decreases (more + 1, 0)
 
-  edge = network.edges[number]
-  next = edge.to
-  prove every outcome in edge.outcomes {
+  outcomes = table_of(network, goal.deadline, number, less)
+  next = network.edges[number].to
+  prove every outcome in outcomes {
     best_chance(network, goal, next, less - outcome.ticks)
       <= best_chance(network, goal, next, more - outcome.ticks)
   } by {
@@ -119,6 +115,11 @@ pub proof fn more_time_never_hurts_an_edge(
 
   chance_via_is_average(network, goal, number, next, less)
   chance_via_is_average(network, goal, number, next, more)
+  average_grows(
+    outcomes,
+    ticks => best_chance(network, goal, next, less - ticks),
+    ticks => best_chance(network, goal, next, more - ticks),
+  )
 }
 
 pub proof fn no_route_is_better(
@@ -129,30 +130,35 @@ pub proof fn no_route_is_better(
   budget: Int,
 ) {
   require is_route(network, start, route, goal.node)
-  claim route_chance(network, goal.deadline, route, budget)
-    <= best_chance(network, goal, start, budget)
-  decreases route.size
+
+  spec deadline = goal.deadline
+
+  claim route_chance(network, deadline, route, budget) <= best_chance(network, goal, start, budget)
+
+  decreases max(budget + 1, 0)
 
   if budget < 0 or route.size == 0 { return }
-  edge = network.edges[route[0]]
-  next = edge.to
+  no_route_is_better(network, goal, start, route, budget - 1)
+  more_time_never_hurts(network, goal, start, budget - 1, budget)
+  outcomes = table_of(network, deadline, route[0], budget)
+  next = network.edges[route[0]].to
   rest = route[1..]
-  prove every outcome in edge.outcomes {
-    route_chance(network, goal.deadline, rest, budget - outcome.ticks)
-      <= best_chance(network, goal, edge.to, budget - outcome.ticks)
+  prove every outcome in outcomes {
+    route_chance(network, deadline, rest, budget - outcome.ticks)
+      <= best_chance(network, goal, next, budget - outcome.ticks)
   } by {
-    no_route_is_better(network, goal, edge.to, rest, budget - outcome.ticks)
+    no_route_is_better(network, goal, next, rest, budget - outcome.ticks)
   }
 
   chance_via_is_average(network, goal, route[0], next, budget)
   average_grows(
-    edge.outcomes,
-    ticks => route_chance(network, goal.deadline, rest, budget - ticks),
+    outcomes,
+    ticks => route_chance(network, deadline, rest, budget - ticks),
     ticks => best_chance(network, goal, next, budget - ticks),
   )
   best_of_first_is_largest(network, goal, start, budget, network.edges.size)
   edge_is_no_better_than_its_end(network, goal, route[0], budget)
-  chance_is_in_range(network, goal, edge.to, budget - 1)
+  chance_is_in_range(network, goal, next, budget - 1)
 }
 
 pub proof fn edge_is_no_better_than_its_end(
@@ -164,12 +170,13 @@ pub proof fn edge_is_no_better_than_its_end(
   require budget >= 0 and 0 <= number < network.edges.size
 
   spec edge = network.edges[number]
+  spec outcomes = table_of(network, goal.deadline, number, budget)
   spec limit = best_chance(network, goal, edge.to, budget - 1)
 
   claim chance_via(network, goal, number, budget) <= limit
 
   next = edge.to
-  prove every outcome in edge.outcomes {
+  prove every outcome in outcomes {
     0 <= best_chance(network, goal, edge.to, budget - outcome.ticks) <= limit
   } by {
     chance_is_in_range(network, goal, edge.to, budget - outcome.ticks)
@@ -177,7 +184,7 @@ pub proof fn edge_is_no_better_than_its_end(
   }
 
   chance_via_is_average(network, goal, number, next, budget)
-  average_within(edge.outcomes, ticks => best_chance(network, goal, next, budget - ticks), limit)
+  average_within(outcomes, ticks => best_chance(network, goal, next, budget - ticks), limit)
 }
 
 // Rounding never moves a chance to 0 or 1, or away from either.
@@ -190,19 +197,22 @@ pub proof fn extremes_are_exact(network: Network, goal: Goal, node: Int, budget:
   decreases max(budget + 1, 0)
 
   if budget < 0 or node == goal.node { return }
+  extremes_are_exact(network, goal, node, budget - 1)
   best_of_first_is_largest(network, goal, node, budget, network.edges.size)
   chance_is_in_range(network, goal, node, budget)
   prove every number, edge in network.edges {
-    (chance_via(network, goal, number, budget) > 0) == (any outcome in edge.outcomes {
+    outcomes = table_of(network, goal.deadline, number, budget)
+    (chance_via(network, goal, number, budget) > 0) == (any outcome in outcomes {
       outcome.weight > 0 and can_arrive(network, goal, edge.to, budget - outcome.ticks)
     })
       and (chance_via(network, goal, number, budget) == certain)
-        == (every outcome in edge.outcomes {
+        == (outcomes.size > 0 and every outcome in outcomes {
           outcome.weight == 0 or is_safe(network, goal, edge.to, budget - outcome.ticks)
         })
   } by {
     next = edge.to
-    prove every outcome in edge.outcomes {
+    outcomes = table_of(network, goal.deadline, number, budget)
+    prove every outcome in outcomes {
       left = budget - outcome.ticks
       onward = best_chance(network, goal, edge.to, left)
       0 <= onward <= certain
@@ -213,11 +223,7 @@ pub proof fn extremes_are_exact(network: Network, goal: Goal, node: Int, budget:
     }
 
     chance_via_is_average(network, goal, number, next, budget)
-    average_within(
-      edge.outcomes,
-      ticks => best_chance(network, goal, next, budget - ticks),
-      certain,
-    )
+    average_within(outcomes, ticks => best_chance(network, goal, next, budget - ticks), certain)
   }
 }
 
@@ -226,52 +232,57 @@ pub proof fn certain_edge_has_no_risk(network: Network, goal: Goal, number: Int,
   require chance_via(network, goal, number, budget) == certain
 
   spec edge = network.edges[number]
+  spec outcomes = table_of(network, goal.deadline, number, budget)
 
-  claim every outcome in edge.outcomes {
+  claim every outcome in outcomes {
     outcome.weight == 0 or best_chance(network, goal, edge.to, budget - outcome.ticks) == certain
   }
 
   next = edge.to
-  prove every outcome in edge.outcomes {
+  prove every outcome in outcomes {
     0 <= best_chance(network, goal, next, budget - outcome.ticks) <= certain
   } by {
     chance_is_in_range(network, goal, next, budget - outcome.ticks)
   }
 
   chance_via_is_average(network, goal, number, next, budget)
-  average_within(edge.outcomes, ticks => best_chance(network, goal, next, budget - ticks), certain)
+  average_within(outcomes, ticks => best_chance(network, goal, next, budget - ticks), certain)
 }
 
-// If every edge into a node with any chance comes from a node that's certain, then no larger budget
-// changes anything.
-pub proof fn settled_stays(network: Network, goal: Goal, settled: Int, node: Int, budget: Int) {
-  require 0 <= settled <= budget
-  require every edge in network.edges {
-    best_chance(network, goal, edge.from, settled) == certain
-      or best_chance(network, goal, edge.to, settled) == 0
-  }
+// The edge leads to no better chance at the budget `settled`, or is closed from then up to `last`.
+pub spec fn is_no_help(network: Network, goal: Goal, number: Int, settled: Int, last: Int) -> Bool {
+  require 0 <= number < network.edges.size
 
-  spec best = best_chance(network, goal, node, budget)
+  edge = network.edges[number]
+  best_chance(network, goal, edge.from, settled) >= best_chance(network, goal, edge.to, settled)
+    or every budget in settled + 1..last + 1 {
+      table_of(network, goal.deadline, number, budget).size == 0
+    }
+}
 
-  claim best == best_chance(network, goal, node, settled)
-  claim best == 0 or best == certain
-
+// While no edge is any help, more time changes no chance.
+pub proof fn settled_stays(
+  network: Network,
+  goal: Goal,
+  settled: Int,
+  last: Int,
+  node: Int,
+  budget: Int,
+) {
+  require 0 <= settled <= budget <= last
+  require every number in 0..network.edges.size { is_no_help(network, goal, number, settled, last) }
+  claim best_chance(network, goal, node, budget) == best_chance(network, goal, node, settled)
   decreases budget
 
-  chance_is_in_range(network, goal, node, budget)
-  more_time_never_hurts(network, goal, node, settled, budget)
+  if budget == settled { return }
+  settled_stays(network, goal, settled, last, node, budget - 1)
   best_of_first_is_largest(network, goal, node, budget, network.edges.size)
   prove every number, edge in network.edges {
-    if best_chance(network, goal, edge.to, settled) == 0 {
-      chance_via(network, goal, number, budget) <= 0
-    }
+    chance_via(network, goal, number, budget) <= best_chance(network, goal, edge.from, settled)
   } by {
+    prove is_no_help(network, goal, number, settled, last)
     edge_is_no_better_than_its_end(network, goal, number, budget)
-    if budget > settled {
-      settled_stays(network, goal, settled, edge.to, budget - 1)
-    } else {
-      more_time_never_hurts(network, goal, edge.to, budget - 1, settled)
-    }
+    settled_stays(network, goal, settled, last, edge.to, budget - 1)
   }
 }
 
@@ -283,86 +294,73 @@ pub proof fn more_time_never_hurts_a_route(
   more: Int,
 ) {
   require less <= more
-  claim 0
-    <= route_chance(network, deadline, route, less)
-    <= route_chance(network, deadline, route, more)
-    <= certain
-  decreases route.size
+  claim route_chance(network, deadline, route, less) <= route_chance(network, deadline, route, more)
+  decreases more - less
 
-  number = route.first() else return
-  edge = network.edges.get(number) else return
+  if less < more {
+    more_time_never_hurts_a_route(network, deadline, route, less, more - 1)
+  }
+}
+
+// A route's chance doesn't change while its first edge is closed, or leads to no better chance.
+pub proof fn settled_route_stays(
+  network: Network,
+  deadline: Int,
+  route: [Int],
+  settled: Int,
+  budget: Int,
+) {
+  require 0 <= settled <= budget and route.size > 0 and 0 <= route[0] < network.edges.size
+  require route_chance(network, deadline, route[1..], budget)
+      <= route_chance(network, deadline, route, settled)
+    or every later in settled + 1..budget + 1 {
+      table_of(network, deadline, route[0], later).size == 0
+    }
+
+  spec chance = route_chance(network, deadline, route, settled)
+
+  claim route_chance(network, deadline, route, budget) == chance
+
+  decreases budget
+
+  if budget == settled { return }
   rest = route[1..]
-  prove every outcome in edge.outcomes {
-    0
-      <= route_chance(network, deadline, rest, less - outcome.ticks)
-      <= route_chance(network, deadline, rest, more - outcome.ticks)
-      <= certain
+  more_time_never_hurts_a_route(network, deadline, rest, budget - 1, budget)
+  settled_route_stays(network, deadline, route, settled, budget - 1)
+  outcomes = table_of(network, deadline, route[0], budget)
+  if outcomes.size == 0 { return }
+  prove every outcome in outcomes {
+    0 <= route_chance(network, deadline, rest, budget - outcome.ticks) <= chance
   } by {
-    more_time_never_hurts_a_route(
-      network,
-      deadline,
-      rest,
-      less - outcome.ticks,
-      more - outcome.ticks,
-    )
+    more_time_never_hurts_a_route(network, deadline, rest, budget - outcome.ticks, budget)
   }
 
-  average_within(
-    edge.outcomes,
-    ticks => route_chance(network, deadline, rest, more - ticks),
-    certain,
-  )
-  average_grows(
-    edge.outcomes,
-    ticks => route_chance(network, deadline, rest, less - ticks),
-    ticks => route_chance(network, deadline, rest, more - ticks),
-  )
+  average_within(outcomes, ticks => route_chance(network, deadline, rest, budget - ticks), chance)
 }
 
 pub proof fn route_extremes_are_exact(network: Network, deadline: Int, route: [Int], budget: Int) {
   spec chance = route_chance(network, deadline, route, budget)
 
+  claim chance <= certain
   claim (chance > 0) == route_can_arrive(network, deadline, route, budget)
   claim (chance == certain) == route_is_safe(network, deadline, route, budget)
 
-  decreases route.size
+  decreases max(budget + 1, 0)
 
   number = route.first() else return
-  edge = network.edges.get(number) else return
+  if budget < 0 or not 0 <= number < network.edges.size { return }
+  route_extremes_are_exact(network, deadline, route, budget - 1)
+  outcomes = table_of(network, deadline, number, budget)
   rest = route[1..]
-  prove every outcome in edge.outcomes {
+  prove every outcome in outcomes {
     left = budget - outcome.ticks
     onward = route_chance(network, deadline, rest, left)
     0 <= onward <= certain
       and (onward > 0) == route_can_arrive(network, deadline, rest, left)
       and (onward == certain) == route_is_safe(network, deadline, rest, left)
   } by {
-    more_time_never_hurts_a_route(network, deadline, rest, budget - outcome.ticks, budget)
     route_extremes_are_exact(network, deadline, rest, budget - outcome.ticks)
   }
 
-  average_within(
-    edge.outcomes,
-    ticks => route_chance(network, deadline, rest, budget - ticks),
-    certain,
-  )
-}
-
-// Advice stays the best for as long as more time doesn't raise the chance.
-pub proof fn advice_stays(
-  network: Network,
-  goal: Goal,
-  node: Int,
-  less: Int,
-  more: Int,
-  advice: Advice,
-) {
-  require less <= more and is_best_advice(network, goal, node, less, advice)
-  require best_chance(network, goal, node, less) == best_chance(network, goal, node, more)
-  claim is_best_advice(network, goal, node, more, advice)
-
-  if advice is :follow(number) {
-    more_time_never_hurts_an_edge(network, goal, number, less, more)
-    best_of_first_is_largest(network, goal, node, more, network.edges.size)
-  }
+  average_within(outcomes, ticks => route_chance(network, deadline, rest, budget - ticks), certain)
 }

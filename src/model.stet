@@ -33,6 +33,7 @@ pub spec fn table_of(network: Network, deadline: Int, number: Int, budget: Int) 
 
 // The best chance of arriving from a node, by waiting a tick or by taking one of its edges.
 pub spec fn best_chance(network: Network, goal: Goal, node: Int, budget: Int) -> Int {
+  claim result >= 0
   decreases (max(budget + 1, 0), 2, 0)
 
   if budget < 0 { return 0 }
@@ -43,6 +44,7 @@ pub spec fn best_chance(network: Network, goal: Goal, node: Int, budget: Int) ->
 // The same, if the traveler has to wait or take one of the network's first `count` edges.
 pub spec fn best_of_first(network: Network, goal: Goal, node: Int, budget: Int, count: Int) -> Int {
   require budget >= 0 and 0 <= count <= network.edges.size
+  claim result >= 0
   decreases (budget + 1, 1, count)
 
   if count == 0 { return best_chance(network, goal, node, budget - 1) }
@@ -89,6 +91,7 @@ pub spec fn rounded(weighted: Int, total: Int) -> Int {
 
 // The chance for a traveler who takes all of these edges in turn, and waits whenever that helps.
 pub spec fn route_chance(network: Network, deadline: Int, route: [Int], budget: Int) -> Int {
+  claim result >= 0
   decreases (route.size, max(budget + 1, 0))
 
   if budget < 0 { return 0 }

@@ -129,7 +129,7 @@ pub spec fn are_valid_periods(periods: [Period]) -> Bool {
 }
 
 pub spec fn are_in_order(periods: [Period]) -> Bool {
-  every j in 0..periods.size {
+  (every period in periods { period.first <= period.last }) and every j in 0..periods.size {
     every i in 0..j { periods[i].last < periods[j].first }
   }
 }

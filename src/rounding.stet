@@ -4,7 +4,7 @@ import ./averages { average, weighted_sum }
 import ./fraction { Fraction }
 import ./laws
 import ./model {
-  Goal, advised, best_chance, best_of_first, certain, chance_via, rounded, route_chance,
+  Goal, advised, best_chance, best_of_first, certain, chance_via, rounded, route_chance, table_of,
 }
 import ./network { Network, Outcome, is_valid_table, is_well_formed, total_weight }
 import ./ties
@@ -31,6 +31,7 @@ pub proof fn chance_is_close(
 
   if budget < 0 or node == goal.node { return }
   best_of_first_is_close(network, goal, node, budget, slack, network.edges.size)
+  chance_is_close(traveler, network, goal, node, budget - 1, slack)
   ties.advised_is_best(network, goal, node, budget)
   if advised(network, goal, node, budget) is :follow(number) {
     chance_via_is_close(traveler, network, goal, number, budget, slack)
@@ -53,19 +54,24 @@ proof fn best_of_first_is_close(
 
   decreases (budget + 1, 1, count)
 
+  chance_is_close(:perfect, network, goal, node, budget - 1, slack)
   if count == 0 { return }
   best_of_first_is_close(network, goal, node, budget, slack, count - 1)
   chance_via_is_close(:perfect, network, goal, count - 1, budget, slack)
-  others = best_of_first(network, goal, node, budget, count - 1)
-  via = chance_via(network, goal, count - 1, budget)
-  fraction.larger_is_between(
+  larger_is_close(
+    best_of_first(network, goal, node, budget, count - 1),
     true_best_of_first(network, goal, node, budget, count - 1),
-    others - slack,
-    others + 1,
+    chance_via(network, goal, count - 1, budget),
     true_chance_via(:perfect, network, goal, count - 1, budget),
-    via - slack,
-    via + 1,
+    slack,
   )
+}
+
+proof fn larger_is_close(a: Int, true_a: Fraction, b: Int, true_b: Fraction, slack: Int) {
+  require is_close(a, true_a, slack) and is_close(b, true_b, slack)
+  claim is_close(max(a, b), fraction.larger(true_a, true_b), slack)
+
+  fraction.larger_is_between(true_a, a - slack, a + 1, true_b, b - slack, b + 1)
 }
 
 proof fn chance_via_is_close(
@@ -84,7 +90,8 @@ proof fn chance_via_is_close(
 
   decreases (budget + 1, 0, 0)
 
-  outcomes = network.edges[number].outcomes
+  outcomes = table_of(network, goal.deadline, number, budget)
+  if outcomes.size == 0 { return }
   next = network.edges[number].to
   less = max(slack - 1, 0)
   prove every outcome in outcomes {
@@ -124,14 +131,16 @@ pub proof fn route_is_close(
     true_route_chance(network, deadline, route, budget),
     slack,
   )
-  decreases route.size
+  decreases max(budget + 1, 0)
 
-  if budget < 0 { return }
   number = route.first() else return
-  edge = network.edges.get(number) else return
+  if budget < 0 or not 0 <= number < network.edges.size { return }
+  route_is_close(network, deadline, route, budget - 1, slack)
+  outcomes = table_of(network, deadline, number, budget)
+  if outcomes.size == 0 { return }
   rest = route[1..]
   less = max(slack - 1, 0)
-  prove every outcome in edge.outcomes {
+  prove every outcome in outcomes {
     left = budget - outcome.ticks
     quoted = route_chance(network, deadline, rest, left)
     quoted >= 0 and is_close(quoted, true_route_chance(network, deadline, rest, left), less)
@@ -139,13 +148,20 @@ pub proof fn route_is_close(
     route_is_close(network, deadline, rest, budget - outcome.ticks, less)
   }
 
+  onward =
+    outcomes.map(outcome => true_route_chance(network, deadline, rest, budget - outcome.ticks))
   average_is_close(
-    edge.outcomes,
+    outcomes,
     ticks => route_chance(network, deadline, rest, budget - ticks),
-    edge.outcomes.map(
-      outcome => true_route_chance(network, deadline, rest, budget - outcome.ticks)
-    ),
+    onward,
     less,
+  )
+  larger_is_close(
+    route_chance(network, deadline, route, budget - 1),
+    true_route_chance(network, deadline, route, budget - 1),
+    average(outcomes, ticks => route_chance(network, deadline, rest, budget - ticks)),
+    true_average(outcomes, onward),
+    slack,
   )
 }
 

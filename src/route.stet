@@ -2,7 +2,7 @@
 
 import ./averages { average }
 import ./curve { Curve }
-import ./laws { more_time_never_hurts_a_route }
+import ./laws { more_time_never_hurts_a_route, settled_route_stays }
 import ./model { is_route, route_chance, table_of }
 import ./network { Network, Outcome }
 import ./problem { Problem }
@@ -60,23 +60,37 @@ fn add_first_edge(network: Network, deadline: Int, route: [Int], onward: Curve) 
   while curve.max_budget < onward.max_budget {
     invariant curve.max_budget <= onward.max_budget
       and is_curve_of_route(curve, network, deadline, route)
+    invariant stretch.is_of(edge, deadline) and stretch.first <= curve.max_budget + 1
     decreases onward.max_budget - curve.max_budget
 
     budget = curve.max_budget + 1
-    proof average_is_route_chance(network, deadline, route, onward, budget)
+    proof route_waits_or_leaves(network, deadline, route, onward, budget)
     proof more_time_never_hurts_a_route(network, deadline, route, budget - 1, budget)
     if budget > stretch.last {
       stretch = stretch_from(edge, deadline, budget, stretch.earlier_periods)
     }
 
+    prove stretch.outcomes == table_of(network, deadline, route[0], budget)
     curve.push(max(curve.latest(), chance_by_edge(stretch.outcomes, onward, budget)))
 
     // More time is no help while the edge is closed, or leads to no better chance.
-    if stretch.is_closed() {
-      curve.hold_until(min(stretch.last, onward.max_budget))
+    last = if stretch.is_closed() {
+      min(stretch.last, onward.max_budget)
     } else if curve.latest() >= onward.at(budget) {
-      curve.hold_until(onward.held_until(budget))
+      onward.held_until(budget)
+    } else {
+      continue
     }
+
+    prove every later in budget..last + 1 {
+      route_chance(network, deadline, route, later)
+        == route_chance(network, deadline, route, budget)
+    } by {
+      more_time_never_hurts_a_route(network, deadline, route[1..], later, last)
+      settled_route_stays(network, deadline, route, budget, later)
+    }
+
+    curve.hold_until(last)
   }
 
   curve
@@ -90,7 +104,7 @@ pub spec fn is_curve_of_route(curve: Curve, network: Network, deadline: Int, rou
   }
 }
 
-proof fn average_is_route_chance(
+proof fn route_waits_or_leaves(
   network: Network,
   deadline: Int,
   route: [Int],
@@ -102,7 +116,8 @@ proof fn average_is_route_chance(
     and is_curve_of_route(onward, network, deadline, route[1..])
 
   spec outcomes = table_of(network, deadline, route[0], budget)
+  spec by_leaving = average(outcomes, ticks => onward.units_at(budget - ticks))
+  spec by_waiting = route_chance(network, deadline, route, budget - 1)
 
-  claim average(outcomes, ticks => onward.units_at(budget - ticks))
-    == route_chance(network, deadline, route, budget)
+  claim max(by_waiting, by_leaving) == route_chance(network, deadline, route, budget)
 }

@@ -2,9 +2,11 @@
 
 import ./averages { average }
 import ./curve { Chance, Curve }
-import ./laws
-import ./model { Goal, advised, best_chance, chance_via, is_best_advice }
-import ./network { Network }
+import ./laws { is_no_help }
+import ./model {
+  Goal, advised, advised_move, best_chance, certain, chance_via, is_best_advice, table_of,
+}
+import ./network { Network, Outcome }
 import ./schedule { Advice, Schedule }
 import ./step { chance_by_edge }
 import ./ties { only_advised_wins_ties, wins_ties }
@@ -23,19 +25,19 @@ internal fn solve(network: Network, goal: Goal, max_budget: Int) -> (List<Curve>
   var done = -1
   while done < max_budget {
     invariant -1 <= done <= max_budget and timetable.is_for(network, goal.deadline)
-    invariant is_solved(network, goal, curves, schedules, done)
+    invariant is_partly_solved(network, goal, curves, schedules, 0, done, done)
     decreases max_budget - done
 
     done += 1
     add_budget(network, goal, done, edit timetable, edit curves, edit schedules)
     last = steady_until(network, goal, edit timetable, curves, done, max_budget)
     if last > done {
-      skip_ahead(network, goal, last, edit timetable, edit curves, edit schedules)
+      skip_ahead(network, goal, done, last, edit timetable, edit curves, edit schedules)
       done = last
     }
   }
 
-  skip_ahead(network, goal, max_budget, edit timetable, edit curves, edit schedules)
+  skip_ahead(network, goal, done, done, edit timetable, edit curves, edit schedules)
   (curves, schedules)
 }
 
@@ -49,22 +51,30 @@ fn add_budget(
   edit curves: [Curve],
   edit schedules: [Schedule],
 ) {
-  proved require budget >= 0 and is_solved(network, goal, curves, schedules, budget - 1)
-  claim is_solved(network, goal, curves, schedules, budget)
+  proved require budget >= 0 and timetable.is_for(network, goal.deadline)
+  proved require is_partly_solved(network, goal, curves, schedules, 0, budget, budget - 1)
+  claim timetable.is_for(network, goal.deadline)
+  claim is_partly_solved(network, goal, curves, schedules, 0, budget, budget)
 
   for node in 0..curves.size {
+    invariant timetable.is_for(network, goal.deadline)
     invariant is_partly_solved(network, goal, curves, schedules, node, budget, budget - 1)
+
+    proof laws.more_time_never_hurts(network, goal, node, budget - 1, budget)
+    proof laws.more_time_never_hurts(network, goal, node, schedules[node].max_budget, budget - 1)
+    proof laws.chance_is_in_range(network, goal, node, budget)
 
     // A certain node's chance can't rise, so its schedule is left for `skip_ahead` to finish.
     if curves[node].latest() == 1 {
       curves[node].hold_until(budget)
+      prove is_best_curve(network, goal, node, curves[node])
       continue
     }
 
-    proof laws.more_time_never_hurts(network, goal, node, budget - 1, budget)
     choice = choose(network, goal, edit timetable, curves, node, budget, schedules[node])
     proof only_advised_wins_ties(network, goal, node, budget, choice.advice)
     curves[node].push(choice.chance)
+    prove is_best_curve(network, goal, node, curves[node])
     schedules[node].push(choice.advice)
     prove is_best_schedule(network, goal, node, schedules[node])
   }
@@ -80,12 +90,17 @@ fn steady_until(
   done: Int,
   max_budget: Int,
 ) -> Int {
-  proved require 0 <= done <= max_budget and curves.size == network.node_count()
-  claim done <= result <= max_budget
+  proved require 0 <= done <= max_budget and timetable.is_for(network, goal.deadline)
+  proved require are_best_curves(network, goal, curves, done)
+  claim done <= result <= max_budget and timetable.is_for(network, goal.deadline)
+  claim every number in 0..network.edges.size { is_no_help(network, goal, number, done, result) }
 
   if done == max_budget { return done }
   var last = max_budget
   for number, edge in network.edges {
+    invariant done <= last <= max_budget and timetable.is_for(network, goal.deadline)
+    invariant every earlier in 0..number { is_no_help(network, goal, earlier, done, last) }
+
     if curves[edge.from].latest() >= curves[edge.to].latest() { continue }
     stretch = timetable.stretch(number, done + 1)
     if not stretch.is_closed() { return done }
@@ -95,18 +110,53 @@ fn steady_until(
   last
 }
 
-// Adds the budgets up to `last`, at which no chance changes, and brings every schedule that far.
+// Adds the budgets after `done` up to `last`, at which no chance changes, and brings every schedule
+// that far.
 fn skip_ahead(
   network: Network,
   goal: Goal,
+  done: Int,
   last: Int,
   edit timetable: Timetable,
   edit curves: [Curve],
   edit schedules: [Schedule],
 ) {
-  for edit curve in curves { curve.hold_until(last) }
-  for node, edit schedule in schedules {
-    extend_schedule(network, goal, edit timetable, curves, node, edit schedule)
+  proved require 0 <= done <= last and timetable.is_for(network, goal.deadline)
+  proved require is_partly_solved(network, goal, curves, schedules, 0, done, done)
+  proved require every number in 0..network.edges.size {
+    is_no_help(network, goal, number, done, last)
+  }
+
+  claim timetable.is_for(network, goal.deadline)
+    and is_solved(network, goal, curves, schedules, last)
+
+  for node in 0..curves.size {
+    invariant every other, curve in curves {
+      curve.max_budget == (if other < node { last } else { done })
+        and is_best_curve(network, goal, other, curve)
+    }
+
+    prove every later in done..last + 1 {
+      best_chance(network, goal, node, later) == best_chance(network, goal, node, done)
+    } by {
+      laws.settled_stays(network, goal, done, last, node, later)
+    }
+
+    curves[node].hold_until(last)
+    prove is_best_curve(network, goal, node, curves[node])
+  }
+
+  for node in 0..schedules.size {
+    invariant timetable.is_for(network, goal.deadline)
+    invariant every other, schedule in schedules {
+      schedule.max_budget == (if other < node { last } else { (old schedules)[other].max_budget })
+        and is_best_schedule(network, goal, other, schedule)
+    }
+
+    proof laws.settled_stays(network, goal, done, last, node, last)
+    proof laws.more_time_never_hurts(network, goal, node, schedules[node].max_budget, last)
+    proof laws.chance_is_in_range(network, goal, node, last)
+    extend_schedule(network, goal, edit timetable, curves, node, edit schedules[node])
   }
 }
 
@@ -121,23 +171,53 @@ fn extend_schedule(
   node: Int,
   edit schedule: Schedule,
 ) {
+  proved require 0 <= node < curves.size and timetable.is_for(network, goal.deadline)
+  proved require are_best_curves(network, goal, curves, curves[node].max_budget)
+  proved require 0 <= schedule.max_budget <= curves[node].max_budget
+  proved require is_best_schedule(network, goal, node, schedule)
+  proved require best_chance(network, goal, node, schedule.max_budget)
+    == curves[node].latest().units
+  claim timetable.is_for(network, goal.deadline) and schedule.max_budget == curves[node].max_budget
+  claim is_best_schedule(network, goal, node, schedule)
+
+  spec start = schedule.max_budget
   last = curves[node].max_budget
-  :follow(number) = schedule.latest_move() else {
+  kept = schedule.latest_move()
+  proof latest_move_is_advised(network, goal, node, schedule)
+  proof ties.advised_move_is_sound(network, goal, node, start)
+  proof ties.advised_stays(network, goal, node, start, last)
+  :follow(number) = kept else {
     schedule.hold_until(last)
     return
   }
 
   onward = curves[network.ends[number]]
   while schedule.max_budget < last {
+    invariant start <= schedule.max_budget <= last and timetable.is_for(network, goal.deadline)
+    invariant is_best_schedule(network, goal, node, schedule)
     decreases last - schedule.max_budget
 
     budget = schedule.max_budget + 1
     stretch = timetable.stretch(number, budget)
+    proof average_is_chance_via(network, goal, number, stretch.outcomes, onward, budget)
     is_tied = chance_by_edge(stretch.outcomes, onward, budget) == curves[node].latest()
-    schedule.push(if is_tied { :follow(number) } else { :wait })
+    advice = if is_tied { kept } else { :wait }
 
     // An open edge that's too slow for now may be quick enough with another tick.
-    if is_tied or stretch.is_closed() { schedule.hold_until(min(stretch.last, last)) }
+    until = if is_tied or stretch.is_closed() { min(stretch.last, last) } else { budget }
+    prove every later in budget..until + 1 {
+      is_best_advice(network, goal, node, later, advice)
+        and advice == advised(network, goal, node, later)
+    } by {
+      prove table_of(network, goal.deadline, number, later) == stretch.outcomes
+      laws.more_time_never_hurts_an_edge(network, goal, number, budget, later)
+      laws.best_of_first_is_largest(network, goal, node, later, network.edges.size)
+      ties.advised_is_best(network, goal, node, later)
+    }
+
+    schedule.push(advice)
+    prove is_best_schedule(network, goal, node, schedule)
+    schedule.hold_until(until)
   }
 }
 
@@ -157,6 +237,8 @@ fn choose(
     and know_smaller_budgets(network, goal, curves, budget)
   proved require schedule.max_budget == curves[node].max_budget == budget - 1
   proved require is_best_schedule(network, goal, node, schedule)
+  proved require timetable.is_for(network, goal.deadline)
+  claim timetable.is_for(network, goal.deadline)
   claim result.chance.units == best_chance(network, goal, node, budget)
   claim wins_ties(network, goal, node, budget, result.advice)
 
@@ -165,17 +247,32 @@ fn choose(
   by_waiting = curves[node].latest()
   var best = Choice { advice: if by_waiting > 0 { :wait } else { :hopeless }, chance: by_waiting }
   kept = schedule.latest_move()
+  proof latest_move_is_advised(network, goal, node, schedule)
+  proof ties.advised_move_is_sound(network, goal, node, budget - 1)
   if kept is :follow(number) {
-    outcomes = timetable.stretch(number, budget).outcomes
-    chance = chance_by_edge(outcomes, curves[network.ends[number]], budget)
+    chance = chance_by_number(network, goal, edit timetable, curves, number, budget)
     if chance >= by_waiting { best = Choice { advice: kept, chance } }
   }
 
   exits = network.exits[node]
   for at, number in exits {
-    invariant is_on_offer(network, goal, node, budget, best)
+    invariant timetable.is_for(network, goal.deadline)
+    invariant is_on_offer(network, goal, node, budget, best) and best.chance >= by_waiting
     invariant every i in 0..at {
       chance_via(network, goal, exits[i], budget) <= best.chance.units
+    }
+
+    // A choice has only taken the lead by beating all that come before it in the rule for ties.
+    invariant if best.advice != kept and kept is :follow(other) {
+      chance_via(network, goal, other, budget) < best.chance.units
+    }
+
+    invariant if best.advice != kept and best.advice is :follow(leader) {
+      by_waiting < best.chance and every other in 0..network.edges.size {
+        if network.edges[other].from == node and other < leader {
+          chance_via(network, goal, other, budget) < best.chance.units
+        }
+      }
     }
 
     if kept == :follow(number) { continue }
@@ -183,13 +280,39 @@ fn choose(
 
     // Most edges can't win even if they take no time, and need no arithmetic.
     proof laws.edge_is_no_better_than_its_end(network, goal, number, budget)
+    proof laws.more_time_never_hurts(
+      network,
+      goal,
+      network.ends[number],
+      budget - 1,
+      onward.max_budget,
+    )
     if onward.latest() <= best.chance { continue }
-    chance = chance_by_edge(timetable.stretch(number, budget).outcomes, onward, budget)
+    chance = chance_by_number(network, goal, edit timetable, curves, number, budget)
     if chance > best.chance { best = Choice { advice: :follow(number), chance } }
   }
 
   proof laws.best_of_first_is_largest(network, goal, node, budget, network.edges.size)
   best
+}
+
+inline fn chance_by_number(
+  network: Network,
+  goal: Goal,
+  edit timetable: Timetable,
+  curves: [Curve],
+  number: Int,
+  budget: Int,
+) -> Chance {
+  proved require 0 <= number < network.edges.size and timetable.is_for(network, goal.deadline)
+  proved require budget >= 0 and know_smaller_budgets(network, goal, curves, budget)
+  claim timetable.is_for(network, goal.deadline)
+  claim result.units == chance_via(network, goal, number, budget)
+
+  outcomes = timetable.stretch(number, budget).outcomes
+  onward = curves[network.ends[number]]
+  proof average_is_chance_via(network, goal, number, outcomes, onward, budget)
+  chance_by_edge(outcomes, onward, budget)
 }
 
 // The choice is to wait or take one of the node's exits, with its true chance, or else it promises
@@ -233,9 +356,11 @@ pub spec fn is_solved(
   max_budget: Int,
 ) -> Bool {
   is_partly_solved(network, goal, curves, schedules, 0, max_budget, max_budget)
+    and every schedule in schedules { schedule.max_budget == max_budget }
 }
 
 // The first `count` nodes are solved up to the budget `ahead`, and the rest up to `behind`.
+// A node's schedule may stop short, if the node is certain by then.
 pub spec fn is_partly_solved(
   network: Network,
   goal: Goal,
@@ -246,11 +371,18 @@ pub spec fn is_partly_solved(
   behind: Int,
 ) -> Bool {
   curves.size == schedules.size == network.exits.size and every node in 0..curves.size {
-    curves[node].max_budget
-        == schedules[node].max_budget
-        == (if node < count { ahead } else { behind })
+    solved = if node < count { ahead } else { behind }
+    scheduled = schedules[node].max_budget
+    scheduled <= solved == curves[node].max_budget
+      and (scheduled == solved or best_chance(network, goal, node, scheduled) == certain)
       and is_best_curve(network, goal, node, curves[node])
       and is_best_schedule(network, goal, node, schedules[node])
+  }
+}
+
+spec fn are_best_curves(network: Network, goal: Goal, curves: [Curve], max_budget: Int) -> Bool {
+  curves.size == network.exits.size and every node, curve in curves {
+    curve.max_budget == max_budget and is_best_curve(network, goal, node, curve)
   }
 }
 
@@ -260,25 +392,38 @@ spec fn know_smaller_budgets(network: Network, goal: Goal, curves: [Curve], budg
   }
 }
 
-proof fn latest_is_best(network: Network, goal: Goal, node: Int, schedule: Schedule) {
+proof fn latest_move_is_advised(network: Network, goal: Goal, node: Int, schedule: Schedule) {
   require is_best_schedule(network, goal, node, schedule)
-  claim is_best_advice(network, goal, node, schedule.max_budget, schedule.latest())
   claim schedule.latest() == advised(network, goal, node, schedule.max_budget)
+  claim schedule.latest_move() == advised_move(network, goal, node, schedule.max_budget)
+
+  last = schedule.ranges.last() else return
+  prove last.covers(last.last)
+  if last.advice != :wait { return }
+  prove every budget in last.first..last.last + 1 {
+    advised(network, goal, node, budget) == :wait
+  } by {
+    prove last.covers(budget)
+  }
+
+  ties.waits_are_skipped(network, goal, node, last.first - 1, last.last)
+  if schedule.ranges.size > 1 {
+    prove schedule.ranges[schedule.ranges.size - 2].covers(last.first - 1)
+  }
 }
 
 proof fn average_is_chance_via(
   network: Network,
   goal: Goal,
   number: Int,
+  outcomes: [Outcome],
   onward: Curve,
   budget: Int,
 ) {
   require budget >= 0 and 0 <= number < network.edges.size and onward.max_budget >= budget - 1
   require budget <= Int.max_value()
     and is_best_curve(network, goal, network.edges[number].to, onward)
-
-  spec outcomes = network.edges[number].outcomes
-
+  require outcomes == table_of(network, goal.deadline, number, budget)
   claim average(outcomes, ticks => onward.units_at(budget - ticks))
     == chance_via(network, goal, number, budget)
 

@@ -1,7 +1,10 @@
 // What follows from the rule for ties, which is `advised` in model.stet.
 
 import ./laws
-import ./model { Goal, advised, best_chance, certain, chance_via, is_best_advice, lowest_best_edge }
+import ./model {
+  Goal, advised, advised_move, table_of, best_chance, certain, chance_via, is_best_advice,
+  lowest_best_edge,
+}
 import ./network { Network }
 import ./schedule { Advice }
 
@@ -13,9 +16,10 @@ pub spec fn wins_ties(
   budget: Int,
   advice: Advice,
 ) -> Bool {
-  previous = advised(network, goal, node, budget - 1)
+  kept = advised_move(network, goal, node, budget - 1)
   if not is_best_advice(network, goal, node, budget, advice) { return false }
-  if is_best_advice(network, goal, node, budget, previous) { return advice == previous }
+  if is_best_advice(network, goal, node, budget, kept) { return advice == kept }
+  if is_best_advice(network, goal, node, budget, :wait) { return advice == :wait }
   :follow(number) = advice else return true
   are_all_worse(network, goal, node, budget, number)
 }
@@ -85,19 +89,78 @@ pub proof fn advised_is_best(network: Network, goal: Goal, node: Int, budget: In
   only_advised_wins_ties(network, goal, node, budget, advice)
 }
 
-// The advice only changes when that raises the chance.
-pub proof fn advised_stays(network: Network, goal: Goal, node: Int, less: Int, more: Int) {
+// Waiting ends with one of the node's edges, and that leads to as good a chance in less time.
+pub proof fn advised_move_is_sound(network: Network, goal: Goal, node: Int, budget: Int) {
+  spec chance = best_chance(network, goal, node, budget)
+
+  claim match advised_move(network, goal, node, budget) {
+    :arrived => node == goal.node and budget >= 0
+    :hopeless => chance == 0
+    :wait => false
+    :follow(number) => node != goal.node
+      and 0 <= number < network.edges.size
+      and network.edges[number].from == node
+      and 0 < chance <= best_chance(network, goal, network.edges[number].to, budget - 1)
+  }
+
+  decreases max(budget + 1, 0)
+
+  if budget < 0 { return }
+  advised_is_best(network, goal, node, budget)
+  advised_move_is_sound(network, goal, node, budget - 1)
+  if advised_move(network, goal, node, budget) is :follow(number) {
+    laws.edge_is_no_better_than_its_end(network, goal, number, budget)
+    laws.more_time_never_hurts(network, goal, network.edges[number].to, budget - 2, budget - 1)
+  }
+}
+
+// Apart from waits, the advice only changes when that raises the chance.
+pub proof fn advised_move_stays(network: Network, goal: Goal, node: Int, less: Int, more: Int) {
   require less <= more
   require best_chance(network, goal, node, less) == best_chance(network, goal, node, more)
-  claim advised(network, goal, node, less) == advised(network, goal, node, more)
+
+  spec kept = advised_move(network, goal, node, less)
+
+  claim advised_move(network, goal, node, more) == kept
+  claim if less < more {
+    advised(network, goal, node, more)
+      == if is_best_advice(network, goal, node, more, kept) { kept } else { :wait }
+  }
+
   decreases more - less
 
   if less == more { return }
   laws.more_time_never_hurts(network, goal, node, less, more - 1)
   laws.more_time_never_hurts(network, goal, node, more - 1, more)
-  advised_stays(network, goal, node, less, more - 1)
-  advised_is_best(network, goal, node, less)
-  laws.advice_stays(network, goal, node, less, more, advised(network, goal, node, less))
+  advised_move_stays(network, goal, node, less, more - 1)
+  advised_move_is_sound(network, goal, node, more - 1)
+}
+
+// So while the chance stays the same, the advice is that move if it's as good, or else to wait.
+pub proof fn advised_stays(network: Network, goal: Goal, node: Int, less: Int, more: Int) {
+  require less <= more
+  require best_chance(network, goal, node, less) == best_chance(network, goal, node, more)
+
+  spec kept = advised_move(network, goal, node, less)
+
+  claim every budget in less + 1..more + 1 {
+    best_chance(network, goal, node, budget) == best_chance(network, goal, node, less)
+      and advised(network, goal, node, budget)
+        == if is_best_advice(network, goal, node, budget, kept) { kept } else { :wait }
+  } by {
+    laws.more_time_never_hurts(network, goal, node, less, budget)
+    laws.more_time_never_hurts(network, goal, node, budget, more)
+    advised_move_stays(network, goal, node, less, budget)
+  }
+}
+
+pub proof fn waits_are_skipped(network: Network, goal: Goal, node: Int, less: Int, more: Int) {
+  require less <= more
+  require every budget in less + 1..more + 1 { advised(network, goal, node, budget) == :wait }
+  claim advised_move(network, goal, node, more) == advised_move(network, goal, node, less)
+  decreases more - less
+
+  if less < more { waits_are_skipped(network, goal, node, less, more - 1) }
 }
 
 // The advised edge leads to a node that needs less time for the same chance.
@@ -111,9 +174,6 @@ pub proof fn advised_gets_closer(network: Network, goal: Goal, node: Int, budget
   }
 
   if best_chance(network, goal, node, other) != chance { return }
-  advised_stays(network, goal, node, min(budget, other), max(budget, other))
-  advised_is_best(network, goal, node, other)
-  if advised(network, goal, node, other) is :follow(number) {
-    laws.edge_is_no_better_than_its_end(network, goal, number, other)
-  }
+  advised_move_stays(network, goal, node, min(budget, other), max(budget, other))
+  advised_move_is_sound(network, goal, node, other)
 }
