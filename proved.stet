@@ -1,11 +1,13 @@
 // The rules in NOTES.md, stated about the calls that a user makes. This file is only here for its
 // proofs, and users can't import it.
 
-import ./odds { Chance, Outcome, Policy }
+import ./odds { Chance, Edge, Outcome, Policy }
 import ./src/laws
 import ./src/model {
-  Goal, advised, table_at, can_arrive, is_route, is_safe, route_can_arrive, route_is_safe,
+  Goal, advised, best_chance, table_at, can_arrive, is_route, is_safe, route_can_arrive,
+  route_is_safe,
 }
+import ./src/network { are_valid_periods }
 import ./src/rounding
 import ./src/ties
 import ./src/truth { is_close, true_chance, true_route_chance }
@@ -192,4 +194,68 @@ pub fn a_certain_traveler_gets_closer(
   needed_here = policy.budget_for(node, 1) else return false
   proof ties.advised_gets_closer(policy.network, goal_of(policy), node, budget, needed_here)
   policy.budget_for(edge.to, 1) is some(needed_there) and needed_there < needed_here
+}
+
+// This reads the edge's periods for itself, so it doesn't rely on how a table is looked up.
+pub fn is_sent_onto_a_closed_edge(policy: Policy, node: Int, budget: Int) -> Bool {
+  claim if policy.network.has_node(node) and budget <= policy.max_budget { succeeds and not result }
+
+  :follow(number) = policy.advice(node, budget) else return false
+  edge = policy.network.edges[number]
+  prove table_at(edge, goal_of(policy).deadline - budget).size > 0
+  deadline = policy.deadline else return edge.is_closed or not edge.periods.is_empty()
+  tick = i128(deadline) - budget
+  is_in_period = edge.periods.any(period => period.first <= tick <= period.last)
+  (edge.is_closed and not is_in_period)
+    or edge.periods.any(period => period.first <= tick <= period.last and period.status == :closed)
+}
+
+pub fn waiting_is_free_and_ends_with_an_edge(policy: Policy, node: Int, budget: Int) -> Bool {
+  require 0 <= node < policy.network.node_count() and budget <= policy.max_budget
+  claim succeeds and result
+  claim terminates
+
+  if policy.advice(node, budget) != :wait { return true }
+  var left = budget
+  while policy.advice(node, left) == :wait {
+    invariant 0 <= left <= budget
+    invariant best_chance(policy.network, goal_of(policy), node, left)
+      == best_chance(policy.network, goal_of(policy), node, budget)
+    decreases left
+
+    left -= 1
+  }
+
+  policy.advice(node, left) is :follow(_)
+    and policy.chance(node, left) == policy.chance(node, budget)
+}
+
+pub fn is_told_to_wait(policy: Policy, node: Int, budget: Int) -> Bool {
+  claim if succeeds and result {
+    any edge in policy.network.edges { edge.periods.size > 0 }
+  }
+
+  proof ties.only_periods_cause_waits(policy.network, goal_of(policy), node, budget)
+  policy.advice(node, budget) == :wait
+}
+
+// Checks the model's `table_at`, which all the other claims rest on, against the rule in NOTES.md.
+pub proof fn only_the_tick_decides_the_table(edge: Edge, tick: Int) {
+  require are_valid_periods(edge.periods)
+  claim every period in edge.periods {
+    if period.first <= tick <= period.last {
+      match period.status {
+        :open(outcomes) => table_at(edge, tick) == outcomes
+        :closed => table_at(edge, tick).size == 0
+      }
+    }
+  }
+
+  claim if every period in edge.periods { tick < period.first or period.last < tick } {
+    if edge.is_closed {
+      table_at(edge, tick).size == 0
+    } else {
+      table_at(edge, tick) == edge.outcomes
+    }
+  }
 }

@@ -20,6 +20,7 @@ pub type Policy {
   schedules: List<Schedule>,
 }
   claim @max_budget >= 0 and is_solved(@network, @goal(), @curves, @schedules, @max_budget)
+  claim @deadline is not none or not @network.has_periods()
 
 fn Policy.goal(self) -> Goal { Goal(@destination, @deadline) }
 
