@@ -37,6 +37,8 @@ pub type Network {
   claim lists_exits(@exits, @edges)
   claim every numbers in @exits { is_rising(numbers) }  // The rule for ties relies on this.
 
+pub Network is Equal
+
 pub fn Network.new(node_count: Size, take edges: List<Edge>) -> Network fails Problem {
   claim succeeds == every edge in old edges { is_valid_edge(edge, node_count) }
   claim if succeeds {

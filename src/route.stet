@@ -57,13 +57,14 @@ fn add_first_edge(network: Network, deadline: Int, route: [Int], onward: Curve) 
 
   edge = network.edges[route[0]]
   var curve = Curve.empty(), stretch = stretch_from(edge, deadline, 0)
-  while curve.max_budget < onward.max_budget {
-    invariant curve.max_budget <= onward.max_budget
+  var budget = -1
+  while budget < onward.max_budget {
+    invariant budget == curve.max_budget <= onward.max_budget
       and is_curve_of_route(curve, network, deadline, route)
     invariant stretch.is_of(edge, deadline) and stretch.first <= curve.max_budget + 1
-    decreases onward.max_budget - curve.max_budget
+    decreases onward.max_budget - budget
 
-    budget = curve.max_budget + 1
+    budget += 1
     proof route_waits_or_leaves(network, deadline, route, onward, budget)
     proof more_time_never_hurts_a_route(network, deadline, route, budget - 1, budget)
     if budget > stretch.last {
@@ -90,7 +91,10 @@ fn add_first_edge(network: Network, deadline: Int, route: [Int], onward: Curve) 
       settled_route_stays(network, deadline, route, budget, later)
     }
 
-    curve.hold_until(last)
+    if last > budget {
+      curve.hold_until(last)
+      budget = last
+    }
   }
 
   curve

@@ -192,12 +192,14 @@ fn extend_schedule(
   }
 
   onward = curves[network.ends[number]]
-  while schedule.max_budget < last {
-    invariant start <= schedule.max_budget <= last and timetable.is_for(network, goal.deadline)
+  var budget = schedule.max_budget
+  while budget < last {
+    invariant start <= budget <= last and budget == schedule.max_budget
+    invariant timetable.is_for(network, goal.deadline)
     invariant is_best_schedule(network, goal, node, schedule)
-    decreases last - schedule.max_budget
+    decreases last - budget
 
-    budget = schedule.max_budget + 1
+    budget += 1
     stretch = timetable.stretch(number, budget)
     proof average_is_chance_via(network, goal, number, stretch.outcomes, onward, budget)
     is_tied = chance_by_edge(stretch.outcomes, onward, budget) == curves[node].latest()
@@ -217,7 +219,10 @@ fn extend_schedule(
 
     schedule.push(advice)
     prove is_best_schedule(network, goal, node, schedule)
-    schedule.hold_until(until)
+    if until > budget {
+      schedule.hold_until(until)
+      budget = until
+    }
   }
 }
 
