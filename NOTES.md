@@ -1,8 +1,9 @@
 # Notes
 
 ## Open questions about the spec
-- **May `Problem` have new cases?** The new refusals need them. So a program that matches on every
-  `Problem`, with no `else`, has to allow for those as well as for the new advice.
+- **May `Problem` have new cases, and `Edge` new fields?** The refusals and the periods need them.
+  So an older program has to change if it matches every `Problem` with no `else`, or takes an `Edge`
+  apart by a pattern with no `..`. Building an edge and reading its fields are as they were.
 - **Should I take an earlier train on another line, if it's just as good?** By the rule for ties I
   let it go by, and wait for the edge that's advised at the smaller budgets. That costs none of my
   chance. An earlier train on the same edge is taken.

@@ -47,6 +47,54 @@ adapting: 0.800000000000000000, always gambling: 0.600000000000000000
 
 [demo/main.stet](demo/main.stet) is a longer example, with named places and roads.
 
+## Rush hours, closures and timetables
+An edge may have *periods* on a clock, each of which has its own table or is closed. Outside them it
+has its ordinary table, unless it says `is_closed: true`. So a train is a closed edge with a
+one-tick period for each departure. A policy for such a network needs a `deadline` on that clock.
+
+```stet
+import routing/odds { Edge, Network, Outcome, Period, Policy }
+
+fn main() {
+  walk = Edge {
+    from: 0,
+    to: 1,
+    outcomes: [Outcome { ticks: 5, weight: 3 }, Outcome { ticks: 15, weight: 1 }],
+  }
+
+  ride: List<Outcome> = [Outcome { ticks: 20, weight: 1 }]
+  train = Edge {
+    from: 1,
+    to: 2,
+    is_closed: true,
+    periods: [100, 110].map(tick => Period { first: tick, last: tick, status: :open(ride) }),
+  }
+
+  network = Network(node_count: 3, edges: [walk, train])
+  policy = Policy(network, destination: 2, max_budget: 60, deadline: 130)
+
+  for range in policy.ranges(1) {
+    Console.print("{range.first} to {range.last} ticks left: {range.advice}")
+  }
+
+  if policy.budget_for(0, 0.95) is some(ticks) { Console.print("leave by {130 - ticks}") }
+}
+```
+```text
+0 to 19 ticks left: hopeless
+20 to 20 ticks left: follow(1)
+21 to 29 ticks left: wait
+30 to 30 ticks left: follow(1)
+31 to 60 ticks left: wait
+leave by 95
+```
+
+- A road that's shut for a while has a `Period { first: 480, last: 539, status: :closed }`.
+- Periods may be given in any order, include both their ends, and don't repeat. Only the tick at
+  which you enter an edge counts. Any Int can be a tick or a deadline.
+- Questions are still asked in budgets. With B ticks left, the clock reads the deadline minus B.
+- `:wait` means to let one tick pass, and ask again. A fixed route waits too, whenever that helps.
+
 ## The calls
 Nodes are numbered from 0, and an edge's number is its position in the list. Edges are one-way, and
 each trip along one is independent of every other. A duration is a positive whole number of ticks,
@@ -55,10 +103,10 @@ both work. A *budget* is the number of ticks left, and arriving with 0 left is o
 
 | Call | What it gives |
 |-|-|
-| `Network(node_count, edges)` | A checked network. |
-| `Policy(network, destination, max_budget)` | The policy for every node, and every budget up to `max_budget`. |
+| `Network(node_count, edges)` | A checked network. It keeps each edge's periods in the order of the clock. |
+| `Policy(network, destination, max_budget, deadline)` | The policy for every node, and every budget up to `max_budget`. Without periods, `deadline` can be left out. |
 | `policy.ranges(node)` | The node's `TimeRange { first, last, advice }`s, in order. Both ends are included. |
-| `policy.advice(node, budget)` | `:follow(edge)`, `:arrived` or `:hopeless`. A negative budget is hopeless. |
+| `policy.advice(node, budget)` | `:follow(edge)`, `:wait`, `:arrived` or `:hopeless`. A negative budget is hopeless. |
 | `policy.chance(node, budget)` | The chance of arriving on time, if you follow the advice. |
 | `policy.budget_for(node, confidence)` | The least budget with that chance, or none if `max_budget` isn't enough. |
 | `policy.compare(start, route)` | `Comparison { policy, route }` for a list of edge numbers. Each side is a `Curve`, with `chance(budget)` and `budget_for(confidence)`. |
@@ -66,6 +114,9 @@ both work. A *budget* is the number of ticks left, and arriving with 0 left is o
 A call fails, with a `Problem` that says why, if it's given a node that doesn't exist, a negative
 `max_budget` or a budget above it, or a route that doesn't lead from its start to the destination.
 So does a table with a duration below 1, a negative weight, or a total that's 0 or overflows an Int.
+That goes for a period's table too, and an empty table never means closed. Also refused are a period
+whose first tick is after its last, two periods of one edge that share a tick, and a policy with no
+deadline for a network that has a period.
 
 A `Chance` is a decimal from 0 to 1 with 18 places, so 70% and 20% make exactly 0.9. Write one as
 `0.95`. Convert it with `F64(chance)` before you scale it or add several up, since such a decimal
@@ -77,35 +128,39 @@ given a larger budget than it needs.
 
 ## Time and memory
 Solving takes time in proportion to the budgets times the network's nodes and outcomes, and 8 bytes
-or so for each node and budget whose chance is between 0 and 1. It stops at `max_budget`, or sooner
-if every node that can reach the destination is certain to. `compare` works through the budgets again
-for each edge of its route, until `max_budget` or until that route is certain.
+or so for each node and budget whose chance is between 0 and 1. It skips the budgets at which no
+open edge leads to a better chance, and those take no memory. So a period's length costs nothing in
+itself, and without periods the work stops once every node that can reach the destination is certain
+to. `compare` works through the budgets again for each edge of its route, and skips in the same way.
 
-So choose ticks no finer than you need, and a `max_budget` no larger. With a huge one, a single rare
-duration of 10^8 ticks, such as a closed road, takes 800 MB.
+Long durations aren't skipped. So choose ticks no finer than you need, and a `max_budget` no larger.
+With a huge one, a single rare duration of 10^8 ticks takes 800 MB. Use a period to close a road.
 
-On one core, with [bench/grid.stet](bench/grid.stet)'s four outcomes an edge:
+On one core, with [bench/grid.stet](bench/grid.stet)'s four outcomes a table:
 
-| Nodes | Edges | `max_budget` | Time | Memory |
+| Nodes | Edges | `max_budget` | No periods | 96 periods of 15 ticks on every edge |
 |-:|-:|-:|-:|-:|
-| 900 | 3,480 | 600 | 0.02 s | 13 MB |
-| 10,000 | 39,600 | 2,000 | 1.2 s | 150 MB |
-| 62,500 | 249,000 | 4,500 | 54 s | 1.8 GB |
+| 900 | 3,480 | 600 | 0.02 s, 6 MB | 0.04 s, 40 MB |
+| 10,000 | 39,600 | 2,000 | 1.6 s, 150 MB | 2.9 s, 560 MB |
+| 62,500 | 249,000 | 4,500 | 68 s, 1.9 GB | 104 s, 4.5 GB |
 
 ## What's proved
-These hold for every network, whatever its size and weights. [proved.stet](proved.stet) and
-[src/policy.stet](src/policy.stet) state them.
+These hold for every network, whatever its size, weights and periods, and for every deadline. They
+all count waiting in. [proved.stet](proved.stet) and [src/policy.stet](src/policy.stet) state them.
 
 **About the true chances,** which [src/truth.stet](src/truth.stet) defines in exact fractions:
 - A traveler who follows the advice to the end gets the quoted chance, apart from rounding. The
   quote is less than 10^-18 too low, and at most 10^-18 too high for each tick of the budget.
-- The quote is just as close to the best chance that any choice of edges could give.
+- The quote is just as close to the best chance that any choice of edges and waits could give.
 - So is a fixed route's quote to its true chance, and it's at most 10^-18 too high for each edge.
 - The budget for a confidence is never more than is truly needed, and is none only if `max_budget`
   truly isn't enough. Its true chance falls short of the confidence by no more than a quote can be
   too high. That goes for the policy and for a fixed route.
 
 **Exactly, with no allowance for rounding:**
+- Nobody is sent onto an edge while it's closed.
+- Waiting, when it's advised, costs none of the quoted chance, and ends with an edge to take. It's
+  never advised on a network that has no periods.
 - A budget is marked hopeless, and its chance is 0, exactly when even the luckiest route would be
   late. Its chance is 1 exactly when there's a way to be on time whatever happens.
 - A fixed route's chance is 0 exactly when it's late with the best luck, and 1 exactly when it's on
@@ -118,23 +173,24 @@ These hold for every network, whatever its size and weights. [proved.stet](prove
   overflows, and nothing in the package panics, though it can run out of memory.
 
 **About the chances as they're rounded,** which [src/model.stet](src/model.stet) defines:
-- A node's chance is that of its best edge, given the best choices afterward, and the advice names
-  an edge from that node which gives that chance.
-- If several edges give it, the advice is the one that was advised for a tick less, or if that isn't
-  among them, the one with the lowest number. Rounding can part two edges that are truly equal, or
-  make a tie of two that aren't, such as two long shots below 10^-18.
+- A node's chance is the best that waiting or one of its edges gives, with the best choices
+  afterward, and the advice gives that chance.
+- If several choices give it, the advice is the edge that the node last advised at a smaller budget.
+  If that isn't among them it's to wait, and if that isn't either, it's the edge with the lowest
+  number. Rounding can part two choices that are truly equal, or make a tie of two that aren't, such
+  as two long shots below 10^-18.
 - More time never lowers the chance of arriving.
 - No fixed route has a better chance than the policy, even in the last digit.
 - The budget for a confidence is the least whose quoted chance reaches it.
 
 ## What's only tested
 - Which `Problem` a bad input gets, and its words.
-- That the work stops early once more time would change nothing. That it's safe to stop is proved.
-- That the example above prints what's shown, from a project that adds this package, and what the
+- That the work skips long periods, and stops early. That it's safe to do so is proved.
+- That the examples above print what's shown, from a project that adds this package, and what the
   demo prints.
 - The proofs take their definitions as given. So the answers are also compared with separate
-  models: in exact fractions on small random networks, and to 60 places on random ones with 41
-  nodes, budgets up to 120 and weights of every size.
+  models: in exact fractions on small random networks, with periods and without, and to 60 places on
+  random ones with 41 nodes, no periods, budgets up to 120 and weights of every size.
 
 A `node_count` is a `Size` and a confidence is a `Chance`. Where your program can't prove that a
 value fits, that's checked at run time, and one that doesn't is a panic and not a `Problem`. The
