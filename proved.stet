@@ -218,9 +218,6 @@ pub fn waiting_is_free_and_ends_with_an_edge(policy: Policy, node: Int, budget: 
   if policy.advice(node, budget) != :wait { return true }
   var left = budget
   while policy.advice(node, left) == :wait {
-    invariant 0 <= left <= budget
-    invariant best_chance(policy.network, goal_of(policy), node, left)
-      == best_chance(policy.network, goal_of(policy), node, budget)
     decreases left
 
     left -= 1

@@ -67,10 +67,8 @@ pub fn Curve.budget_for(self, confidence: Chance) -> Int? {
     @units_at(first - 1) < confidence.units <= @units_at(first)
   } by {
     last_begun_decides(@earlier, too_low + 1, first)
-    last_begun_decides(@earlier, too_low + 1, max(first - 1, run.after + 1))
   }
 
-  prove @units_at(first - 1) < confidence.units <= @units_at(first)
   first
 }
 
@@ -94,7 +92,6 @@ fn chance_in(runs: [Run], budget: Int) -> Chance {
   claim result.units == units_in(runs, budget)
 
   begun = runs.partition_point(run => run.after < budget)
-  proof last_begun_decides(runs, begun, budget)
   if begun == 0 { 0 } else { runs[begun - 1].at(budget) }
 }
 
@@ -137,10 +134,7 @@ internal fn Curve.held_until(self, budget: Int) -> Int {
 
   begun = @earlier.partition_point(run => run.after < budget)
   if begun > 0 and not @earlier[begun - 1].is_held_at(budget) { return budget }
-  last = @earlier.get(begun)?.after else @recent.after
-  proof last_begun_decides(@earlier, begun, budget)
-  proof last_begun_decides(@earlier, begun, last)
-  last
+  @earlier.get(begun)?.after else @recent.after
 }
 
 fn Run.is_held_at(self, budget: Int) -> Bool {

@@ -139,7 +139,6 @@ pub proof fn no_route_is_better(
 
   if budget < 0 or route.size == 0 { return }
   no_route_is_better(network, goal, start, route, budget - 1)
-  more_time_never_hurts(network, goal, start, budget - 1, budget)
   outcomes = table_of(network, deadline, route[0], budget)
   next = network.edges[route[0]].to
   rest = route[1..]
@@ -179,7 +178,6 @@ pub proof fn edge_is_no_better_than_its_end(
   prove every outcome in outcomes {
     0 <= best_chance(network, goal, edge.to, budget - outcome.ticks) <= limit
   } by {
-    chance_is_in_range(network, goal, edge.to, budget - outcome.ticks)
     more_time_never_hurts(network, goal, edge.to, budget - outcome.ticks, budget - 1)
   }
 
@@ -276,11 +274,9 @@ pub proof fn settled_stays(
 
   if budget == settled { return }
   settled_stays(network, goal, settled, last, node, budget - 1)
-  best_of_first_is_largest(network, goal, node, budget, network.edges.size)
   prove every number, edge in network.edges {
     chance_via(network, goal, number, budget) <= best_chance(network, goal, edge.from, settled)
   } by {
-    prove is_no_help(network, goal, number, settled, last)
     edge_is_no_better_than_its_end(network, goal, number, budget)
     settled_stays(network, goal, settled, last, edge.to, budget - 1)
   }
@@ -325,7 +321,6 @@ pub proof fn settled_route_stays(
 
   if budget == settled { return }
   rest = route[1..]
-  more_time_never_hurts_a_route(network, deadline, rest, budget - 1, budget)
   settled_route_stays(network, deadline, route, settled, budget - 1)
   outcomes = table_of(network, deadline, route[0], budget)
   if outcomes.size == 0 { return }

@@ -54,7 +54,6 @@ proof fn best_of_first_is_close(
 
   decreases (budget + 1, 1, count)
 
-  chance_is_close(:perfect, network, goal, node, budget - 1, slack)
   if count == 0 { return }
   best_of_first_is_close(network, goal, node, budget, slack, count - 1)
   chance_via_is_close(:perfect, network, goal, count - 1, budget, slack)

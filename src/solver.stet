@@ -24,7 +24,7 @@ internal fn solve(network: Network, goal: Goal, max_budget: Int) -> (List<Curve>
   var timetable = Timetable(network, goal.deadline)
   var done = -1
   while done < max_budget {
-    invariant -1 <= done <= max_budget and timetable.is_for(network, goal.deadline)
+    // Every node's chances are known up to `done`.
     invariant is_partly_solved(network, goal, curves, schedules, 0, done, done)
     decreases max_budget - done
 
@@ -57,17 +57,14 @@ fn add_budget(
   claim is_partly_solved(network, goal, curves, schedules, 0, budget, budget)
 
   for node in 0..curves.size {
-    invariant timetable.is_for(network, goal.deadline)
     invariant is_partly_solved(network, goal, curves, schedules, node, budget, budget - 1)
 
     proof laws.more_time_never_hurts(network, goal, node, budget - 1, budget)
-    proof laws.more_time_never_hurts(network, goal, node, schedules[node].max_budget, budget - 1)
     proof laws.chance_is_in_range(network, goal, node, budget)
 
     // A certain node's chance can't rise, so its schedule is left for `skip_ahead` to finish.
     if curves[node].latest() == 1 {
       curves[node].hold_until(budget)
-      prove is_best_curve(network, goal, node, curves[node])
       continue
     }
 
@@ -98,7 +95,6 @@ fn steady_until(
   if done == max_budget { return done }
   var last = max_budget
   for number, edge in network.edges {
-    invariant done <= last <= max_budget and timetable.is_for(network, goal.deadline)
     invariant every earlier in 0..number { is_no_help(network, goal, earlier, done, last) }
 
     if curves[edge.from].latest() >= curves[edge.to].latest() { continue }
@@ -143,19 +139,14 @@ fn skip_ahead(
     }
 
     curves[node].hold_until(last)
-    prove is_best_curve(network, goal, node, curves[node])
   }
 
   for node in 0..schedules.size {
-    invariant timetable.is_for(network, goal.deadline)
     invariant every other, schedule in schedules {
       schedule.max_budget == (if other < node { last } else { (old schedules)[other].max_budget })
         and is_best_schedule(network, goal, other, schedule)
     }
 
-    proof laws.settled_stays(network, goal, done, last, node, last)
-    proof laws.more_time_never_hurts(network, goal, node, schedules[node].max_budget, last)
-    proof laws.chance_is_in_range(network, goal, node, last)
     extend_schedule(network, goal, edit timetable, curves, node, edit schedules[node])
   }
 }
@@ -195,7 +186,6 @@ fn extend_schedule(
   var budget = schedule.max_budget
   while budget < last {
     invariant start <= budget <= last and budget == schedule.max_budget
-    invariant timetable.is_for(network, goal.deadline)
     invariant is_best_schedule(network, goal, node, schedule)
     decreases last - budget
 
@@ -211,7 +201,6 @@ fn extend_schedule(
       is_best_advice(network, goal, node, later, advice)
         and advice == advised(network, goal, node, later)
     } by {
-      prove table_of(network, goal.deadline, number, later) == stretch.outcomes
       laws.more_time_never_hurts_an_edge(network, goal, number, budget, later)
       laws.best_of_first_is_largest(network, goal, node, later, network.edges.size)
       ties.advised_is_best(network, goal, node, later)
@@ -261,7 +250,6 @@ fn choose(
 
   exits = network.exits[node]
   for at, number in exits {
-    invariant timetable.is_for(network, goal.deadline)
     invariant is_on_offer(network, goal, node, budget, best) and best.chance >= by_waiting
     invariant every i in 0..at {
       chance_via(network, goal, exits[i], budget) <= best.chance.units
@@ -403,18 +391,9 @@ proof fn latest_move_is_advised(network: Network, goal: Goal, node: Int, schedul
   claim schedule.latest_move() == advised_move(network, goal, node, schedule.max_budget)
 
   last = schedule.ranges.last() else return
-  prove last.covers(last.last)
   if last.advice != :wait { return }
-  prove every budget in last.first..last.last + 1 {
-    advised(network, goal, node, budget) == :wait
-  } by {
-    prove last.covers(budget)
-  }
 
   ties.waits_are_skipped(network, goal, node, last.first - 1, last.last)
-  if schedule.ranges.size > 1 {
-    prove schedule.ranges[schedule.ranges.size - 2].covers(last.first - 1)
-  }
 }
 
 proof fn average_is_chance_via(

@@ -186,7 +186,6 @@ pub proof fn only_periods_cause_waits(network: Network, goal: Goal, node: Int, b
   advised_is_best(network, goal, node, budget)
   if budget < 1 or any edge in network.edges { edge.periods.size > 0 } { return }
   only_periods_cause_waits(network, goal, node, budget - 1)
-  advised_is_best(network, goal, node, budget - 1)
   if advised(network, goal, node, budget - 1) is :follow(number) {
     laws.more_time_never_hurts_an_edge(network, goal, number, budget - 1, budget)
     laws.best_of_first_is_largest(network, goal, node, budget, network.edges.size)
