@@ -141,8 +141,8 @@ On one core, with [bench/grid.stet](bench/grid.stet)'s four outcomes a table:
 | Nodes | Edges | `max_budget` | No periods | 96 periods of 15 ticks on every edge |
 |-:|-:|-:|-:|-:|
 | 900 | 3,480 | 600 | 0.02 s, 6 MB | 0.04 s, 40 MB |
-| 10,000 | 39,600 | 2,000 | 1.6 s, 150 MB | 2.9 s, 560 MB |
-| 62,500 | 249,000 | 4,500 | 68 s, 1.9 GB | 104 s, 4.5 GB |
+| 10,000 | 39,600 | 2,000 | 1.5 s, 160 MB | 2.4 s, 560 MB |
+| 62,500 | 249,000 | 4,500 | 54 s, 1.9 GB | 73 s, 4.5 GB |
 
 ## What's proved
 These hold for every network, whatever its size, weights and periods, and for every deadline. They

@@ -98,7 +98,8 @@ fn steady_until(
     invariant every earlier in 0..number { is_no_help(network, goal, earlier, done, last) }
 
     if curves[edge.from].latest() >= curves[edge.to].latest() { continue }
-    stretch = timetable.stretch(number, done + 1)
+    timetable.look_up(number, done + 1)
+    stretch = timetable.stretches[number]
     if not stretch.is_closed() { return done }
     last = min(last, stretch.last)
   }
@@ -190,7 +191,8 @@ fn extend_schedule(
     decreases last - budget
 
     budget += 1
-    stretch = timetable.stretch(number, budget)
+    timetable.look_up(number, budget)
+    stretch = timetable.stretches[number]
     proof average_is_chance_via(network, goal, number, stretch.outcomes, onward, budget)
     is_tied = chance_by_edge(stretch.outcomes, onward, budget) == curves[node].latest()
     advice = if is_tied { kept } else { :wait }
@@ -302,7 +304,8 @@ inline fn chance_by_number(
   claim timetable.is_for(network, goal.deadline)
   claim result.units == chance_via(network, goal, number, budget)
 
-  outcomes = timetable.stretch(number, budget).outcomes
+  timetable.look_up(number, budget)
+  outcomes = timetable.stretches[number].outcomes
   onward = curves[network.ends[number]]
   proof average_is_chance_via(network, goal, number, outcomes, onward, budget)
   chance_by_edge(outcomes, onward, budget)

@@ -7,7 +7,8 @@ import ./network { Edge, Network, Outcome, Period, are_in_order }
 internal data Stretch {
   first: Int,
   last: Int,
-  outcomes: [Outcome],
+  // This is a copy, so that the tables in use lie close together in memory.
+  outcomes: List<Outcome>,
   // How many of the edge's periods come before it on the clock, which saves a search for the next.
   earlier_periods: Int,
 }
@@ -62,7 +63,7 @@ fn count_begun(periods: [Period], tick: i128, guess: Int) -> Int {
 internal type Timetable {
   pub readonly edges: [Edge],
   pub readonly deadline: Int,
-  stretches: List<Stretch>,
+  pub readonly stretches: List<Stretch>,
 }
   claim @stretches.size == @edges.size
   claim every edge in @edges { are_in_order(edge.periods) }
@@ -79,16 +80,14 @@ internal spec fn Timetable.is_for(self, network: Network, deadline: Int) -> Bool
   @edges == network.edges and @deadline == deadline
 }
 
-// Returns a stretch of edge `number` that has this budget in it.
-internal fn Timetable.stretch(edit self, number: Int, budget: Int) -> Stretch {
+// Makes sure that the stretch of edge `number` has this budget in it.
+internal fn Timetable.look_up(edit self, number: Int, budget: Int) {
   proved require 0 <= number < @edges.size
   claim @edges == old @edges and @deadline == old @deadline
-  claim result.is_of(@edges[number], @deadline) and result.first <= budget <= result.last
+  claim @stretches[number].first <= budget <= @stretches[number].last
 
   known = @stretches[number]
-  if not known.first <= budget <= known.last {
-    @stretches[number] = stretch_from(@edges[number], @deadline, budget, known.earlier_periods)
-  }
-
-  @stretches[number]
+  if known.first <= budget <= known.last { return }
+  guess = known.earlier_periods
+  @stretches[number] = stretch_from(@edges[number], @deadline, budget, guess)
 }
