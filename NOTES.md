@@ -1,21 +1,22 @@
 # Notes
 
 ## Open questions about the spec
-- **May `Problem` have new cases, and `Edge` new fields?** The refusals and the periods need them.
-  So an older program has to change if it matches every `Problem` with no `else`, or takes an `Edge`
-  apart by a pattern with no `..`. Building an edge and reading its fields are as they were.
-- **Should I take an earlier train on another line, if it's just as good?** By the rule for ties I
-  let it go by, and wait for the edge that's advised at the smaller budgets. That costs none of my
-  chance. An earlier train on the same edge is taken.
-- **What if an edge is closed outside its periods, and has an ordinary table too?** It's accepted,
-  so that a road can be shut without losing its table. The table is checked, and never used.
+- **Should I be answered above the largest budget, even if the extra time may raise my chance?** The
+  ticket says to carry on as at the largest budget, but there that breaks rules 4 and 5. If the only
+  road takes 20 ticks and the largest budget is 10, I'd be told that 1,000 ticks are hopeless. The
+  true answer needs more solving, so such a question still gets `beyond_max_budget`. So does a fixed
+  route's chance, which would be just as false. To answer them all, those rules would have to stop
+  at the largest budget.
+- **If I'm early, should I be sent onto an edge that's closed just then, or so slow that it costs me
+  some of my chance?** Carrying on as at the largest budget would do that, against rules 5, 7 and 8.
+  So there I'm told to wait.
 
 ## Rules that must always hold
-All of these hold with periods, and with waiting allowed.
+All of these hold with periods, with waiting allowed, and for answers above the largest budget.
 
 1. More time never lowers my chance of arriving.
 2. No fixed route gives me a better chance than the policy does, apart from rounding.
-3. A node's time ranges cover every budget exactly once.
+3. A node's time ranges cover every budget up to the largest exactly once.
 4. I'm told that it's hopeless exactly when even the luckiest route would be late.
 5. If I follow the advice, I get the chance that I was quoted, and neither another edge nor waiting
    would give me more, apart from rounding.
@@ -35,6 +36,14 @@ All of these hold with periods, and with waiting allowed.
 - Of the choices that give the best chance, I'm advised the edge that this node last advised at a
   smaller budget, skipping over waits. Failing that I'm told to wait, and failing that to take the
   edge with the lowest number. So if I'm certain to arrive, I'm never sent around in a circle.
+- Above the largest budget, I get the chance and the advice of the largest, but for the two cases at
+  the top. That comes before the rule for ties, so if the advice there is to wait, I let an earlier
+  train go by even on the same edge.
+- Above the largest budget, I'm always answered if I'm certain at the largest, or if it's truly
+  hopeless. Once I've been answered, I'm never refused further along the advised way.
+- `Problem` may gain kinds, and `Edge` may gain fields. No kind of problem is taken away.
+- An edge that's closed outside its periods may keep an ordinary table, which is checked and never
+  used.
 - A period that ends before it starts, shares a tick with another of its edge, or has a bad or empty
   table is refused. So is a policy with no deadline, if any edge has a period. An edge that's always
   closed needs no deadline.
