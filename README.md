@@ -94,6 +94,8 @@ leave by 95
   which you enter an edge counts. Any Int can be a tick or a deadline.
 - Questions are still asked in budgets. With B ticks left, the clock reads the deadline minus B.
 - `:wait` means to let one tick pass, and ask again. A fixed route waits too, whenever that helps.
+- The rule for ties may let an equally good earlier train on another edge go by, and have you wait
+  for the edge that's advised at smaller budgets. That costs none of your chance.
 
 ## The calls
 Nodes are numbered from 0, and an edge's number is its position in the list. Edges are one-way, and
