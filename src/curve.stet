@@ -40,14 +40,17 @@ spec fn are_in_order(runs: [Run]) -> Bool {
   }
 }
 
-// A negative budget is already late, so its chance is 0.
+// A negative budget is already late, so its chance is 0. A budget above `max_budget` has the chance
+// of `max_budget`, and is refused if the extra time may raise it.
 pub fn Curve.chance(self, budget: Int) -> Chance fails Problem {
-  claim fails == (budget > @max_budget)
-  claim if succeeds { result == @at(budget) }
+  claim succeeds == @knows(budget)
+  claim if succeeds { result == @at(min(budget, @max_budget)) }
 
-  if budget > @max_budget { fail :beyond_max_budget(@max_budget) }
+  if not @knows(budget) { fail :beyond_max_budget(@max_budget) }
   @at(budget)
 }
+
+internal fn Curve.knows(self, budget: Int) -> Bool { budget <= @max_budget or @latest() == 1 }
 
 // Returns the smallest budget whose chance is at least `confidence`, or none if even `max_budget`
 // isn't enough.
@@ -79,7 +82,7 @@ internal fn Curve.empty() -> Curve {
   Curve { max_budget: -1, recent: Run { after: -1, chances: [], held: 0 }, earlier: [] }
 }
 
-// The answer means nothing for a budget above `max_budget`.
+// Above `max_budget` this gives the latest chance, though the true one may be higher.
 internal fn Curve.at(self, budget: Int) -> Chance {
   claim result.units == @units_at(budget)
 

@@ -9,6 +9,8 @@ import ./schedule {
   Advice, Schedule, TimeRange, covers_exactly_once, covers_in_order, in_order_covers_once,
 }
 import ./solver { is_best_curve, is_solved, solve }
+import ./step { chance_by_edge }
+import ./timetable { stretch_from }
 
 // The best way to reach one destination, from every node and with any budget up to `max_budget`.
 pub type Policy {
@@ -23,6 +25,11 @@ pub type Policy {
   claim @deadline is not none or not @network.has_periods()
 
 fn Policy.goal(self) -> Goal { Goal(@destination, @deadline) }
+
+// Whether `advice` and `chance` answer this question. proved.stet says when they're sure to.
+pub spec fn Policy.answers(self, node: Int, budget: Int) -> Bool {
+  @network.has_node(node) and @curves[node].knows(budget)
+}
 
 // Solves the network for every budget from 0 to `max_budget`. The work skips the budgets at which
 // no open edge leads to a better chance, which one very long outcome can put far off.
@@ -74,19 +81,29 @@ pub fn Policy.ranges(self, node: Int) -> [TimeRange] fails Problem {
 }
 
 // Returns what to do at `node`, with `budget` ticks left. A negative budget is hopeless.
+//
+// Above `max_budget` the advice is as at `max_budget`, or to wait if that edge wouldn't give the
+// same chance just now. It's refused wherever `chance` is.
 pub fn Policy.advice(self, node: Int, budget: Int) -> Advice fails Problem {
-  claim succeeds == (@network.has_node(node) and budget <= @max_budget)
+  claim succeeds == @answers(node, budget)
   claim if succeeds { is_best_advice(@network, @goal(), node, budget, result) }
   claim if succeeds { result == advised(@network, @goal(), node, budget) }
 
   @network.check_node(node)
-  if budget > @max_budget { fail :beyond_max_budget(@max_budget) }
-  @schedules[node].at(budget)
+  if budget <= @max_budget { return @schedules[node].at(budget) }
+
+  quoted = @curves[node].chance(budget)
+  kept = @schedules[node].latest()
+  :follow(number) = kept else return kept
+  edge = @network.edges[number]
+  outcomes = stretch_from(edge, @goal().deadline, budget).outcomes
+  if chance_by_edge(outcomes, @curves[edge.to], budget) == quoted { kept } else { :wait }
 }
 
-// Returns the chance of arriving on time from `node`, with `budget` ticks left.
+// Returns the chance of arriving on time from `node`, with `budget` ticks left. A budget above
+// `max_budget` has the chance of `max_budget`, and is refused if the extra time may raise it.
 pub fn Policy.chance(self, node: Int, budget: Int) -> Chance fails Problem {
-  claim succeeds == (@network.has_node(node) and budget <= @max_budget)
+  claim succeeds == @answers(node, budget)
   claim if succeeds { result.units == best_chance(@network, @goal(), node, budget) }
 
   @network.check_node(node)

@@ -63,7 +63,8 @@ test "every call names the node that doesn't exist" {
 }
 
 test "a budget that's refused is told the limit" {
-  network = chain(5, [(1, 1)])
+  // A slow trip is late with 30 ticks, but can be on time with 40.
+  network = chain(5, [(1, 1), (33, 1)])
   expect refusal(() => Policy(network, 5, -1)) == "max_budget is negative"
 
   policy = Policy(network, 5, 30)

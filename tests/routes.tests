@@ -11,7 +11,7 @@ test "adapting beats both fixed routes through the junction" {
   expect gamble.policy.budget_for(0.8) == 7
   expect gamble.route.budget_for(0.8) == 21 and sure.route.budget_for(0.8) == 11
   expect sure.route.chance(30) == 1
-  expect sure.route.chance(31) fails :beyond_max_budget(30)
+  expect sure.route.chance(31) == 1
 }
 
 test "the only route ties with the policy to the last digit" {

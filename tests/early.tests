@@ -1,0 +1,69 @@
+// Questions about a budget above the largest.
+
+import odds { Edge, Network, Policy, TimeRange }
+import ./samples { closed, edge, junction, open, train }
+
+// The destination is the highest node.
+fn solve(edges: [Edge], max_budget: Int, deadline: Int? = none) -> Policy {
+  destination = edges.map(each_edge => each_edge.to).max() else 0
+  Policy(Network(destination + 1, edges), destination, max_budget, deadline)
+}
+
+const walk = edge(0, 1, [(5, 3), (15, 1)])
+
+test "an early traveler carries on as at the largest budget" {
+  policy = solve(junction().edges, 30)
+  budget = each(31, Int.max_value())
+  expect policy.advice(0, budget) == :follow(0) and policy.advice(1, budget) == :follow(2)
+  expect policy.advice(2, budget) == :arrived
+  for node in 0..3 { expect policy.chance(node, budget) == 1 }
+}
+
+test "both sides of a comparison answer an early traveler" {
+  both = solve(junction().edges, 30).compare(0, [0, 1])
+  expect both.policy.chance(1000) == 1 and both.route.chance(1000) == 1
+  expect both.policy.max_budget == 30 and both.route.max_budget == 30
+}
+
+test "ranges and confidences end at the largest budget, and bad questions are as before" {
+  policy = solve(junction().edges, 30)
+  expect policy.ranges(1).last() == TimeRange { first: 6, last: 30, advice: :follow(2) }
+  expect policy.advice(3, 31) fails :no_such_node(3)
+  expect policy.chance(3, 31) fails :no_such_node(3)
+  expect policy.advice(0, -1) == :hopeless
+  expect solve(junction().edges, 7).budget_for(0, 0.95) is none
+}
+
+test "an early traveler walks to the station, and waits there" {
+  policy = solve([walk, train(1, 2, [(20, 1)], [100, 110])], 60, deadline: 130)
+  expect policy.advice(0, 75) == :follow(0) and policy.advice(1, 75) == :wait
+  expect policy.chance(0, 75) == 1 and policy.chance(1, 75) == 1
+  expect policy.compare(0, [0, 1]).route.chance(75) == 1
+}
+
+test "an early traveler who is to wait lets an earlier train go by" {
+  policy = solve([train(0, 1, [(20, 1)], [55, 100])], 60, deadline: 130)
+  expect policy.advice(0, 75) == :wait and policy.chance(0, 75) == 1
+}
+
+test "an early traveler drives into a rush hour that can't make them late" {
+  policy = solve([edge(0, 1, [(10, 1)], [open(480, 539, [(30, 1)])])], 60, deadline: 555)
+  budget = each(75, 100)
+  expect policy.advice(0, budget) == :follow(0) and policy.chance(0, budget) == 1
+}
+
+test "an early traveler waits while the edge is closed, or could make them late" {
+  period = each(closed(0, 10), open(0, 10, [(200, 1)]), open(0, 10, [(10, 99), (101, 1)]))
+  policy = solve([edge(0, 1, [(10, 1)], [period])], 60, deadline: 100)
+  for budget in 61..=110 {
+    expect policy.advice(0, budget) == if 90 <= budget <= 100 { :wait } else { :follow(0) }
+    expect policy.chance(0, budget) == 1
+  }
+}
+
+test "an early traveler's clock doesn't wrap around" {
+  (smallest, largest) = (Int.min_value(), Int.max_value())
+  road = edge(0, 1, [(1, 1)], [closed(smallest, smallest), closed(0, largest)])
+  policy = solve([road], 5, deadline: smallest + 10)
+  expect policy.advice(0, 10) == :wait and policy.advice(0, each(9, 11, largest)) == :follow(0)
+}
