@@ -12,6 +12,9 @@ data Run { after: Int, chances: List<Chance>, held: Chance }
 // more than enough, or spent waiting for an edge to open, and those take no memory.
 pub type Curve {
   pub readonly max_budget: Int,
+  // The budgets from `max_budget` up to this one are known to have the same chance. It's set once
+  // the curve is finished.
+  internal readonly horizon: Int = -1,
   // A run lasts until the next begins, and the budgets before the first are hopeless. The last run
   // is kept apart for speed, since without periods it's the only one.
   recent: Run,
@@ -50,7 +53,9 @@ pub fn Curve.chance(self, budget: Int) -> Chance fails Problem {
   @at(budget)
 }
 
-internal fn Curve.knows(self, budget: Int) -> Bool { budget <= @max_budget or @latest() == 1 }
+internal fn Curve.knows(self, budget: Int) -> Bool {
+  budget <= max(@max_budget, @horizon) or @latest() == 1
+}
 
 // Returns the smallest budget whose chance is at least `confidence`, or none if even `max_budget`
 // isn't enough.
@@ -181,6 +186,8 @@ internal fn Curve.hold_until(edit self, max_budget: Int) {
   if @latest() == 0 { @recent.after = max_budget }
   @max_budget = max_budget
 }
+
+internal fn Curve.set_horizon(edit self, horizon: Int) { @horizon = horizon }
 
 proof fn last_begun_decides(runs: [Run], begun: Int, budget: Int) {
   require are_in_order(runs) and 0 <= begun <= runs.size

@@ -2,6 +2,7 @@
 
 import ./averages { average }
 import ./curve { Curve }
+import ./horizon { no_better_until }
 import ./laws { more_time_never_hurts_a_route, settled_route_stays }
 import ./model { is_route, route_chance, table_of }
 import ./network { Network, Outcome }
@@ -37,6 +38,7 @@ internal fn route_curve(network: Network, deadline: Int, route: [Int], max_budge
   var onward = Curve.empty()
   onward.push(1)
   onward.hold_until(max_budget)
+  onward.set_horizon(Int.max_value())
   for position in reverse 0..route.size {
     // `onward` is the curve of the part of the route that's been worked through.
     invariant onward.max_budget == max_budget
@@ -97,6 +99,7 @@ fn add_first_edge(network: Network, deadline: Int, route: [Int], onward: Curve) 
     }
   }
 
+  curve.set_horizon(no_better_until(edge, deadline, onward, curve.latest(), Int.max_value()))
   curve
 }
 

@@ -67,3 +67,23 @@ test "an early traveler's clock doesn't wrap around" {
   policy = solve([road], 5, deadline: smallest + 10)
   expect policy.advice(0, 10) == :wait and policy.advice(0, each(9, 11, largest)) == :follow(0)
 }
+
+test "a route is answered until more time would raise its chance" {
+  gamble = solve(junction().edges, 15).compare(0, [0, 1])
+  expect gamble.route.chance(each(16..=20)) == 0.6 and gamble.policy.chance(1000) == 1
+  expect gamble.route.chance(each(21, Int.max_value())) fails :beyond_max_budget(15)
+}
+
+test "a route's chance is 0 only while it's late with the best luck" {
+  sure = solve(junction().edges, 2).compare(0, [0, 2]).route
+  expect sure.chance(6) == 0
+  expect sure.chance(7) fails :beyond_max_budget(2)
+}
+
+const risky_train = train(1, 2, [(20, 1), (50, 1)], [100])
+
+test "a route that more time can't help is always answered" {
+  policy = solve([walk, risky_train, train(1, 2, [], [])], 60, deadline: 130)
+  expect policy.compare(0, [0, 1]).route.chance(Int.max_value()) == 0.5
+  expect policy.compare(0, [0, 2]).route.chance(Int.max_value()) == 0
+}
