@@ -53,9 +53,7 @@ pub fn Curve.chance(self, budget: Int) -> Chance fails Problem {
   @at(budget)
 }
 
-internal fn Curve.knows(self, budget: Int) -> Bool {
-  budget <= max(@max_budget, @horizon) or @latest() == 1
-}
+internal fn Curve.knows(self, budget: Int) -> Bool { budget <= max(@max_budget, @horizon) }
 
 // Returns the smallest budget whose chance is at least `confidence`, or none if even `max_budget`
 // isn't enough.

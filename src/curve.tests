@@ -11,11 +11,7 @@ test "a curve gives back the chances that it was given" (unsorted: List<Chance>)
   curve = curve_of(chances)
   for budget, chance in chances { expect curve.chance(budget) == chance }
   expect curve.chance(-1) == 0 and curve.chance(Int.min_value()) == 0
-  if chances.has(1) {
-    expect curve.chance(chances.size) == 1
-  } else {
-    expect curve.chance(chances.size) fails :beyond_max_budget(_)
-  }
+  expect curve.chance(chances.size) fails :beyond_max_budget(_)
 }
 
 test "the budget for a confidence is the first that reaches it" {

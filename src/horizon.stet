@@ -2,9 +2,56 @@
 // those budgets. That's a curve's `horizon`.
 
 import ./curve { Chance, Curve }
-import ./network { Edge, Outcome }
+import ./network { Edge, Network, Outcome }
 import ./step { chance_by_edge }
 import ./timetable { stretch_from }
+
+// A node's horizon has come down to this, and the edges into it have yet to be looked at again.
+data Lowered { node: Int, horizon: Int }
+
+fn is_sooner(a: Lowered, b: Lowered) -> Bool { a.horizon < b.horizon }
+
+// Gives each node's curve the furthest horizon that all its edges allow. This is Dijkstra's search,
+// working back from the edges that would be the first to raise a chance.
+internal fn set_horizons(network: Network, deadline: Int, edit curves: [Curve]) {
+  for edit curve in curves { curve.set_horizon(Int.max_value()) }
+  var queue = Heap<Lowered>()
+  for number in 0..network.edges.size {
+    lower_horizon(network, deadline, number, edit curves, edit queue)
+  }
+
+  if queue.is_empty() { return }
+  entrances = entrances_of(network)
+  while queue.pop(is_sooner) is some(lowered) {
+    if lowered.horizon != curves[lowered.node].horizon { continue }
+    for number in entrances[lowered.node] {
+      lower_horizon(network, deadline, number, edit curves, edit queue)
+    }
+  }
+}
+
+// Brings the horizon at the start of edge `number` down to what that edge allows.
+fn lower_horizon(
+  network: Network,
+  deadline: Int,
+  number: Int,
+  edit curves: [Curve],
+  edit queue: Heap<Lowered>,
+) {
+  edge = network.edges[number]
+  limit = curves[edge.from].horizon
+  horizon = no_better_until(edge, deadline, curves[edge.to], curves[edge.from].latest(), limit)
+  if horizon == limit { return }
+  curves[edge.from].set_horizon(horizon)
+  queue.push(Lowered { node: edge.from, horizon }, is_sooner)
+}
+
+// For each node, the numbers of the edges that lead to it.
+fn entrances_of(network: Network) -> List<List<Int>> {
+  var entrances = List.filled(network.node_count(), List<Int>())
+  for number, node in network.ends { entrances[node].push(number) }
+  entrances
+}
 
 // Returns the last budget, up to `limit`, before the edge may give more than `chance`. `onward` has
 // the chances from its far end.

@@ -1,6 +1,7 @@
 // A solved network, and the questions that it answers.
 
 import ./curve { Chance, Curve }
+import ./horizon { set_horizons }
 import ./model { Goal, advised, best_chance, is_best_advice, is_route }
 import ./network { Network }
 import ./problem { Problem }
@@ -55,7 +56,9 @@ pub fn Policy.new(
   if max_budget < 0 { fail :negative_max_budget }
   if deadline is none and network.has_periods() { fail :deadline_needed }
 
-  (curves, schedules) = solve(network, Goal(destination, deadline), max_budget)
+  goal = Goal(destination, deadline)
+  var (curves, schedules) = solve(network, goal, max_budget)
+  set_horizons(network, goal.deadline, edit curves)
   Policy { network, destination, max_budget, deadline, curves, schedules }
 }
 

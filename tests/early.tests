@@ -87,3 +87,38 @@ test "a route that more time can't help is always answered" {
   expect policy.compare(0, [0, 1]).route.chance(Int.max_value()) == 0.5
   expect policy.compare(0, [0, 2]).route.chance(Int.max_value()) == 0
 }
+
+test "a node with no way to the destination is hopeless, however early" {
+  policy = solve([edge(1, 2, [(4, 1)])], 10)
+  expect policy.advice(0, 1_000_000) == :hopeless and policy.chance(0, 1_000_000) == 0
+  expect policy.advice(1, 1_000_000) == :follow(0) and policy.chance(1, 1_000_000) == 1
+
+  // That's so even while the other nodes' chances are still rising.
+  expect Policy(junction(), 2, 3).advice(3, Int.max_value()) == :hopeless
+}
+
+test "an early traveler who could arrive is never told that it's hopeless" {
+  far = 1_000_000_000_000
+  slow = each(edge(1, 2, [(far, 1), (1, 0)]), train(1, 2, [(1, 1)], [-far]))
+  policy = solve([walk, slow], 10, deadline: 0)
+  expect policy.advice(0, each(11, far + 4)) == :hopeless and policy.chance(0, far + 4) == 0
+  expect policy.advice(0, each(far + 5, Int.max_value())) fails :beyond_max_budget(10)
+}
+
+test "a traveler who isn't certain is answered until more time would raise their chance" {
+  policy = solve(junction().edges, 7)
+  side = policy.compare(0, [0, 1]).policy
+  expect policy.advice(0, 10) == :follow(0) and policy.chance(0, 10) == 0.8 == side.chance(10)
+
+  budget = each(11, Int.max_value())
+  expect policy.advice(0, budget) fails :beyond_max_budget(7)
+  expect policy.chance(0, budget) fails :beyond_max_budget(7)
+  expect side.chance(budget) fails :beyond_max_budget(7)
+}
+
+test "a traveler whom more time can't help is always answered" {
+  policy = solve([walk, risky_train, edge(1, 0, [(1, 1)])], 60, deadline: 130)
+  budget = each(61, Int.max_value())
+  expect policy.advice(0, budget) == :follow(0) and policy.advice(1, budget) == :wait
+  expect policy.chance(0, budget) == 0.5 and policy.chance(1, budget) == 0.5
+}

@@ -16,6 +16,8 @@ const reach = 60
 // two outcomes takes at least 3 ticks, so no trip has over 18 of them, and nothing is rounded.
 const whole = 1_000_000_000_000_000_000
 
+type Budget = Int where 0 <= it <= max_budget
+
 fn random_table(edit rng: random.Rng) -> List<Outcome> {
   unused = Outcome { ticks: 1 + rng.below(20), weight: 0 }
   if rng.below(3) == 0 {
@@ -151,10 +153,15 @@ test "a traveler who obeys finds each edge open, and gets the quoted chance" (
   }
 }
 
-test "a route waits whenever that helps, and never beats the policy" (seed: Int, deadline: Int) {
+test "a route waits whenever that helps, and never beats the policy" (
+  seed: Int,
+  deadline: Int,
+  largest: Budget,
+) {
   var rng = random.new(seed)
   edges = random_edges(edit rng, deadline)
   policy = Policy(Network(node_count, edges), destination, max_budget, deadline)
+  shorter = Policy(policy.network, destination, largest, deadline)
 
   // The route and its chances are built backward from the destination.
   var route = List<Int>(), start = destination, chances = List.filled(max_budget + 1, whole)
@@ -172,6 +179,17 @@ test "a route waits whenever that helps, and never beats the policy" (seed: Int,
       expect both.route.chance(budget).units == chance <= both.policy.chance(budget).units
       expect both.route.budget_for(Chance.units(chance)) == chances.find(chance)
     }
+
+    early = shorter.compare(start, route).route
+    for budget in largest + 1..=max_budget {
+      quoted = early.chance(budget) catch problem {
+        expect problem == :beyond_max_budget(largest)
+        expect chances[budget] > 0 and chances[largest] < whole
+        continue
+      }
+
+      expect quoted.units == chances[budget]
+    }
   }
 }
 
@@ -187,6 +205,37 @@ test "with periods, the largest max_budget is quick, and changes no answer" (
     for budget in 0..=max_budget {
       expect unlimited.chance(node, budget) == limited.chance(node, budget)
       expect unlimited.advice(node, budget) == limited.advice(node, budget)
+    }
+  }
+}
+
+test "an early traveler is told the truth, and always told if certain or hopeless" (
+  seed: Int,
+  deadline: Int,
+  largest: Budget,
+) {
+  var rng = random.new(seed)
+  edges = random_edges(edit rng, deadline)
+  policy = Policy(Network(node_count, edges), destination, largest, deadline)
+  best = best_chances(edges, deadline)
+  for node in 0..node_count {
+    for budget in largest + 1..=max_budget {
+      chance = best[node][budget]
+      quoted = policy.chance(node, budget) catch problem {
+        expect problem == :beyond_max_budget(largest) and chance > 0 and best[node][largest] < whole
+        expect best.any(chances => chances[budget] > chances[largest])
+        expect policy.advice(node, budget) fails :beyond_max_budget(_)
+        continue
+      }
+
+      expect quoted.units == chance == best[node][largest]
+      var expected = policy.advice(node, largest)
+      if expected is :follow(number)
+          and chance_via(edges[number], deadline, budget, best[edges[number].to]) < chance {
+        expected = :wait
+      }
+
+      expect policy.advice(node, budget) == expected
     }
   }
 }
