@@ -68,6 +68,12 @@ fn add_budget(
       continue
     }
 
+    if budget > 0 and is_still_hopeless(network, curves, node) {
+      curves[node].hold_until(budget)
+      schedules[node].hold_until(budget)
+      continue
+    }
+
     choice = choose(network, goal, edit timetable, curves, node, budget, schedules[node])
     proof only_advised_wins_ties(network, goal, node, budget, choice.advice)
     curves[node].push(choice.chance)
@@ -75,6 +81,14 @@ fn add_budget(
     schedules[node].push(choice.advice)
     prove is_best_schedule(network, goal, node, schedules[node])
   }
+}
+
+// Neither the node nor any that it leads to has a chance yet, so there's nothing to choose among.
+inline fn is_still_hopeless(network: Network, curves: [Curve], node: Int) -> Bool {
+  proved require 0 <= node < curves.size == network.exits.size
+
+  curves[node].latest() == 0
+    and network.exits[node].all(number => curves[network.ends[number]].latest() == 0)
 }
 
 // Returns a budget up to which more time than `done` changes no chance. None can rise while all the
