@@ -4,20 +4,50 @@
 import ./odds { Chance, Edge, Outcome, Policy }
 import ./src/laws
 import ./src/model {
-  Goal, advised, best_chance, table_at, can_arrive, is_route, is_safe, route_can_arrive,
+  Goal, advised_by, best_chance, table_at, can_arrive, is_route, is_safe, route_can_arrive,
   route_is_safe,
 }
 import ./src/network { are_valid_periods }
 import ./src/rounding
+import ./src/route { known_route_chance_is_true }
 import ./src/ties
-import ./src/truth { is_close, true_chance, true_route_chance }
+import ./src/truth { Traveler, is_close, true_chance, true_route_chance }
 
 spec fn goal_of(policy: Policy) -> Goal { Goal(policy.destination, policy.deadline) }
 
-pub fn more_time_never_lowers_the_chance(policy: Policy, node: Int, less: Int, more: Int) -> Bool {
-  claim if policy.network.has_node(node) and less <= more <= policy.max_budget {
-    succeeds and result
+// The claims below are about every question that's answered, and this says which are sure to be.
+pub proof fn these_are_answered(policy: Policy, node: Int, budget: Int) {
+  require budget <= Int.max_value()
+
+  spec is_certain = is_safe(policy.network, goal_of(policy), node, policy.max_budget)
+  spec is_hopeless = not can_arrive(policy.network, goal_of(policy), node, budget)
+
+  claim if policy.answers(node, budget) { policy.network.has_node(node) }
+  claim if policy.network.has_node(node)
+      and (budget <= policy.max_budget or is_certain or is_hopeless) {
+    policy.answers(node, budget)
   }
+
+  laws.extremes_are_exact(policy.network, goal_of(policy), node, policy.max_budget)
+  laws.extremes_are_exact(policy.network, goal_of(policy), node, budget)
+  prove every less in 0..budget + 1 {
+    best_chance(policy.network, goal_of(policy), node, less)
+      <= best_chance(policy.network, goal_of(policy), node, budget)
+  } by {
+    laws.more_time_never_hurts(policy.network, goal_of(policy), node, less, budget)
+  }
+}
+
+pub fn an_early_traveler_carries_on(policy: Policy, node: Int, budget: Int) -> Bool {
+  claim if policy.answers(node, budget) and budget > policy.max_budget { succeeds and result }
+
+  advice = policy.advice(node, budget)
+  policy.chance(node, budget) == policy.chance(node, policy.max_budget)
+    and (advice == policy.advice(node, policy.max_budget) or advice == :wait)
+}
+
+pub fn more_time_never_lowers_the_chance(policy: Policy, node: Int, less: Int, more: Int) -> Bool {
+  claim if policy.answers(node, more) and less <= more { succeeds and result }
 
   // This is an induction on the budget.
   proof laws.more_time_never_hurts(policy.network, goal_of(policy), node, min(less, more), more)
@@ -30,7 +60,16 @@ pub fn no_route_beats_the_policy(policy: Policy, start: Int, route: [Int], budge
     if budget <= policy.max_budget { succeeds and result }
   }
 
+  claim if succeeds { result }
+
   both = policy.compare(start, route)
+  proof known_route_chance_is_true(
+    both.route,
+    policy.network,
+    goal_of(policy).deadline,
+    route,
+    budget,
+  )
   proof laws.no_route_is_better(policy.network, goal_of(policy), start, route, budget)
   both.route.chance(budget) <= both.policy.chance(budget) == policy.chance(start, budget)
 }
@@ -45,7 +84,7 @@ pub fn advice_agrees_with_the_ranges(policy: Policy, node: Int, budget: Int) -> 
 }
 
 pub fn is_marked_hopeless(policy: Policy, node: Int, budget: Int) -> Bool {
-  claim succeeds == (policy.network.has_node(node) and budget <= policy.max_budget)
+  claim succeeds == policy.answers(node, budget)
   claim if succeeds {
     result == not can_arrive(policy.network, goal_of(policy), node, budget)
   }
@@ -55,7 +94,7 @@ pub fn is_marked_hopeless(policy: Policy, node: Int, budget: Int) -> Bool {
 }
 
 pub fn quoted_chance(policy: Policy, node: Int, budget: Int) -> Chance {
-  claim succeeds == (policy.network.has_node(node) and budget <= policy.max_budget)
+  claim succeeds == policy.answers(node, budget)
   claim if succeeds {
     (result > 0) == can_arrive(policy.network, goal_of(policy), node, budget)
   }
@@ -67,13 +106,14 @@ pub fn quoted_chance(policy: Policy, node: Int, budget: Int) -> Chance {
   // Rounding adds at most a unit for each tick, whether that's measured against what following the
   // advice truly gives, or against the best that any choices could.
   spec slack = max(budget, 0)
-  spec followed = true_chance(:obedient, policy.network, goal_of(policy), node, budget)
+  spec obedient = Traveler.obedient(policy.max_budget)
+  spec followed = true_chance(obedient, policy.network, goal_of(policy), node, budget)
   spec best = true_chance(:perfect, policy.network, goal_of(policy), node, budget)
 
   claim if succeeds { is_close(result.units, followed, slack) }
   claim if succeeds { is_close(result.units, best, slack) }
 
-  proof rounding.chance_is_close(:obedient, policy.network, goal_of(policy), node, budget, slack)
+  proof rounding.chance_is_close(obedient, policy.network, goal_of(policy), node, budget, slack)
   proof rounding.chance_is_close(:perfect, policy.network, goal_of(policy), node, budget, slack)
   proof laws.extremes_are_exact(policy.network, goal_of(policy), node, budget)
   policy.chance(node, budget)
@@ -84,7 +124,13 @@ pub fn quoted_route_chance(policy: Policy, start: Int, route: [Int], budget: Int
   spec deadline = goal_of(policy).deadline
   spec is_valid = network.has_node(start) and is_route(network, start, route, policy.destination)
 
-  claim succeeds == (is_valid and budget <= policy.max_budget)
+  claim if succeeds { is_valid }
+  claim if is_valid
+      and (budget <= policy.max_budget
+        or route_is_safe(network, deadline, route, policy.max_budget)) {
+    succeeds
+  }
+
   claim if succeeds {
     (result > 0) == route_can_arrive(network, deadline, route, budget)
   }
@@ -101,7 +147,10 @@ pub fn quoted_route_chance(policy: Policy, start: Int, route: [Int], budget: Int
 
   proof rounding.route_is_close(network, deadline, route, budget, slack)
   proof laws.route_extremes_are_exact(network, deadline, route, budget)
-  policy.compare(start, route).route.chance(budget)
+  proof laws.route_extremes_are_exact(network, deadline, route, policy.max_budget)
+  both = policy.compare(start, route)
+  proof known_route_chance_is_true(both.route, network, deadline, route, budget)
+  both.route.chance(budget)
 }
 
 pub fn the_budget_is_the_least_that_is_enough(
@@ -122,7 +171,8 @@ pub fn the_budget_is_the_least_that_is_enough(
 pub fn is_said_to_be_enough(policy: Policy, node: Int, confidence: Chance, budget: Int) -> Bool {
   require 0 <= budget <= policy.max_budget
 
-  spec followed = true_chance(:obedient, policy.network, goal_of(policy), node, budget)
+  spec obedient = Traveler.obedient(policy.max_budget)
+  spec followed = true_chance(obedient, policy.network, goal_of(policy), node, budget)
   spec best = true_chance(:perfect, policy.network, goal_of(policy), node, budget)
 
   claim succeeds == policy.network.has_node(node)
@@ -133,7 +183,7 @@ pub fn is_said_to_be_enough(policy: Policy, node: Int, confidence: Chance, budge
   // The time that they're told to allow falls short of the confidence by at most a unit a tick.
   claim if succeeds and result { not followed.is_below(confidence.units - budget) }
 
-  proof rounding.chance_is_close(:obedient, policy.network, goal_of(policy), node, budget, budget)
+  proof rounding.chance_is_close(obedient, policy.network, goal_of(policy), node, budget, budget)
   proof rounding.chance_is_close(:perfect, policy.network, goal_of(policy), node, budget, budget)
   policy.budget_for(node, confidence) is some(needed) and needed <= budget
 }
@@ -170,16 +220,15 @@ pub fn a_certain_traveler_gets_closer(
   outcome: Outcome,
 ) -> Bool {
   spec goal = goal_of(policy)
-  spec is_in_table = if advised(policy.network, goal, node, budget) is :follow(taken)
+  spec is_in_table = if advised_by(policy.network, goal, policy.max_budget, node, budget)
+        is :follow(taken)
       and policy.network.edges.get(taken) is some(entered) {
     table_at(entered, goal.deadline - budget).has(outcome)
   } else {
     true
   }
 
-  claim if policy.network.has_node(node) and budget <= policy.max_budget and is_in_table {
-    succeeds and result
-  }
+  claim if policy.answers(node, budget) and is_in_table { succeeds and result }
 
   if policy.chance(node, budget) < 1 or node == policy.destination { return true }
   advice = policy.advice(node, budget)
@@ -192,13 +241,19 @@ pub fn a_certain_traveler_gets_closer(
   if policy.chance(edge.to, budget - outcome.ticks) < 1 { return false }
 
   needed_here = policy.budget_for(node, 1) else return false
-  proof ties.advised_gets_closer(policy.network, goal_of(policy), node, budget, needed_here)
+  proof ties.advised_gets_closer(
+    policy.network,
+    goal_of(policy),
+    node,
+    min(budget, policy.max_budget),
+    needed_here,
+  )
   policy.budget_for(edge.to, 1) is some(needed_there) and needed_there < needed_here
 }
 
 // This reads the edge's periods for itself, so it doesn't rely on how a table is looked up.
 pub fn is_sent_onto_a_closed_edge(policy: Policy, node: Int, budget: Int) -> Bool {
-  claim if policy.network.has_node(node) and budget <= policy.max_budget { succeeds and not result }
+  claim if policy.answers(node, budget) { succeeds and not result }
 
   :follow(number) = policy.advice(node, budget) else return false
   edge = policy.network.edges[number]
@@ -211,7 +266,7 @@ pub fn is_sent_onto_a_closed_edge(policy: Policy, node: Int, budget: Int) -> Boo
 }
 
 pub fn waiting_is_free_and_ends_with_an_edge(policy: Policy, node: Int, budget: Int) -> Bool {
-  require 0 <= node < policy.network.node_count() and budget <= policy.max_budget
+  proved require policy.answers(node, budget)
   claim succeeds and result
   claim terminates
 
@@ -232,7 +287,13 @@ pub fn is_told_to_wait(policy: Policy, node: Int, budget: Int) -> Bool {
     any edge in policy.network.edges { edge.periods.size > 0 }
   }
 
-  proof ties.only_periods_cause_waits(policy.network, goal_of(policy), node, budget)
+  proof ties.only_periods_cause_early_waits(
+    policy.network,
+    goal_of(policy),
+    policy.max_budget,
+    node,
+    budget,
+  )
   policy.advice(node, budget) == :wait
 }
 

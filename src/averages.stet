@@ -13,7 +13,10 @@ pub spec fn weighted_sum(outcomes: [Outcome], value: fn(Int) -> Int) -> Int {
 
 pub proof fn average_grows(outcomes: [Outcome], low: fn(Int) -> Int, high: fn(Int) -> Int) {
   require outcomes.size == 0 or is_valid_table(outcomes)
-  require every outcome in outcomes { low(outcome.ticks) <= high(outcome.ticks) }
+  require every outcome in outcomes {
+    outcome.weight == 0 or low(outcome.ticks) <= high(outcome.ticks)
+  }
+
   claim average(outcomes, low) <= average(outcomes, high)
 
   sum_grows(outcomes, low, high)
@@ -21,13 +24,18 @@ pub proof fn average_grows(outcomes: [Outcome], low: fn(Int) -> Int, high: fn(In
 
 proof fn sum_grows(outcomes: [Outcome], low: fn(Int) -> Int, high: fn(Int) -> Int) {
   require is_well_formed(outcomes)
-  require every outcome in outcomes { low(outcome.ticks) <= high(outcome.ticks) }
+  require every outcome in outcomes {
+    outcome.weight == 0 or low(outcome.ticks) <= high(outcome.ticks)
+  }
+
   claim weighted_sum(outcomes, low) <= weighted_sum(outcomes, high)
   decreases outcomes.size
 
   last = outcomes.last() else return
   sum_grows(outcomes[..outcomes.size - 1], low, high)
-  product_grows(last.weight, low(last.ticks), high(last.ticks))
+  if last.weight > 0 {
+    product_grows(last.weight, low(last.ticks), high(last.ticks))
+  }
 }
 
 // An average stays within its values' limit, and is 0 or certain only if every possible outcome is.

@@ -46,14 +46,12 @@ spec fn are_in_order(runs: [Run]) -> Bool {
 // A negative budget is already late, so its chance is 0. A budget above `max_budget` has the chance
 // of `max_budget`, and is refused if the extra time may raise it.
 pub fn Curve.chance(self, budget: Int) -> Chance fails Problem {
-  claim succeeds == @knows(budget)
+  claim fails == (budget > max(@max_budget, @horizon))
   claim if succeeds { result == @at(min(budget, @max_budget)) }
 
-  if not @knows(budget) { fail :beyond_max_budget(@max_budget) }
+  if budget > max(@max_budget, @horizon) { fail :beyond_max_budget(@max_budget) }
   @at(budget)
 }
-
-internal fn Curve.knows(self, budget: Int) -> Bool { budget <= max(@max_budget, @horizon) }
 
 // Returns the smallest budget whose chance is at least `confidence`, or none if even `max_budget`
 // isn't enough.

@@ -1,16 +1,19 @@
 // A solved network, and the questions that it answers.
 
 import ./curve { Chance, Curve }
-import ./horizon { set_horizons }
-import ./model { Goal, advised, best_chance, is_best_advice, is_route }
+import ./horizon {
+  are_far_enough, are_near_enough, chance_stays, curve_gives_chance_via, set_horizons,
+}
+import ./model { Goal, advised, advised_by, best_chance, is_best_advice, is_route, table_of }
 import ./network { Network }
 import ./problem { Problem }
-import ./route { check_route, is_curve_of_route, route_curve }
+import ./route { check_route, has_route_horizon, is_curve_of_route, route_curve }
 import ./schedule {
   Advice, Schedule, TimeRange, covers_exactly_once, covers_in_order, in_order_covers_once,
 }
 import ./solver { is_best_curve, is_solved, solve }
 import ./step { chance_by_edge }
+import ./ties
 import ./timetable { stretch_from }
 
 // The best way to reach one destination, from every node and with any budget up to `max_budget`.
@@ -23,13 +26,15 @@ pub type Policy {
   schedules: List<Schedule>,
 }
   claim @max_budget >= 0 and is_solved(@network, @goal(), @curves, @schedules, @max_budget)
+  claim are_far_enough(@network, @goal(), @curves, @max_budget)
+  claim are_near_enough(@network, @goal(), @curves, @max_budget)
   claim @deadline is not none or not @network.has_periods()
 
 fn Policy.goal(self) -> Goal { Goal(@destination, @deadline) }
 
 // Whether `advice` and `chance` answer this question. proved.stet says when they're sure to.
 pub spec fn Policy.answers(self, node: Int, budget: Int) -> Bool {
-  @network.has_node(node) and @curves[node].knows(budget)
+  @network.has_node(node) and budget <= @curves[node].horizon
 }
 
 // Solves the network for every budget from 0 to `max_budget`. The work skips the budgets at which
@@ -58,7 +63,7 @@ pub fn Policy.new(
 
   goal = Goal(destination, deadline)
   var (curves, schedules) = solve(network, goal, max_budget)
-  set_horizons(network, goal.deadline, edit curves)
+  set_horizons(network, goal, max_budget, edit curves)
   Policy { network, destination, max_budget, deadline, curves, schedules }
 }
 
@@ -90,17 +95,33 @@ pub fn Policy.ranges(self, node: Int) -> [TimeRange] fails Problem {
 pub fn Policy.advice(self, node: Int, budget: Int) -> Advice fails Problem {
   claim succeeds == @answers(node, budget)
   claim if succeeds { is_best_advice(@network, @goal(), node, budget, result) }
-  claim if succeeds { result == advised(@network, @goal(), node, budget) }
+  claim if succeeds {
+    result == advised_by(@network, @goal(), @max_budget, node, budget)
+  }
+
+  // Nobody is sent to where they'd be refused.
+  claim if succeeds and result is :follow(taken) {
+    every outcome in table_of(@network, @goal().deadline, taken, budget) {
+      outcome.weight == 0 or @answers(@network.edges[taken].to, budget - outcome.ticks)
+    }
+  }
 
   @network.check_node(node)
+  proof ties.advised_by_is_best(@network, @goal(), @max_budget, node, budget)
   if budget <= @max_budget { return @schedules[node].at(budget) }
 
   quoted = @curves[node].chance(budget)
   kept = @schedules[node].latest()
+  proof chance_stays(@network, @goal(), @curves, @max_budget, node, budget)
+  prove kept == advised(@network, @goal(), node, @max_budget)
+  proof ties.advised_move_is_sound(@network, @goal(), node, @max_budget)
   :follow(number) = kept else return kept
   edge = @network.edges[number]
+  onward = @curves[edge.to]
   outcomes = stretch_from(edge, @goal().deadline, budget).outcomes
-  if chance_by_edge(outcomes, @curves[edge.to], budget) == quoted { kept } else { :wait }
+  prove outcomes == table_of(@network, @goal().deadline, number, budget)
+  proof curve_gives_chance_via(@network, @goal(), @curves, @max_budget, number, onward, budget)
+  if chance_by_edge(outcomes, onward, budget) == quoted { kept } else { :wait }
 }
 
 // Returns the chance of arriving on time from `node`, with `budget` ticks left. A budget above
@@ -108,8 +129,12 @@ pub fn Policy.advice(self, node: Int, budget: Int) -> Advice fails Problem {
 pub fn Policy.chance(self, node: Int, budget: Int) -> Chance fails Problem {
   claim succeeds == @answers(node, budget)
   claim if succeeds { result.units == best_chance(@network, @goal(), node, budget) }
+  claim if succeeds {
+    result.units == best_chance(@network, @goal(), node, min(budget, @max_budget))
+  }
 
   @network.check_node(node)
+  proof chance_stays(@network, @goal(), @curves, @max_budget, node, budget)
   @curves[node].chance(budget)
 }
 
@@ -133,14 +158,31 @@ pub fn Policy.compare(self, start: Int, route: [Int]) -> Comparison fails Proble
   claim if succeeds {
     result.policy.max_budget == @max_budget
       and is_best_curve(@network, @goal(), start, result.policy)
+      and every budget: Int { (budget <= result.policy.horizon) == @answers(start, budget) }
+  }
+
+  claim if succeeds {
+    every budget: Int {
+      if @answers(start, budget) {
+        result.policy.units_at(budget) == best_chance(@network, @goal(), start, budget)
+      }
+    }
   }
 
   claim if succeeds {
     result.route.max_budget == @max_budget
       and is_curve_of_route(result.route, @network, @goal().deadline, route)
+      and has_route_horizon(result.route, @network, @goal().deadline, route)
   }
 
   check_route(@network, start, route, @destination)
+  prove every budget in @max_budget..@curves[start].horizon + 1 {
+    best_chance(@network, @goal(), start, budget)
+      == best_chance(@network, @goal(), start, @max_budget)
+  } by {
+    chance_stays(@network, @goal(), @curves, @max_budget, start, budget)
+  }
+
   Comparison {
     policy: @curves[start],
     route: route_curve(@network, @goal().deadline, route, @max_budget),

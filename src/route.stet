@@ -1,10 +1,10 @@
 // Fixed routes, which take the same edges whatever the clock says, but may wait before each.
 
-import ./averages { average }
+import ./averages { average, average_grows }
 import ./curve { Curve }
-import ./horizon { no_better_until }
+import ./horizon { is_no_better_up_to, no_better_until }
 import ./laws { more_time_never_hurts_a_route, settled_route_stays }
-import ./model { is_route, route_chance, table_of }
+import ./model { certain, is_route, route_chance, table_of }
 import ./network { Network, Outcome }
 import ./problem { Problem }
 import ./step { chance_by_edge }
@@ -34,6 +34,7 @@ internal fn check_route(network: Network, start: Int, route: [Int], destination:
 internal fn route_curve(network: Network, deadline: Int, route: [Int], max_budget: Int) -> Curve {
   proved require max_budget >= 0 and every number in route { 0 <= number < network.edges.size }
   claim result.max_budget == max_budget and is_curve_of_route(result, network, deadline, route)
+  claim has_route_horizon(result, network, deadline, route)
 
   var onward = Curve.empty()
   onward.push(1)
@@ -43,6 +44,7 @@ internal fn route_curve(network: Network, deadline: Int, route: [Int], max_budge
     // `onward` is the curve of the part of the route that's been worked through.
     invariant onward.max_budget == max_budget
       and is_curve_of_route(onward, network, deadline, route[position..])
+    invariant has_route_horizon(onward, network, deadline, route[position..])
 
     onward = add_first_edge(network, deadline, route[position..], onward)
   }
@@ -54,8 +56,10 @@ internal fn route_curve(network: Network, deadline: Int, route: [Int], max_budge
 fn add_first_edge(network: Network, deadline: Int, route: [Int], onward: Curve) -> Curve {
   proved require route.size > 0 and 0 <= route[0] < network.edges.size
   proved require onward.max_budget >= 0 and is_curve_of_route(onward, network, deadline, route[1..])
+  proved require has_route_horizon(onward, network, deadline, route[1..])
   claim result.max_budget == onward.max_budget
     and is_curve_of_route(result, network, deadline, route)
+  claim has_route_horizon(result, network, deadline, route)
 
   edge = network.edges[route[0]]
   var curve = Curve.empty(), stretch = stretch_from(edge, deadline, 0)
@@ -99,7 +103,9 @@ fn add_first_edge(network: Network, deadline: Int, route: [Int], onward: Curve) 
     }
   }
 
-  curve.set_horizon(no_better_until(edge, deadline, onward, curve.latest(), Int.max_value()))
+  horizon = no_better_until(network, deadline, route[0], onward, curve.latest(), Int.max_value())
+  proof route_chance_stays(network, deadline, route, onward, horizon)
+  curve.set_horizon(horizon)
   curve
 }
 
@@ -109,6 +115,72 @@ pub spec fn is_curve_of_route(curve: Curve, network: Network, deadline: Int, rou
       curve.units_at(budget) == route_chance(network, deadline, route, budget)
     }
   }
+}
+
+// The route's chance doesn't rise up to the horizon, which shuts out nobody who is certain.
+pub spec fn has_route_horizon(curve: Curve, network: Network, deadline: Int, route: [Int]) -> Bool {
+  chance = route_chance(network, deadline, route, curve.max_budget)
+  curve.horizon >= curve.max_budget
+    and route_chance(network, deadline, route, curve.horizon) == chance
+    and (chance < certain or curve.horizon == Int.max_value())
+}
+
+pub proof fn known_route_chance_is_true(
+  curve: Curve,
+  network: Network,
+  deadline: Int,
+  route: [Int],
+  budget: Int,
+) {
+  require is_curve_of_route(curve, network, deadline, route)
+    and has_route_horizon(curve, network, deadline, route)
+  claim if budget <= curve.horizon {
+    curve.units_at(budget) == route_chance(network, deadline, route, budget)
+  }
+
+  if not curve.max_budget < budget <= curve.horizon { return }
+  more_time_never_hurts_a_route(network, deadline, route, curve.max_budget, budget)
+  more_time_never_hurts_a_route(network, deadline, route, budget, curve.horizon)
+}
+
+proof fn route_chance_stays(
+  network: Network,
+  deadline: Int,
+  route: [Int],
+  onward: Curve,
+  budget: Int,
+) {
+  require route.size > 0 and 0 <= route[0] < network.edges.size and 0 <= onward.max_budget <= budget
+
+  spec chance = route_chance(network, deadline, route, onward.max_budget)
+
+  require is_curve_of_route(onward, network, deadline, route[1..])
+    and has_route_horizon(onward, network, deadline, route[1..])
+  require chance == certain
+    or is_no_better_up_to(network, deadline, route[0], onward, chance, budget)
+
+  claim route_chance(network, deadline, route, budget) == chance
+
+  decreases budget
+
+  if budget == onward.max_budget { return }
+  route_chance_stays(network, deadline, route, onward, budget - 1)
+  laws.route_extremes_are_exact(network, deadline, route, budget)
+  if chance == certain { return }
+  rest = route[1..]
+  outcomes = table_of(network, deadline, route[0], budget)
+  prove every outcome in outcomes {
+    left = budget - outcome.ticks
+    outcome.weight == 0 or route_chance(network, deadline, rest, left) == onward.units_at(left)
+  } by {
+    known_route_chance_is_true(onward, network, deadline, rest, budget - outcome.ticks)
+  }
+
+  average_grows(
+    outcomes,
+    ticks => route_chance(network, deadline, rest, budget - ticks),
+    ticks => onward.units_at(budget - ticks),
+  )
 }
 
 proof fn route_waits_or_leaves(

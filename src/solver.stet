@@ -69,6 +69,7 @@ fn add_budget(
     }
 
     if budget > 0 and is_still_hopeless(network, curves, node) {
+      proof stays_hopeless(network, goal, curves, node, budget)
       curves[node].hold_until(budget)
       schedules[node].hold_until(budget)
       continue
@@ -390,7 +391,12 @@ pub spec fn is_partly_solved(
   }
 }
 
-spec fn are_best_curves(network: Network, goal: Goal, curves: [Curve], max_budget: Int) -> Bool {
+pub spec fn are_best_curves(
+  network: Network,
+  goal: Goal,
+  curves: [Curve],
+  max_budget: Int,
+) -> Bool {
   curves.size == network.exits.size and every node, curve in curves {
     curve.max_budget == max_budget and is_best_curve(network, goal, node, curve)
   }
@@ -400,6 +406,27 @@ spec fn know_smaller_budgets(network: Network, goal: Goal, curves: [Curve], budg
   curves.size == network.exits.size and every node, curve in curves {
     curve.max_budget >= budget - 1 and is_best_curve(network, goal, node, curve)
   }
+}
+
+proof fn stays_hopeless(network: Network, goal: Goal, curves: [Curve], node: Int, budget: Int) {
+  require budget > 0
+    and 0 <= node < curves.size
+    and know_smaller_budgets(network, goal, curves, budget)
+  require is_still_hopeless(network, curves, node)
+  claim best_chance(network, goal, node, budget) == 0
+  claim advised(network, goal, node, budget) == :hopeless
+  claim advised(network, goal, node, budget - 1) == :hopeless
+
+  prove every number in network.exits[node] { chance_via(network, goal, number, budget) <= 0 } by {
+    next = network.ends[number]
+    laws.edge_is_no_better_than_its_end(network, goal, number, budget)
+    laws.more_time_never_hurts(network, goal, next, budget - 1, curves[next].max_budget)
+  }
+
+  laws.more_time_never_hurts(network, goal, node, budget - 1, curves[node].max_budget)
+  laws.best_of_first_is_largest(network, goal, node, budget, network.edges.size)
+  ties.advised_is_best(network, goal, node, budget)
+  ties.advised_is_best(network, goal, node, budget - 1)
 }
 
 proof fn latest_move_is_advised(network: Network, goal: Goal, node: Int, schedule: Schedule) {
