@@ -5,11 +5,16 @@
   ticket says to carry on as at the largest budget, but there that breaks rules 4 and 5. If the only
   road takes 20 ticks and the largest budget is 10, I'd be told that 1,000 ticks are hopeless. The
   true answer needs more solving, so such a question still gets `beyond_max_budget`. So does a fixed
-  route's chance, which would be just as false. To answer them all, those rules would have to stop
-  at the largest budget.
+  route's chance, which would be just as false. What's solved can't always tell, so I'm also
+  refused if I'm not certain and the time raises the chance at a node that I could get to. To answer
+  every question, those rules would have to stop at the largest budget.
 - **If I'm early, should I be sent onto an edge that's closed just then, or so slow that it costs me
   some of my chance?** Carrying on as at the largest budget would do that, against rules 5, 7 and 8.
   So there I'm told to wait.
+- **Is one more search of the network too much for "solving is no slower"?** Without it, a true
+  "hopeless" couldn't be told from a false one at once. It's lost in an ordinary solve, but shows if
+  the largest budget is far too small for most nodes: 10,000 nodes with a largest budget of 60 take
+  1.3 times as long, or over twice as long with 96 periods on every edge.
 
 ## Rules that must always hold
 All of these hold with periods, with waiting allowed, and for answers above the largest budget.

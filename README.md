@@ -97,6 +97,22 @@ leave by 95
 - The rule for ties may let an equally good earlier train on another edge go by, and have you wait
   for the edge that's advised at smaller budgets. That costs none of your chance.
 
+## If you're early
+`advice`, `chance` and both sides of a comparison take a budget above `max_budget`, up to the largest
+Int. You carry on as at `max_budget`, with the same advice and the same chance. So in the timetable
+above, with 75 ticks left, node 0 is advised edge 0 and node 1 to wait, and each chance is 1.
+
+There are two exceptions, where that would mislead you:
+- If the edge is closed just then, or so slow that it would cost some of your chance, you're told to
+  wait.
+- If the extra time may raise your chance, the call fails with `:beyond_max_budget`. Solve again with
+  a larger `max_budget`. With one of 7 in the first example, node 0's chance is 0.8 up to 10 ticks,
+  and 11 is refused, since 11 is truly certain.
+
+You're always answered if you're certain at `max_budget`, or if even the luckiest route would be
+late. In between, you're answered until more time would raise your chance, or the chance at some node
+that you could get to. So a refusal doesn't promise that a larger solve will give you more.
+
 ## The calls
 Nodes are numbered from 0, and an edge's number is its position in the list. Edges are one-way, and
 each trip along one is independent of every other. A duration is a positive whole number of ticks,
@@ -114,7 +130,7 @@ both work. A *budget* is the number of ticks left, and arriving with 0 left is o
 | `policy.compare(start, route)` | `Comparison { policy, route }` for a list of edge numbers. Each side is a `Curve`, with `chance(budget)` and `budget_for(confidence)`. |
 
 A call fails, with a `Problem` that says why, if it's given a node that doesn't exist, a negative
-`max_budget` or a budget above it, or a route that doesn't lead from its start to the destination.
+`max_budget`, or a route that doesn't lead from its start to the destination.
 So does a table with a duration below 1, a negative weight, or a total that's 0 or overflows an Int.
 That goes for a period's table too, and an empty table never means closed. Also refused are a period
 whose first tick is after its last, two periods of one edge that share a tick, and a policy with no
@@ -135,6 +151,11 @@ open edge leads to a better chance, and those take no memory. So a period's leng
 itself, and without periods the work stops once every node that can reach the destination is certain
 to. `compare` works through the budgets again for each edge of its route, and skips in the same way.
 
+Solving ends with one search of the network, for how far above `max_budget` each chance stays the
+same. That only shows in a short solve of a large network, and is up to 7 ms on the middle grid below,
+or 35 ms with its periods. A question above `max_budget` then reads at most one table, however large
+its budget is.
+
 Long durations aren't skipped. So choose ticks no finer than you need, and a `max_budget` no larger.
 With a huge one, a single rare duration of 10^8 ticks takes 800 MB. Use a period to close a road.
 
@@ -148,7 +169,8 @@ On one core, with [bench/grid.stet](bench/grid.stet)'s four outcomes a table:
 
 ## What's proved
 These hold for every network, whatever its size, weights and periods, and for every deadline. They
-all count waiting in. [proved.stet](proved.stet) and [src/policy.stet](src/policy.stet) state them.
+all count waiting in, and cover the answers above `max_budget` too. [proved.stet](proved.stet) and
+[src/policy.stet](src/policy.stet) state them.
 
 **About the true chances,** which [src/truth.stet](src/truth.stet) defines in exact fractions:
 - A traveler who follows the advice to the end gets the quoted chance, apart from rounding. The
@@ -171,8 +193,13 @@ all count waiting in. [proved.stet](proved.stet) and [src/policy.stet](src/polic
   edge leads to a node that needs less time to be certain, so they never go around in a circle.
 - A node's ranges cover each budget from 0 to `max_budget` exactly once, in order, and agree with
   `advice`. Neighbors never have the same advice.
-- A call fails exactly when its input is bad in one of the ways above. Every loop ends, no sum
-  overflows, and nothing in the package panics, though it can run out of memory.
+- An early traveler who is answered gets the chance of `max_budget`. They get its advice too if that
+  still gives the chance, and are otherwise told to wait. They're never sent to where they'd be
+  refused.
+- The policy always answers an early traveler who is certain at `max_budget`, or who has no hope. A
+  fixed route always answers one who is certain.
+- Up to `max_budget`, a call fails exactly when its input is bad in one of the ways above. Every loop
+  ends, no sum overflows, and nothing in the package panics, though it can run out of memory.
 
 **About the chances as they're rounded,** which [src/model.stet](src/model.stet) defines:
 - A node's chance is the best that waiting or one of its edges gives, with the best choices
@@ -180,13 +207,15 @@ all count waiting in. [proved.stet](proved.stet) and [src/policy.stet](src/polic
 - If several choices give it, the advice is the edge that the node last advised at a smaller budget.
   If that isn't among them it's to wait, and if that isn't either, it's the edge with the lowest
   number. Rounding can part two choices that are truly equal, or make a tie of two that aren't, such
-  as two long shots below 10^-18.
+  as two long shots below 10^-18. This rule for ties ends at `max_budget`.
 - More time never lowers the chance of arriving.
 - No fixed route has a better chance than the policy, even in the last digit.
 - The budget for a confidence is the least whose quoted chance reaches it.
 
 ## What's only tested
 - Which `Problem` a bad input gets, and its words.
+- Which other early travelers are answered: those with a chance between 0 and 1, and those on a fixed
+  route with no hope. That any answer they get is true is proved.
 - That the work skips long periods, and stops early. That it's safe to do so is proved.
 - That the examples above print what's shown, from a project that adds this package, and what the
   demo prints.
