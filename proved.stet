@@ -30,12 +30,6 @@ pub proof fn these_are_answered(policy: Policy, node: Int, budget: Int) {
 
   laws.extremes_are_exact(policy.network, goal_of(policy), node, policy.max_budget)
   laws.extremes_are_exact(policy.network, goal_of(policy), node, budget)
-  prove every less in 0..budget + 1 {
-    best_chance(policy.network, goal_of(policy), node, less)
-      <= best_chance(policy.network, goal_of(policy), node, budget)
-  } by {
-    laws.more_time_never_hurts(policy.network, goal_of(policy), node, less, budget)
-  }
 }
 
 pub fn an_early_traveler_carries_on(policy: Policy, node: Int, budget: Int) -> Bool {
@@ -257,7 +251,6 @@ pub fn is_sent_onto_a_closed_edge(policy: Policy, node: Int, budget: Int) -> Boo
 
   :follow(number) = policy.advice(node, budget) else return false
   edge = policy.network.edges[number]
-  prove table_at(edge, goal_of(policy).deadline - budget).size > 0
   deadline = policy.deadline else return edge.is_closed or not edge.periods.is_empty()
   tick = i128(deadline) - budget
   is_in_period = edge.periods.any(period => period.first <= tick <= period.last)

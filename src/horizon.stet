@@ -56,8 +56,6 @@ internal fn set_horizons(network: Network, goal: Goal, max_budget: Int, edit cur
     numbers = entrances[lowered.node]
     for at, number in numbers {
       invariant are_far_enough(network, goal, curves, max_budget)
-      invariant every waiting in queue.items() { 0 <= waiting.node < curves.size }
-      invariant work_left(curves, queue.items()) <= passes_left
       invariant every other in 0..network.edges.size {
         is_in_hand(network, goal, curves, queue.items(), other) or numbers[at..].has(other)
       }
@@ -149,13 +147,12 @@ internal fn no_better_until(
 
   var guess = 0
   while last < limit {
-    invariant onward.max_budget <= last <= limit
+    // Each pass clears one more of the edge's tables.
     invariant is_no_better_up_to(network, deadline, number, onward, chance.units, last)
     decreases limit - last
 
     stretch = stretch_from(network.edges[number], deadline, last + 1, guess)
     end = min(stretch.last, limit)
-    prove stretch.outcomes == table_of(network, deadline, number, last + 1)
     prove every budget in last + 1..end + 1 {
       table_of(network, deadline, number, budget) == stretch.outcomes
     }
@@ -184,7 +181,6 @@ fn last_unbeaten(outcomes: [Outcome], onward: Curve, chance: Chance, start: Int,
   var low = start, high = end
   while high - low > 1 {
     invariant start <= low < high <= end and not is_no_better(outcomes, onward, chance.units, high)
-    invariant low == start or is_no_better(outcomes, onward, chance.units, low)
     decreases high - low
 
     probe = low + min(low - start + 1, (high - low) / 2)
@@ -326,7 +322,6 @@ internal proof fn chance_stays(
   } by {
     next = network.edges[number].to
     outcomes = table_of(network, goal.deadline, number, budget)
-    prove allows(network, goal, number, max_budget, curves[node].horizon, curves[next].horizon)
     prove every outcome in outcomes {
       left = budget - outcome.ticks
       outcome.weight == 0
@@ -380,11 +375,6 @@ internal proof fn curve_gives_chance_via(
     outcomes,
     ticks => onward.units_at(budget - ticks),
     ticks => best_chance(network, goal, next, budget - ticks),
-  )
-  average_grows(
-    outcomes,
-    ticks => best_chance(network, goal, next, budget - ticks),
-    ticks => onward.units_at(budget - ticks),
   )
 }
 
@@ -469,7 +459,6 @@ proof fn better_edge_gives_hope(
     laws.more_time_never_hurts(network, goal, next, min(left, onward.horizon + 1), left)
   }
 
-  average_within(outcomes, ticks => onward.units_at(budget - ticks), certain)
   average_within(outcomes, ticks => best_chance(network, goal, next, budget - ticks), certain)
   laws.chance_via_is_average(network, goal, number, next, budget)
   laws.best_of_first_is_largest(network, goal, edge.from, budget, network.edges.size)

@@ -119,7 +119,6 @@ pub fn Policy.advice(self, node: Int, budget: Int) -> Advice fails Problem {
   edge = @network.edges[number]
   onward = @curves[edge.to]
   outcomes = stretch_from(edge, @goal().deadline, budget).outcomes
-  prove outcomes == table_of(@network, @goal().deadline, number, budget)
   proof curve_gives_chance_via(@network, @goal(), @curves, @max_budget, number, onward, budget)
   if chance_by_edge(outcomes, onward, budget) == quoted { kept } else { :wait }
 }

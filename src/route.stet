@@ -44,7 +44,6 @@ internal fn route_curve(network: Network, deadline: Int, route: [Int], max_budge
     // `onward` is the curve of the part of the route that's been worked through.
     invariant onward.max_budget == max_budget
       and is_curve_of_route(onward, network, deadline, route[position..])
-    invariant has_route_horizon(onward, network, deadline, route[position..])
 
     onward = add_first_edge(network, deadline, route[position..], onward)
   }
@@ -139,7 +138,6 @@ pub proof fn known_route_chance_is_true(
   }
 
   if not curve.max_budget < budget <= curve.horizon { return }
-  more_time_never_hurts_a_route(network, deadline, route, curve.max_budget, budget)
   more_time_never_hurts_a_route(network, deadline, route, budget, curve.horizon)
 }
 

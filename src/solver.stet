@@ -417,16 +417,7 @@ proof fn stays_hopeless(network: Network, goal: Goal, curves: [Curve], node: Int
   claim advised(network, goal, node, budget) == :hopeless
   claim advised(network, goal, node, budget - 1) == :hopeless
 
-  prove every number in network.exits[node] { chance_via(network, goal, number, budget) <= 0 } by {
-    next = network.ends[number]
-    laws.edge_is_no_better_than_its_end(network, goal, number, budget)
-    laws.more_time_never_hurts(network, goal, next, budget - 1, curves[next].max_budget)
-  }
-
-  laws.more_time_never_hurts(network, goal, node, budget - 1, curves[node].max_budget)
-  laws.best_of_first_is_largest(network, goal, node, budget, network.edges.size)
-  ties.advised_is_best(network, goal, node, budget)
-  ties.advised_is_best(network, goal, node, budget - 1)
+  prove every number in network.exits[node] { chance_via(network, goal, number, budget) <= 0 }
 }
 
 proof fn latest_move_is_advised(network: Network, goal: Goal, node: Int, schedule: Schedule) {

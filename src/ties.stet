@@ -102,7 +102,6 @@ pub proof fn advised_by_is_best(
 
   advised_is_best(network, goal, node, budget)
   if budget <= max_budget { return }
-  advised_is_best(network, goal, node, max_budget)
   laws.more_time_never_hurts(network, goal, node, max_budget, budget - 1)
   laws.more_time_never_hurts(network, goal, node, budget - 1, budget)
 }
@@ -222,7 +221,6 @@ pub proof fn only_periods_cause_early_waits(
   }
 
   only_periods_cause_waits(network, goal, node, budget)
-  only_periods_cause_waits(network, goal, node, max_budget)
   if budget > max_budget
       and best_chance(network, goal, node, budget) == best_chance(network, goal, node, max_budget) {
     advised_move_stays(network, goal, node, max_budget, budget)
