@@ -14,7 +14,7 @@
 - **Is one more search of the network too much for "solving is no slower"?** Without it, a true
   "hopeless" couldn't be told from a false one at once. It's lost in an ordinary solve, but shows if
   the largest budget is far too small for most nodes: 10,000 nodes with a largest budget of 60 take
-  1.3 times as long, or over twice as long with 96 periods on every edge.
+  1.3 times as long, or 2 to 3 times with 96 periods on every edge.
 
 ## Rules that must always hold
 All of these hold with periods, with waiting allowed, and for answers above the largest budget.

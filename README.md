@@ -152,7 +152,7 @@ itself, and without periods the work stops once every node that can reach the de
 to. `compare` works through the budgets again for each edge of its route, and skips in the same way.
 
 Solving ends with one search of the network, for how far above `max_budget` each chance stays the
-same. That only shows in a short solve of a large network, and is up to 7 ms on the middle grid below,
+same. That only shows in a short solve of a large network, and is about 7 ms on the middle grid below,
 or 35 ms with its periods. A question above `max_budget` then reads at most one table, however large
 its budget is.
 
