@@ -111,7 +111,8 @@ There are two exceptions, where that would mislead you:
 
 You're always answered if you're certain at `max_budget`, or if even the luckiest route would be
 late. In between, you're answered until more time would raise your chance, or the chance at some node
-that you could get to. So a refusal doesn't promise that a larger solve will give you more.
+that you could get to. So a refusal doesn't promise that a larger solve will give you more. A fixed
+route goes by its own chance, so it may be refused even where the policy is certain.
 
 ## The calls
 Nodes are numbered from 0, and an edge's number is its position in the list. Edges are one-way, and
@@ -169,17 +170,23 @@ On one core, with [bench/grid.stet](bench/grid.stet)'s four outcomes a table:
 
 ## What's proved
 These hold for every network, whatever its size, weights and periods, and for every deadline. They
-all count waiting in, and cover the answers above `max_budget` too. [proved.stet](proved.stet) and
-[src/policy.stet](src/policy.stet) state them.
+all allow for waiting. Above `max_budget` a question may be refused, and they hold for any answer
+that's given. [proved.stet](proved.stet) and [src/policy.stet](src/policy.stet) state them. A *quote*
+is a chance that the package gives you.
 
 **About the true chances,** which [src/truth.stet](src/truth.stet) defines in exact fractions:
 - A traveler who follows the advice to the end gets the quoted chance, apart from rounding. The
   quote is less than 10^-18 too low, and at most 10^-18 too high for each tick of the budget.
 - The quote is just as close to the best chance that any choice of edges and waits could give.
-- So is a fixed route's quote to its true chance, and it's at most 10^-18 too high for each edge.
+- A fixed route's quote is just as close to that route's true chance. It's also at most 10^-18 too
+  high for each edge of the route.
 - The budget for a confidence is never more than is truly needed, and is none only if `max_budget`
-  truly isn't enough. Its true chance falls short of the confidence by no more than a quote can be
-  too high. That goes for the policy and for a fixed route.
+  truly isn't enough. It truly gives that confidence, less at most 10^-18 for each of its ticks. That
+  goes for the policy and for a fixed route.
+
+The allowance for each tick grows with the budget that you ask about. It's a billionth at 10^9 ticks,
+but rules nothing out from 10^18 up, as when you ask about the largest Int. The rules below don't
+weaken in that way.
 
 **Exactly, with no allowance for rounding:**
 - Nobody is sent onto an edge while it's closed.
@@ -196,8 +203,8 @@ all count waiting in, and cover the answers above `max_budget` too. [proved.stet
 - An early traveler who is answered gets the chance of `max_budget`. They get its advice too if that
   still gives the chance, and are otherwise told to wait. They're never sent to where they'd be
   refused.
-- The policy always answers an early traveler who is certain at `max_budget`, or who has no hope. A
-  fixed route always answers one who is certain.
+- The policy always answers an early traveler who is certain at `max_budget`, or who has no hope even
+  with the extra time. A fixed route always answers if that route itself is certain at `max_budget`.
 - Up to `max_budget`, a call fails exactly when its input is bad in one of the ways above. Every loop
   ends, no sum overflows, and nothing in the package panics, though it can run out of memory.
 
@@ -214,8 +221,8 @@ all count waiting in, and cover the answers above `max_budget` too. [proved.stet
 
 ## What's only tested
 - Which `Problem` a bad input gets, and its words.
-- Which other early travelers are answered: those with a chance between 0 and 1, and those on a fixed
-  route with no hope. That any answer they get is true is proved.
+- Which other early travelers are answered: those whose chance at `max_budget` is between 0 and 1,
+  and those on a fixed route with no hope. Any answer that they do get is proved to be true.
 - That the work skips long periods, and stops early. That it's safe to do so is proved.
 - That the examples above print what's shown, from a project that adds this package, and what the
   demo prints.
@@ -224,5 +231,8 @@ all count waiting in, and cover the answers above `max_budget` too. [proved.stet
   random ones with 41 nodes, no periods, budgets up to 120 and weights of every size.
 
 A `node_count` is a `Size` and a confidence is a `Chance`. Where your program can't prove that a
-value fits, that's checked at run time, and one that doesn't is a panic and not a `Problem`. The
-times and memory above were measured by hand.
+value fits, that's checked at run time, and one that doesn't is a panic and not a `Problem`. The proof
+that the package never panics doesn't carry over to your program, so a release rejects calls to it
+from code that says `must not panic`.
+
+The times and memory above were measured by hand.
