@@ -44,3 +44,52 @@ The destination is the highest node.
 6. **A program that says `must not panic` can't be released with this package.** If it makes a
    `Policy` or calls `advice`, `chance` or `compare`, `stet prove` reports unproved guards inside the
    package. No panic was seen.
+
+## 2027-01-08, at b4bd314
+**No bug found.** This review looked where the one above didn't, and its gaps still stand.
+
+### What was tried
+- Longer trips: 120 random networks of 15 to 50 nodes with periods, at budgets up to 1,500, against
+  a new model. Every chance and advice agreed. Nothing changed, refusals included, when the clock
+  was shifted, ticks were made 60 times finer, periods and outcomes were split, or every edge was
+  listed twice. Renumbering the nodes and edges changed no chance.
+- A known answer: a chain of 1,000 edges matched the exact binomial chances at every budget, within
+  the README's allowance.
+- The same 500 networks, with huge weights and extreme deadlines, by `stet run`, a native build,
+  JavaScript and Wasm. All printed the same, and so did 500 tasks that shared one policy.
+- The importer's side: the words of the problems for bad edges, periods and routes, and eight ways to
+  change a policy or reach inside it, none of which compiles. The package and a program that adds it
+  both pass `stet release`.
+- A hub of 200,000 edges, built to make the last search repeat its work. It took a quarter of a
+  second with the edges in either order, and refusals began at exactly the right budget.
+
+### Known gaps, for the owner to decide
+Each was seen, and the likeliest to hurt come first. The times in 1 to 3 are in proportion to budgets
+times nodes, as README.md says. A grid has edges both ways, and the destination is the highest node.
+
+1. **One rare long duration is paid for at every node that depends on it,** even if it's longer than
+   `max_budget`. Take a 60 by 60 grid whose edges take 10, 12, 20 or 40 (weights 5, 3, 1, 1), and a
+   `max_budget` of 86,400, a day in seconds. A bridge from its last corner to the destination takes 10
+   (weight 999) or 90,000 (weight 1). Solving takes 56 s and 3.6 GB, though no chance changes above
+   4,730. With 40 in place of 90,000 it takes 1.3 s and 80 MB. An earlier ticket let very long
+   durations stay costly, but the README's example (800 MB for 10^8 ticks) doesn't say that it's for
+   one node.
+2. **Node numbers that no edge uses are costly,** so a user's own station codes make poor node
+   numbers. The only edge (8,500,000 to 8,500,010) takes 55 (weight 9) or 600 (weight 1), and
+   `max_budget` is 600. That takes 135 s and 1.6 GB, against under a millisecond as nodes 0 and 1.
+3. **Skipping helps a timetable little if its trains leave at many different ticks.** On a 100 by 100
+   grid, each edge is a train every 900 ticks, 96 times, which takes 120 (weight 9) or 300 (weight 1).
+   The deadline and `max_budget` are 86,400. Solving takes 2 s if each edge's first train leaves at a
+   random multiple of 60 below 900, and 25 s if at any random tick below 900.
+4. **96 periods can take more than the "about three times" that an earlier ticket allowed,** if they
+   make the trips longer. Take the grid in 1 without its bridge, with 96 periods of 900 ticks that end
+   at the deadline. If durations are four times as long in the last 24, solving takes 5.0 s against
+   1.3 s with no periods. At three times as long it's within the limit.
+5. **A confidence that a person typed is awkward to pass, and a bad one panics.** `Chance.read` and
+   `Chance.from_float` don't compile, and nor does `Chance.of(d)` for the caller's own `Decimal(18)`.
+   `Chance.units(d.units)` works, but stops the program if `d` is 1.5. The README warns of the panic,
+   and shows no way to make a `Chance` from text or a float.
+6. **Rounding makes the advice flip between edges that are truly equal.** On a 10 by 10 grid, edges
+   across take 5 or 9 (weights 2, 1), and edges up and down take 4 or 7 (weights 5, 2). Every direct
+   way from node 0 has the same chance, yet with a `max_budget` of 2,000 it gets 10 ranges where 2
+   would do. That costs no chance beyond rounding, and an earlier ticket let ties go by rounded chances.
