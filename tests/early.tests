@@ -41,9 +41,31 @@ test "an early traveler walks to the station, and waits there" {
   expect policy.compare(0, [0, 1]).route.chance(75) == 1
 }
 
-test "an early traveler who is to wait lets an earlier train go by" {
-  policy = solve([train(0, 1, [(20, 1)], [55, 100])], 60, deadline: 130)
-  expect policy.advice(0, 75) == :wait and policy.chance(0, 75) == 1
+test "an early traveler boards the train that's at the platform" {
+  policy = solve([train(0, 1, [(20, 1)], [55, 100])], each(30, 60, 75), deadline: 130)
+  expect policy.advice(0, 75) == :follow(0) and policy.chance(0, 75) == 1
+  for budget in [74, 76, Int.max_value()] {
+    expect policy.advice(0, budget) == :wait and policy.chance(0, budget) == 1
+  }
+}
+
+test "an early traveler lets a train go by if it could make them late" {
+  line = train(0, 1, [(20, 1)], [55, 100])
+  risky = open(40, 40, [(20, 1), (200, 1)])
+  policy = solve([Edge { ..line, periods: line.periods + [risky] }], 60, deadline: 130)
+  expect policy.advice(0, 90) == :wait and policy.chance(0, 90) == 1
+}
+
+test "an early traveler isn't kept off a clear road until the rush hour is over" {
+  policy = solve([edge(0, 1, [(10, 1)], [open(480, 539, [(30, 1)])])], 20, deadline: 555)
+  expect policy.ranges(0) == [
+    TimeRange { first: 0, last: 9, advice: :hopeless },
+    TimeRange { first: 10, last: 15, advice: :follow(0) },
+    TimeRange { first: 16, last: 20, advice: :wait },
+  ]
+
+  expect policy.advice(0, 29) == :wait
+  expect policy.advice(0, each(30, 100, Int.max_value())) == :follow(0)
 }
 
 test "an early traveler drives into a rush hour that can't make them late" {
