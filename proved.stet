@@ -40,6 +40,15 @@ pub fn an_early_traveler_carries_on(policy: Policy, node: Int, budget: Int) -> B
     and (advice == policy.advice(node, policy.max_budget) or advice == :wait)
 }
 
+// The two policies differ in nothing but their largest budgets.
+pub fn the_largest_budget_changes_no_answer(a: Policy, b: Policy, node: Int, budget: Int) -> Bool {
+  proved require identical(a.network, b.network) and goal_of(a) == goal_of(b)
+  claim if a.answers(node, budget) and b.answers(node, budget) { succeeds and result }
+
+  a.advice(node, budget) == b.advice(node, budget)
+    and a.chance(node, budget) == b.chance(node, budget)
+}
+
 pub fn more_time_never_lowers_the_chance(policy: Policy, node: Int, less: Int, more: Int) -> Bool {
   claim if policy.answers(node, more) and less <= more { succeeds and result }
 

@@ -217,6 +217,7 @@ test "an early traveler is told the truth, and always told if certain or hopeles
   var rng = random.new(seed)
   edges = random_edges(edit rng, deadline)
   policy = Policy(Network(node_count, edges), destination, largest, deadline)
+  larger = Policy(policy.network, destination, max_budget, deadline)
   best = best_chances(edges, deadline)
   for node in 0..node_count {
     for budget in largest + 1..=max_budget {
@@ -229,13 +230,7 @@ test "an early traveler is told the truth, and always told if certain or hopeles
       }
 
       expect quoted.units == chance == best[node][largest]
-      var expected = policy.advice(node, largest)
-      if expected is :follow(number)
-          and chance_via(edges[number], deadline, budget, best[edges[number].to]) < chance {
-        expected = :wait
-      }
-
-      expect policy.advice(node, budget) == expected
+      expect policy.advice(node, budget) == larger.advice(node, budget)
     }
   }
 }
