@@ -1,20 +1,7 @@
 # Notes
 
 ## Open questions about the spec
-- **Should I be answered above the largest budget, even if the extra time may raise my chance?** The
-  ticket says to carry on as at the largest budget, but there that breaks rules 4 and 5. If the only
-  road takes 20 ticks and the largest budget is 10, I'd be told that 1,000 ticks are hopeless. The
-  true answer needs more solving, so such a question still gets `beyond_max_budget`. So does a fixed
-  route's chance, which would be just as false. What's solved can't always tell, so I'm also
-  refused if I'm not certain and the time raises the chance at a node that I could get to. To answer
-  every question, those rules would have to stop at the largest budget.
-- **If I'm early, should I be sent onto an edge that's closed just then, or so slow that it costs me
-  some of my chance?** Carrying on as at the largest budget would do that, against rules 5, 7 and 8.
-  So there I'm told to wait.
-- **Is one more search of the network too much for "solving is no slower"?** Without it, a true
-  "hopeless" couldn't be told from a false one at once. It's lost in an ordinary solve, but shows if
-  the largest budget is far too small for most nodes: 10,000 nodes with a largest budget of 60 take
-  1.3 times as long, or 2 to 3 times with 96 periods on every edge.
+None.
 
 ## Rules that must always hold
 All of these hold with periods, with waiting allowed, and for answers above the largest budget.
@@ -31,6 +18,7 @@ All of these hold with periods, with waiting allowed, and for answers above the 
 8. I'm never sent onto an edge while it's closed.
 9. If I'm told to wait, that costs me none of my quoted chance, and the waiting ends with an edge to
    take.
+10. If I'm answered at all, my advice and my chance don't depend on which largest budget was chosen.
 
 ## Other rules
 - An edge's periods come in any order, include both their ends, and don't repeat. Each has its own
@@ -41,9 +29,10 @@ All of these hold with periods, with waiting allowed, and for answers above the 
 - Of the choices that give the best chance, I'm advised the edge that this node last advised at a
   smaller budget, skipping over waits. Failing that I'm told to wait, and failing that to take the
   edge with the lowest number. So if I'm certain to arrive, I'm never sent around in a circle.
-- Above the largest budget, I get the chance and the advice of the largest, but for the two cases at
-  the top. That comes before the rule for ties, so if the advice there is to wait, I let an earlier
-  train go by even on the same edge.
+- Above the largest budget, the rule for ties goes on. So I'm advised the edge that this node last
+  advised, or to wait if it's closed just then, or so slow that it would cost some of my chance.
+- Above the largest budget, I'm refused wherever more time may raise my chance, or the chance at a
+  node that I could get to. A fixed route goes by its own chance.
 - Above the largest budget, I'm always answered if I'm certain at the largest, or if it's truly
   hopeless. Once I've been answered, I'm never refused further along the advised way.
 - `Problem` may gain kinds, and `Edge` may gain fields. No kind of problem is taken away.

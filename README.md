@@ -99,15 +99,13 @@ leave by 95
 
 ## If you're early
 `advice`, `chance` and both sides of a comparison take a budget above `max_budget`, up to the largest
-Int. You carry on as at `max_budget`, with the same advice and the same chance. So in the timetable
-above, with 75 ticks left, node 0 is advised edge 0 and node 1 to wait, and each chance is 1.
+Int. If you're answered, you get the advice and the chance that a solve with a large enough
+`max_budget` would give. So in the timetable above, with 75 ticks left, node 0 is advised edge 0 and
+node 1 to wait, and each chance is 1. If a train also left at tick 55, node 1 would be told to board.
 
-There are two exceptions, where that would mislead you:
-- If the edge is closed just then, or so slow that it would cost some of your chance, you're told to
-  wait.
-- If the extra time may raise your chance, the call fails with `:beyond_max_budget`. Solve again with
-  a larger `max_budget`. With one of 7 in the first example, node 0's chance is 0.8 up to 10 ticks,
-  and 11 is refused, since 11 is truly certain.
+If the extra time may raise your chance, the call fails with `:beyond_max_budget`. Solve again with a
+larger `max_budget`. With one of 7 in the first example, node 0's chance is 0.8 up to 10 ticks, and 11
+is refused, since 11 is truly certain.
 
 You're always answered if you're certain at `max_budget`, or if even the luckiest route would be
 late. In between, you're answered until more time would raise your chance, or the chance at some node
@@ -200,9 +198,9 @@ weaken in that way.
   edge leads to a node that needs less time to be certain, so they never go around in a circle.
 - A node's ranges cover each budget from 0 to `max_budget` exactly once, in order, and agree with
   `advice`. Neighbors never have the same advice.
-- An early traveler who is answered gets the chance of `max_budget`. They get its advice too if that
-  still gives the chance, and are otherwise told to wait. They're never sent to where they'd be
-  refused.
+- Two policies that differ only in `max_budget` give the same advice and chance wherever both answer.
+- An early traveler who is answered gets the chance of `max_budget`, and is never sent to where
+  they'd be refused.
 - The policy always answers an early traveler who is certain at `max_budget`, or who has no hope even
   with the extra time. A fixed route always answers if that route itself is certain at `max_budget`.
 - Up to `max_budget`, a call fails exactly when its input is bad in one of the ways above. Every loop
@@ -214,7 +212,7 @@ weaken in that way.
 - If several choices give it, the advice is the edge that the node last advised at a smaller budget.
   If that isn't among them it's to wait, and if that isn't either, it's the edge with the lowest
   number. Rounding can part two choices that are truly equal, or make a tie of two that aren't, such
-  as two long shots below 10^-18. This rule for ties ends at `max_budget`.
+  as two long shots below 10^-18. This rule for ties goes on above `max_budget`.
 - More time never lowers the chance of arriving.
 - No fixed route has a better chance than the policy, even in the last digit.
 - The budget for a confidence is the least whose quoted chance reaches it.

@@ -4,14 +4,14 @@
 import ./odds { Chance, Edge, Outcome, Policy }
 import ./src/laws
 import ./src/model {
-  Goal, advised_by, best_chance, table_at, can_arrive, is_route, is_safe, route_can_arrive,
+  Goal, advised, best_chance, table_at, can_arrive, is_route, is_safe, route_can_arrive,
   route_is_safe,
 }
 import ./src/network { are_valid_periods }
 import ./src/rounding
 import ./src/route { known_route_chance_is_true }
 import ./src/ties
-import ./src/truth { Traveler, is_close, true_chance, true_route_chance }
+import ./src/truth { is_close, true_chance, true_route_chance }
 
 spec fn goal_of(policy: Policy) -> Goal { Goal(policy.destination, policy.deadline) }
 
@@ -33,11 +33,15 @@ pub proof fn these_are_answered(policy: Policy, node: Int, budget: Int) {
 }
 
 pub fn an_early_traveler_carries_on(policy: Policy, node: Int, budget: Int) -> Bool {
-  claim if policy.answers(node, budget) and budget > policy.max_budget { succeeds and result }
+  proved require budget > policy.max_budget
+  claim if policy.answers(node, budget) { succeeds and result }
 
   advice = policy.advice(node, budget)
-  policy.chance(node, budget) == policy.chance(node, policy.max_budget)
-    and (advice == policy.advice(node, policy.max_budget) or advice == :wait)
+  at_largest = policy.advice(node, policy.max_budget)
+  if policy.chance(node, budget) != policy.chance(node, policy.max_budget) { return false }
+
+  proof ties.advised_move_stays(policy.network, goal_of(policy), node, policy.max_budget, budget)
+  advice == at_largest or advice == :wait or at_largest == :wait
 }
 
 // The two policies differ in nothing but their largest budgets.
@@ -109,14 +113,13 @@ pub fn quoted_chance(policy: Policy, node: Int, budget: Int) -> Chance {
   // Rounding adds at most a unit for each tick, whether that's measured against what following the
   // advice truly gives, or against the best that any choices could.
   spec slack = max(budget, 0)
-  spec obedient = Traveler.obedient(policy.max_budget)
-  spec followed = true_chance(obedient, policy.network, goal_of(policy), node, budget)
+  spec followed = true_chance(:obedient, policy.network, goal_of(policy), node, budget)
   spec best = true_chance(:perfect, policy.network, goal_of(policy), node, budget)
 
   claim if succeeds { is_close(result.units, followed, slack) }
   claim if succeeds { is_close(result.units, best, slack) }
 
-  proof rounding.chance_is_close(obedient, policy.network, goal_of(policy), node, budget, slack)
+  proof rounding.chance_is_close(:obedient, policy.network, goal_of(policy), node, budget, slack)
   proof rounding.chance_is_close(:perfect, policy.network, goal_of(policy), node, budget, slack)
   proof laws.extremes_are_exact(policy.network, goal_of(policy), node, budget)
   policy.chance(node, budget)
@@ -174,8 +177,7 @@ pub fn the_budget_is_the_least_that_is_enough(
 pub fn is_said_to_be_enough(policy: Policy, node: Int, confidence: Chance, budget: Int) -> Bool {
   require 0 <= budget <= policy.max_budget
 
-  spec obedient = Traveler.obedient(policy.max_budget)
-  spec followed = true_chance(obedient, policy.network, goal_of(policy), node, budget)
+  spec followed = true_chance(:obedient, policy.network, goal_of(policy), node, budget)
   spec best = true_chance(:perfect, policy.network, goal_of(policy), node, budget)
 
   claim succeeds == policy.network.has_node(node)
@@ -186,7 +188,7 @@ pub fn is_said_to_be_enough(policy: Policy, node: Int, confidence: Chance, budge
   // The time that they're told to allow falls short of the confidence by at most a unit a tick.
   claim if succeeds and result { not followed.is_below(confidence.units - budget) }
 
-  proof rounding.chance_is_close(obedient, policy.network, goal_of(policy), node, budget, budget)
+  proof rounding.chance_is_close(:obedient, policy.network, goal_of(policy), node, budget, budget)
   proof rounding.chance_is_close(:perfect, policy.network, goal_of(policy), node, budget, budget)
   policy.budget_for(node, confidence) is some(needed) and needed <= budget
 }
@@ -223,8 +225,7 @@ pub fn a_certain_traveler_gets_closer(
   outcome: Outcome,
 ) -> Bool {
   spec goal = goal_of(policy)
-  spec is_in_table = if advised_by(policy.network, goal, policy.max_budget, node, budget)
-        is :follow(taken)
+  spec is_in_table = if advised(policy.network, goal, node, budget) is :follow(taken)
       and policy.network.edges.get(taken) is some(entered) {
     table_at(entered, goal.deadline - budget).has(outcome)
   } else {
@@ -244,13 +245,7 @@ pub fn a_certain_traveler_gets_closer(
   if policy.chance(edge.to, budget - outcome.ticks) < 1 { return false }
 
   needed_here = policy.budget_for(node, 1) else return false
-  proof ties.advised_gets_closer(
-    policy.network,
-    goal_of(policy),
-    node,
-    min(budget, policy.max_budget),
-    needed_here,
-  )
+  proof ties.advised_gets_closer(policy.network, goal_of(policy), node, budget, needed_here)
   policy.budget_for(edge.to, 1) is some(needed_there) and needed_there < needed_here
 }
 
@@ -289,13 +284,7 @@ pub fn is_told_to_wait(policy: Policy, node: Int, budget: Int) -> Bool {
     any edge in policy.network.edges { edge.periods.size > 0 }
   }
 
-  proof ties.only_periods_cause_early_waits(
-    policy.network,
-    goal_of(policy),
-    policy.max_budget,
-    node,
-    budget,
-  )
+  proof ties.only_periods_cause_waits(policy.network, goal_of(policy), node, budget)
   policy.advice(node, budget) == :wait
 }
 

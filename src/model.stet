@@ -202,23 +202,6 @@ pub spec fn advised(network: Network, goal: Goal, node: Int, budget: Int) -> Adv
   lowest_best_edge(network, goal, node, budget, network.edges.size)
 }
 
-// The advice of a policy that's solved up to `max_budget`. An early traveler carries on as at that
-// budget, or waits if that isn't among the best choices. One whose extra time raises their chance
-// is refused, and is taken to solve again.
-pub spec fn advised_by(
-  network: Network,
-  goal: Goal,
-  max_budget: Int,
-  node: Int,
-  budget: Int,
-) -> Advice {
-  is_early = budget > max_budget
-    and best_chance(network, goal, node, budget) == best_chance(network, goal, node, max_budget)
-  if not is_early { return advised(network, goal, node, budget) }
-  kept = advised(network, goal, node, max_budget)
-  if is_best_advice(network, goal, node, budget, kept) { kept } else { :wait }
-}
-
 // The advice at the largest budget, up to this one, where it isn't to wait.
 pub spec fn advised_move(network: Network, goal: Goal, node: Int, budget: Int) -> Advice {
   claim result != :wait

@@ -4,14 +4,14 @@ import ./curve { Chance, Curve }
 import ./horizon {
   are_far_enough, are_near_enough, chance_stays, curve_gives_chance_via, set_horizons,
 }
-import ./model { Goal, advised, advised_by, best_chance, is_best_advice, is_route, table_of }
+import ./model { Goal, advised, best_chance, is_best_advice, is_route, table_of }
 import ./network { Network }
 import ./problem { Problem }
 import ./route { check_route, has_route_horizon, is_curve_of_route, route_curve }
 import ./schedule {
   Advice, Schedule, TimeRange, covers_exactly_once, covers_in_order, in_order_covers_once,
 }
-import ./solver { is_best_curve, is_solved, solve }
+import ./solver { is_best_curve, is_solved, latest_move_is_advised, solve }
 import ./step { chance_by_edge }
 import ./ties
 import ./timetable { stretch_from }
@@ -90,14 +90,12 @@ pub fn Policy.ranges(self, node: Int) -> [TimeRange] fails Problem {
 
 // Returns what to do at `node`, with `budget` ticks left. A negative budget is hopeless.
 //
-// Above `max_budget` the advice is as at `max_budget`, or to wait if that edge wouldn't give the
-// same chance just now. It's refused wherever `chance` is.
+// Above `max_budget` it's the advice that a large enough solve would give, and is refused wherever
+// `chance` is.
 pub fn Policy.advice(self, node: Int, budget: Int) -> Advice fails Problem {
   claim succeeds == @answers(node, budget)
   claim if succeeds { is_best_advice(@network, @goal(), node, budget, result) }
-  claim if succeeds {
-    result == advised_by(@network, @goal(), @max_budget, node, budget)
-  }
+  claim if succeeds { result == advised(@network, @goal(), node, budget) }
 
   // Nobody is sent to where they'd be refused.
   claim if succeeds and result is :follow(taken) {
@@ -107,13 +105,15 @@ pub fn Policy.advice(self, node: Int, budget: Int) -> Advice fails Problem {
   }
 
   @network.check_node(node)
-  proof ties.advised_by_is_best(@network, @goal(), @max_budget, node, budget)
+  proof ties.advised_is_best(@network, @goal(), node, budget)
   if budget <= @max_budget { return @schedules[node].at(budget) }
 
+  // The chance is still that of `max_budget`, so waiting ties, and only one edge comes before that.
   quoted = @curves[node].chance(budget)
-  kept = @schedules[node].latest()
+  kept = @schedules[node].latest_move()
   proof chance_stays(@network, @goal(), @curves, @max_budget, node, budget)
-  prove kept == advised(@network, @goal(), node, @max_budget)
+  proof latest_move_is_advised(@network, @goal(), node, @schedules[node])
+  proof ties.advised_move_stays(@network, @goal(), node, @max_budget, budget)
   proof ties.advised_move_is_sound(@network, @goal(), node, @max_budget)
   :follow(number) = kept else return kept
   edge = @network.edges[number]

@@ -4,8 +4,7 @@ import ./averages { average, weighted_sum }
 import ./fraction { Fraction }
 import ./laws
 import ./model {
-  Goal, advised_by, best_chance, best_of_first, certain, chance_via, rounded, route_chance,
-  table_of,
+  Goal, advised, best_chance, best_of_first, certain, chance_via, rounded, route_chance, table_of,
 }
 import ./network { Network, Outcome, is_valid_table, is_well_formed, total_weight }
 import ./ties
@@ -33,9 +32,8 @@ pub proof fn chance_is_close(
   if budget < 0 or node == goal.node { return }
   best_of_first_is_close(network, goal, node, budget, slack, network.edges.size)
   chance_is_close(traveler, network, goal, node, budget - 1, slack)
-  :obedient(max_budget) = traveler else return
-  ties.advised_by_is_best(network, goal, max_budget, node, budget)
-  if advised_by(network, goal, max_budget, node, budget) is :follow(number) {
+  ties.advised_is_best(network, goal, node, budget)
+  if advised(network, goal, node, budget) is :follow(number) {
     chance_via_is_close(traveler, network, goal, number, budget, slack)
   }
 }

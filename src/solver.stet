@@ -420,7 +420,12 @@ proof fn stays_hopeless(network: Network, goal: Goal, curves: [Curve], node: Int
   prove every number in network.exits[node] { chance_via(network, goal, number, budget) <= 0 }
 }
 
-proof fn latest_move_is_advised(network: Network, goal: Goal, node: Int, schedule: Schedule) {
+internal proof fn latest_move_is_advised(
+  network: Network,
+  goal: Goal,
+  node: Int,
+  schedule: Schedule,
+) {
   require is_best_schedule(network, goal, node, schedule)
   claim schedule.latest() == advised(network, goal, node, schedule.max_budget)
   claim schedule.latest_move() == advised_move(network, goal, node, schedule.max_budget)

@@ -2,8 +2,8 @@
 
 import ./laws
 import ./model {
-  Goal, advised, advised_by, advised_move, table_of, best_chance, certain, chance_via,
-  is_best_advice, lowest_best_edge,
+  Goal, advised, advised_move, table_of, best_chance, certain, chance_via, is_best_advice,
+  lowest_best_edge,
 }
 import ./network { Network }
 import ./schedule { Advice }
@@ -87,23 +87,6 @@ pub proof fn advised_is_best(network: Network, goal: Goal, node: Int, budget: In
   claim is_best_advice(network, goal, node, budget, advice)
 
   only_advised_wins_ties(network, goal, node, budget, advice)
-}
-
-pub proof fn advised_by_is_best(
-  network: Network,
-  goal: Goal,
-  max_budget: Int,
-  node: Int,
-  budget: Int,
-) {
-  spec advice = advised_by(network, goal, max_budget, node, budget)
-
-  claim is_best_advice(network, goal, node, budget, advice)
-
-  advised_is_best(network, goal, node, budget)
-  if budget <= max_budget { return }
-  laws.more_time_never_hurts(network, goal, node, max_budget, budget - 1)
-  laws.more_time_never_hurts(network, goal, node, budget - 1, budget)
 }
 
 // Waiting ends with one of the node's edges, and that leads to as good a chance in less time.
@@ -206,23 +189,5 @@ pub proof fn only_periods_cause_waits(network: Network, goal: Goal, node: Int, b
   if advised(network, goal, node, budget - 1) is :follow(number) {
     laws.more_time_never_hurts_an_edge(network, goal, number, budget - 1, budget)
     laws.best_of_first_is_largest(network, goal, node, budget, network.edges.size)
-  }
-}
-
-pub proof fn only_periods_cause_early_waits(
-  network: Network,
-  goal: Goal,
-  max_budget: Int,
-  node: Int,
-  budget: Int,
-) {
-  claim if advised_by(network, goal, max_budget, node, budget) == :wait {
-    any edge in network.edges { edge.periods.size > 0 }
-  }
-
-  only_periods_cause_waits(network, goal, node, budget)
-  if budget > max_budget
-      and best_chance(network, goal, node, budget) == best_chance(network, goal, node, max_budget) {
-    advised_move_stays(network, goal, node, max_budget, budget)
   }
 }

@@ -2,7 +2,7 @@
 // model.stet they're counted in units of 10^-18, but here a unit can be divided without end.
 
 import ./fraction { Fraction, exactly, larger }
-import ./model { Goal, advised_by, certain, table_of }
+import ./model { Goal, advised, certain, table_of }
 import ./network { Network, Outcome, is_valid_table, total_weight }
 
 // The quoted chance is less than one unit below the true one, and at most `slack` units above it.
@@ -48,8 +48,8 @@ pub spec fn true_route_chance(
 }
 
 pub spec type Traveler =
-  | obedient(max_budget: Int)  // Follows a policy's advice all the way.
-  | perfect                    // Always does what's truly best.
+  | obedient  // Follows the advice all the way.
+  | perfect   // Always does what's truly best.
 
 pub spec fn true_chance(
   traveler: Traveler,
@@ -62,10 +62,11 @@ pub spec fn true_chance(
 
   if budget < 0 { return exactly(0) }
   if node == goal.node { return exactly(certain) }
-  :obedient(max_budget) =
-    traveler else return true_best_of_first(network, goal, node, budget, network.edges.size)
+  if traveler == :perfect {
+    return true_best_of_first(network, goal, node, budget, network.edges.size)
+  }
 
-  advice = advised_by(network, goal, max_budget, node, budget)
+  advice = advised(network, goal, node, budget)
   if advice == :wait {
     return true_chance(traveler, network, goal, node, budget - 1)
   }
