@@ -1,5 +1,6 @@
 // Confidences that come from text, or from a floating-point number.
 
+import decimal { Unbounded }
 import odds { Chance, Policy, Problem }
 import ./samples { chain }
 
@@ -36,4 +37,49 @@ test "bad text is refused" {
 
 test "a bad float is refused" {
   expect from_float(each(1.5, -0.1, -1e-20, F64.infinity(), 0.0 / 0.0)) fails _
+}
+
+type Digit = Int where 0 <= it <= 9
+
+test "a decimal is taken exactly if it's from 0 to 1 and fits 18 places, and otherwise refused" (
+  is_negative: Bool,
+  whole: Digit,
+  first_places: [Digit; 18],
+  later_places: List<Digit>,
+) {
+  var text = "{if is_negative { "-" } else { "" }}{whole}.", units = i128(whole)
+  for digit in first_places {
+    text.add_int(digit)
+    units = units * 10 + digit
+  }
+
+  for digit in later_places { text.add_int(digit) }
+  if is_negative { units = -units }
+  if 0 <= units <= 1_000_000_000_000_000_000 and later_places.all(digit => digit == 0) {
+    expect from_text(text).units == units
+  } else {
+    expect from_text(text) fails _
+  }
+}
+
+test "any text is refused, or else is the number that it says" (text: Text) {
+  confidence = from_text(text) catch _ { return }
+  expect text.to_float() == "{confidence}".to_float()
+}
+
+test "any float from 0 to 1 is rounded up by less than a place, and any other is refused" (
+  drawn: F64,
+  bits: u64,
+) {
+  for number in [drawn, 1.0 / drawn, F64.from_bits(bits), F64(bits) / F64(u64.max_value())] {
+    if not 0.0 <= number <= 1.0 {
+      expect from_float(number) fails _
+      continue
+    }
+
+    printed = Unbounded.read("{number}") else panic("a finite float prints as a number")
+    units = from_float(number).units
+    expect Unbounded.of(Places18.units(units)).compare(printed) >= 0
+    expect Unbounded.of(Places18.units(units - 1)).compare(printed) < 0
+  }
 }
