@@ -19,6 +19,7 @@ All of these hold with periods, with waiting allowed, and for answers above the 
 9. If I'm told to wait, that costs me none of my quoted chance, and the waiting ends with an edge to
    take.
 10. If I'm answered at all, my advice and my chance don't depend on which largest budget was chosen.
+11. No text and no number that I offer to `Chance.from_text` or `Chance.from_float` stops my program.
 
 ## Other rules
 - An edge's periods come in any order, include both their ends, and don't repeat. Each has its own
@@ -41,6 +42,8 @@ All of these hold with periods, with waiting allowed, and for answers above the 
 - A period that ends before it starts, shares a tick with another of its edge, or has a bad or empty
   table is refused. So is a policy with no deadline, if any edge has a period. An edge that's always
   closed needs no deadline.
+- A confidence's text may have a sign or an exponent, as in "+.5" or "5e-1", but no spaces or comma.
+  Minus zero is 0. One that's both out of range and too precise is refused for its range.
 - A confidence of 0 gets a budget of 0, even from a node that can never arrive.
 - Neighboring time ranges never have the same advice.
 - A fixed route may repeat edges, or pass through the destination and come back. It's on time only

@@ -112,6 +112,35 @@ late. In between, you're answered until more time would raise your chance, or th
 that you could get to. So a refusal doesn't promise that a larger solve will give you more. A fixed
 route goes by its own chance, so it may be refused even where the policy is certain.
 
+## A confidence that someone typed
+`Chance.from_text` takes a decimal number exactly. `Chance.from_float` takes the decimal that an F64
+prints as, rounded up to 18 places. Both fail, with a `Problem` that says why, for anything that isn't
+a number from 0 to 1. So does text with a nonzero digit past 18 places.
+
+```stet
+import routing/odds { Chance }
+
+fn main() {
+  for typed in ["0.9", "1.5", "95%"] {
+    confidence = Chance.from_text(typed.trim()) catch problem {
+      Console.print("{typed}: {problem}")
+      continue
+    }
+
+    Console.print("{typed}: {confidence}")
+  }
+
+  slider: F64 = 0.95
+  Console.print("from a float: {Chance.from_float(slider)}")
+}
+```
+```text
+0.9: 0.900000000000000000
+1.5: the confidence isn't from 0 to 1
+95%: the confidence isn't a decimal number, such as 0.95
+from a float: 0.950000000000000000
+```
+
 ## The calls
 Nodes are numbered from 0, and an edge's number is its position in the list. Edges are one-way, and
 each trip along one is independent of every other. A duration is a positive whole number of ticks,
@@ -127,6 +156,7 @@ both work. A *budget* is the number of ticks left, and arriving with 0 left is o
 | `policy.chance(node, budget)` | The chance of arriving on time, if you follow the advice. |
 | `policy.budget_for(node, confidence)` | The least budget with that chance, or none if `max_budget` isn't enough. |
 | `policy.compare(start, route)` | `Comparison { policy, route }` for a list of edge numbers. Each side is a `Curve`, with `chance(budget)` and `budget_for(confidence)`. |
+| `Chance.from_text(text)`, `Chance.from_float(number)` | A confidence, for `budget_for`. |
 
 A call fails, with a `Problem` that says why, if it's given a node that doesn't exist, a negative
 `max_budget`, or a route that doesn't lead from its start to the destination.
@@ -203,8 +233,10 @@ weaken in that way.
   they'd be refused.
 - The policy always answers an early traveler who is certain at `max_budget`, or who has no hope even
   with the extra time. A fixed route always answers if that route itself is certain at `max_budget`.
-- Up to `max_budget`, a call fails exactly when its input is bad in one of the ways above. Every loop
-  ends, no sum overflows, and nothing in the package panics, though it can run out of memory.
+- Up to `max_budget`, a call to a network or a policy fails exactly when its input is bad in one of the
+  ways above.
+- Every loop ends, no sum overflows, and nothing in the package panics, though it can run out of
+  memory. That covers any text or float that's offered as a confidence.
 
 **About the chances as they're rounded,** which [src/model.stet](src/model.stet) defines:
 - A node's chance is the best that waiting or one of its edges gives, with the best choices
@@ -219,6 +251,7 @@ weaken in that way.
 
 ## What's only tested
 - Which `Problem` a bad input gets, and its words.
+- Which texts and floats are accepted as confidences, and the value that each gets.
 - Which other early travelers are answered: those whose chance at `max_budget` is between 0 and 1,
   and those on a fixed route with no hope. Any answer that they do get is proved to be true.
 - That the work skips long periods, and stops early. That it's safe to do so is proved.
@@ -229,8 +262,9 @@ weaken in that way.
   random ones with 41 nodes, no periods, budgets up to 120 and weights of every size.
 
 A `node_count` is a `Size` and a confidence is a `Chance`. Where your program can't prove that a
-value fits, that's checked at run time, and one that doesn't is a panic and not a `Problem`. The proof
-that the package never panics doesn't carry over to your program, so a release rejects calls to it
-from code that says `must not panic`.
+value fits, that's checked at run time, and one that doesn't is a panic and not a `Problem`. So make a
+confidence from outside by `from_text` or `from_float`, and not by `Chance.units`. The proof that the
+package never panics doesn't carry over to your program, so a release rejects calls to a policy from
+code that says `must not panic`.
 
 The times and memory above were measured by hand.

@@ -13,6 +13,9 @@ pub type Problem =
   | period_is_backward(edge: Int, first: Int, last: Int)
   | periods_overlap(edge: Int, tick: Int)
   | deadline_needed
+  | confidence_not_a_number
+  | confidence_out_of_range
+  | confidence_too_precise
 
 Problem is Shown {
   fn text(self) -> Text {
@@ -31,6 +34,9 @@ Problem is Shown {
         "edge {edge} has a period whose first tick, {first}, is after its last, {last}"
       :periods_overlap(edge, tick) => "edge {edge} has two periods that share tick {tick}"
       :deadline_needed => "the network has periods, so the policy needs a deadline"
+      :confidence_not_a_number => "the confidence isn't a decimal number, such as 0.95"
+      :confidence_out_of_range => "the confidence isn't from 0 to 1"
+      :confidence_too_precise => "the confidence has a nonzero digit past 18 decimal places"
     }
   }
 }

@@ -13,13 +13,14 @@ head -n 1 "$package/package.stet" > package.stet
 cat > src/main.stet <<'END'
 must terminate
 
-import routing/odds { Edge, Network, Outcome, Policy }
+import routing/odds { Chance, Edge, Network, Outcome, Policy }
 
 fn main() {
   network = Network(2, [Edge { from: 0, to: 1, outcomes: [Outcome { ticks: 1, weight: 1 }] }])
   policy = Policy(network, 1, 5)
   if policy.network != network { panic("the policy has another network") }
   if policy.compare(0, [0]).route.chance(1) != 1 { panic("the route isn't certain") }
+  if Chance.from_text("0.9") != Chance.from_float(0.9) { panic("the confidences differ") }
 }
 END
 

@@ -19,7 +19,7 @@ mkdir src
 head -n 1 "$package/package.stet" > package.stet
 stet add "$package" routing/odds
 
-for example in 1 2; do
+for example in 1 2 3; do
   block stet "$example" > src/main.stet
   block text "$example" > expected.txt
   test -s expected.txt

@@ -1,6 +1,6 @@
 // The words that a caller sees for each way of being refused.
 
-import odds { Network, Period, Policy, Problem }
+import odds { Chance, Network, Period, Policy, Problem }
 import ./samples { chain, closed, edge, open }
 
 fn refusal<T>(call: fn() -> T fails Problem) -> Text {
@@ -86,4 +86,13 @@ test route_refusal {
   [2, 7]    => "there is no edge 7"
   [2, 4]    => "the route has a gap before its edge at position 1"
   [2, 3]    => "the route ends at node 4, which isn't the destination"
+}
+
+fn confidence_refusal(text: Str) -> Text { refusal(() => Chance.from_text(text)) }
+
+test confidence_refusal {
+  "0.95"                  => "accepted"
+  "95%"                   => "the confidence isn't a decimal number, such as 0.95"
+  "95"                    => "the confidence isn't from 0 to 1"
+  "0.9000000000000000001" => "the confidence has a nonzero digit past 18 decimal places"
 }
