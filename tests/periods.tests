@@ -133,3 +133,10 @@ test "the work stops before the first train, though nobody is ever certain" {
   policy = solve([walk, risky, edge(1, 0, [(1, 1)])], deadline: 130, max_budget: Int.max_value())
   expect policy.chance(0, Int.max_value()) == 0.5 and policy.budget_for(0, 0.6) is none
 }
+
+test "a long period is skipped, though its edge is open and too slow" {
+  (long, largest) = (1_000_000_000_000_000, Int.max_value())
+  road = edge(0, 1, [(1, 1)], [open(-long, -10, [(largest, 1)])])
+  expect ranges(solve([road], deadline: 0, max_budget: largest), 0)
+    == "0-0 hopeless, 1-9 follow(0), 10-{long} wait, {long + 1}-{largest} follow(0)"
+}
