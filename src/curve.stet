@@ -157,14 +157,14 @@ spec fn Run.units_at(self, budget: Int) -> Int {
 // Returns the chance for the largest budget that's covered so far.
 internal fn Curve.latest(self) -> Chance { @recent.held }
 
-// Returns a budget up to which the chance stays what it is at `budget`. It's larger if that chance
-// is being held.
+// Returns a budget up to which `at` gives what it does at `budget`. It's larger if that chance is
+// being held, and the largest Int if it's held for good.
 internal fn Curve.held_until(self, budget: Int) -> Int {
-  proved require 0 <= budget <= @max_budget
-  claim budget <= result <= @max_budget and @at(result) == @at(budget)
+  claim budget <= result and @at(result) == @at(budget)
 
+  if @latest() == 0 { return Int.max_value() }
   if budget > @recent.after {
-    return if @recent.is_held_at(budget) { @max_budget } else { budget }
+    return if @recent.is_held_at(budget) { Int.max_value() } else { budget }
   }
 
   begun = @earlier.partition_point(run => run.after < budget)

@@ -83,7 +83,7 @@ fn add_first_edge(network: Network, deadline: Int, route: [Int], onward: Curve) 
     last = if stretch.is_closed() {
       min(stretch.last, onward.max_budget)
     } else if curve.latest() >= onward.at(budget) {
-      onward.held_until(budget)
+      min(onward.held_until(budget), onward.max_budget)
     } else {
       continue
     }

@@ -8,7 +8,7 @@ import ./model {
 }
 import ./network { Network, Outcome }
 import ./schedule { Advice, Schedule }
-import ./step { chance_by_edge }
+import ./step { chance_by_edge, same_chance_until }
 import ./ties { only_advised_wins_ties, wins_ties }
 import ./timetable { Timetable }
 
@@ -212,13 +212,15 @@ fn extend_schedule(
     is_tied = chance_by_edge(stretch.outcomes, onward, budget) == curves[node].latest()
     advice = if is_tied { kept } else { :wait }
 
-    // An open edge that's too slow for now may be quick enough with another tick.
-    until = if is_tied or stretch.is_closed() { min(stretch.last, last) } else { budget }
+    // An edge that's too slow for now may be quick enough later in the same stretch.
+    end = min(stretch.last, last)
+    until = if is_tied { end } else { same_chance_until(stretch.outcomes, onward, budget, end) }
     prove every later in budget..until + 1 {
       is_best_advice(network, goal, node, later, advice)
         and advice == advised(network, goal, node, later)
     } by {
       laws.more_time_never_hurts_an_edge(network, goal, number, budget, later)
+      average_is_chance_via(network, goal, number, stretch.outcomes, onward, later)
       laws.best_of_first_is_largest(network, goal, node, later, network.edges.size)
       ties.advised_is_best(network, goal, node, later)
     }

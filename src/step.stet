@@ -1,6 +1,6 @@
 // The chance of arriving on time by way of one edge.
 
-import ./averages { average, weighted_sum }
+import ./averages { average, average_grows, weighted_sum }
 import ./curve { Chance, Curve }
 import ./model { certain }
 import ./network { Outcome, is_valid_table, total_weight }
@@ -30,4 +30,36 @@ internal inline fn chance_by_edge(outcomes: [Outcome], onward: Curve, budget: In
   // This is the package's only rounding. It rounds up, so that a confidence that's truly met is
   // never missed, but stops short of 1, so that a risk never turns into certainty.
   Chance.units(min(Int((weighted + total - 1) / total), sure.units - 1))
+}
+
+// Returns a budget, up to `limit`, as far as which `chance_by_edge` stays what it is at `budget`.
+// It can only change when one of the outcomes reaches a rise in `onward`.
+internal fn same_chance_until(outcomes: [Outcome], onward: Curve, budget: Int, limit: Int) -> Int {
+  proved require (outcomes.size == 0 or is_valid_table(outcomes)) and 0 <= budget <= limit
+  claim budget <= result <= limit
+  claim every later in budget..result + 1 {
+    average(outcomes, ticks => onward.units_at(later - ticks))
+      <= average(outcomes, ticks => onward.units_at(budget - ticks))
+  } by {
+    average_grows(
+      outcomes,
+      ticks => onward.units_at(later - ticks),
+      ticks => onward.units_at(budget - ticks),
+    )
+  }
+
+  var last = limit
+  for at, outcome in outcomes {
+    invariant budget <= last <= limit
+    invariant every earlier in outcomes[..at] {
+      earlier.weight == 0
+        or onward.units_at(last - earlier.ticks) <= onward.units_at(budget - earlier.ticks)
+    }
+
+    if outcome.weight == 0 { continue }
+    held = onward.held_until(budget - outcome.ticks)
+    if held < last - outcome.ticks { last = held + outcome.ticks }
+  }
+
+  last
 }
