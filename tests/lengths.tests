@@ -1,8 +1,30 @@
-// The length of a period costs nothing in itself. These tests would never end if it did.
+// The length of a period or a duration costs nothing in itself. These tests would never end if it
+// did.
 
-import odds { Edge, Network, Period, Policy }
+import odds { Edge, Network, Period, Policy, TimeRange }
 import random
-import ./samples { closed, edge, open }
+import ./samples { chain, closed, edge, open }
+
+const long = 1_000_000_000_000_000
+
+test "a policy and its only route skip a rare long delay" {
+  policy = Policy(chain(1, [(10, 999), (long, 1)]), 1, Int.max_value())
+  expect policy.ranges(0) == [
+    TimeRange { first: 0, last: 9, advice: :hopeless },
+    TimeRange { first: 10, last: Int.max_value(), advice: :follow(0) },
+  ]
+
+  expect policy.budget_for(0, 0.999) == 10 and policy.budget_for(0, 1) == long
+  route = policy.compare(0, [0]).route
+  expect route.budget_for(0.999) == 10 and route.budget_for(1) == long
+}
+
+// The policy has a sure edge, so only the route meets the delay.
+test "a route skips a rare long delay" {
+  network = Network(2, [edge(0, 1, [(10, 999), (long, 1)]), edge(0, 1, [(10, 1)])])
+  route = Policy(network, 1, Int.max_value()).compare(0, [0]).route
+  expect route.budget_for(0.999) == 10 and route.budget_for(1) == long
+}
 
 // A number of ticks with 1 to 17 digits.
 fn any_length(edit rng: random.Rng) -> Int { 1 + rng.below(10.pow(1 + rng.below(17))) }
