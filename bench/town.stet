@@ -7,8 +7,8 @@ const side = 60
 const destination = side * side
 
 fn town(delay: Int) -> Network {
-  street: List<Outcome> = [(10, 5), (12, 3), (20, 1), (40, 1)]
-    .map(((ticks, weight)) => Outcome { ticks, weight })
+  street: List<Outcome> =
+    [(10, 5), (12, 3), (20, 1), (40, 1)].map(((ticks, weight)) => Outcome { ticks, weight })
 
   var edges = List<Edge>()
   for node in 0..destination {

@@ -1,8 +1,9 @@
 // The length of a period or a duration costs nothing in itself. These tests would never end if it
 // did.
 
-import odds { Edge, Network, Period, Policy, TimeRange }
+import odds { Chance, Edge, Network, Period, Policy, TimeRange }
 import random
+import ./exact { Node, node_count }
 import ./samples { chain, closed, edge, open }
 
 const long = 1_000_000_000_000_000
@@ -62,4 +63,40 @@ test "a certain traveler waits just while the edge is unsafe, however long that 
       }
     }
   }
+}
+
+const slightest: Chance = 0.000000000000000001
+
+fn random_edges(edit rng: random.Rng) -> List<Edge> {
+  List.filled_by(rng.below(12), _ => {
+    rows = List.filled_by(1 + rng.below(3), _ => (any_length(edit rng), 1 + rng.below(999)))
+    edge(rng.below(node_count), rng.below(node_count), rows)
+  })
+}
+
+test "with durations of any length, hope and certainty begin with the best and worst luck" (
+  seed: Int,
+  goal: Node,
+) {
+  var rng = random.new(seed)
+  edges = random_edges(edit rng)
+  policy = Policy(Network(node_count, edges), goal, Int.max_value())
+  luckiest = exact.least_times(edges, goal, exact.fewest_ticks)
+  for node, safest in exact.least_times(edges, goal, exact.most_ticks) {
+    expect policy.budget_for(node, slightest) == luckiest[node]
+    expect policy.budget_for(node, 1) == safest
+  }
+
+  // The route is built backward from the destination.
+  var route = List<Int>(), start: Int = goal
+  for _ in 0..5 {
+    entrances = List.filled_by(edges.size, i => i).filter(i => edges[i].to == start)
+    number = rng.choice(entrances) else break
+    route.insert(0, number)
+    start = edges[number].from
+  }
+
+  fixed = policy.compare(start, route).route
+  expect fixed.budget_for(slightest) == route.sum(number => exact.fewest_ticks(edges[number]))
+  expect fixed.budget_for(1) == route.sum(number => exact.most_ticks(edges[number]))
 }
