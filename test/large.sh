@@ -18,3 +18,6 @@ prints() {
 stet build bench/town.stet -o "$built/town"
 prints "chance 0.999000000000000000, for 0.95 1900, for 1 none" town 86400 90000
 prints "chance 1.000000000000000000, for 0.95 1900, for 1 94720" town 100000 90000
+
+stet build bench/stations.stet -o "$built/stations"
+prints "0-54 hopeless, 55-600 follow(0); 0.900000000000000000; 0-600 hopeless" stations 600
