@@ -39,15 +39,19 @@ fn chance_of(number: AnyDecimal) -> Chance fails Problem {
 // The chances for the budgets above `after`. Those past the end of the list have the chance `held`.
 data Run { after: Int, chances: List<Chance>, held: Chance }
 
-// The chance of arriving on time, for each budget up to `max_budget`. Most budgets are hopeless, or
-// more than enough, or spent waiting for an edge to open, and those take no memory.
+// A chance that lasts for up to this many budgets is repeated in its run's list. That takes about
+// as much memory as another run would, and is quicker to read.
+const short_pause = 8
+
+// The chance of arriving on time, for each budget up to `max_budget`. Its memory goes by how often
+// the chance rises, and not by how long it stays the same.
 pub type Curve {
   pub readonly max_budget: Int,
   // The budgets from `max_budget` up to this one are known to have the same chance. It's set once
   // the curve is finished.
   internal readonly horizon: Int = -1,
   // A run lasts until the next begins, and the budgets before the first are hopeless. The last run
-  // is kept apart for speed, since without periods it's the only one.
+  // is kept apart for speed, since it's the one that's read most.
   recent: Run,
   earlier: List<Run>,
 }
@@ -157,6 +161,15 @@ spec fn Run.units_at(self, budget: Int) -> Int {
 // Returns the chance for the largest budget that's covered so far.
 internal fn Curve.latest(self) -> Chance { @recent.held }
 
+// Returns how many of the budgets that are covered have the latest chance, unless that's 0.
+fn Curve.pause(self) -> Int { @max_budget - @recent.chances.size - @recent.after }
+
+// Whether the chance has been rising every few budgets. It's then quicker to try the next budget
+// than to look for one to skip to. Only the speed depends on this.
+internal fn Curve.is_rising(self) -> Bool {
+  not @recent.chances.is_empty() and @pause() <= short_pause and @latest() < 1
+}
+
 // Returns a budget up to which `at` gives what it does at `budget`. It's larger if that chance is
 // being held, and the largest Int if it's held for good.
 internal fn Curve.held_until(self, budget: Int) -> Int {
@@ -188,14 +201,13 @@ internal fn Curve.push(edit self, chance: Chance) {
 
   if chance == 0 {
     @recent.after += 1
-  } else if @recent.after + @recent.chances.size == @max_budget {
-    if chance < 1 { @recent.chances.push(chance) }
   } else if chance > @recent.held {
-    @earlier.push(replace(edit @recent, Run {
-      after: @max_budget,
-      chances: [chance],
-      held: chance,
-    }))
+    pause = @pause()
+    if pause <= short_pause {
+      @recent.chances.grow_by(pause, @recent.held)
+    } else {
+      @earlier.push(replace(edit @recent, Run { after: @max_budget, chances: [], held: chance }))
+    }
   }
 
   @recent.held = chance

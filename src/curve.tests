@@ -30,7 +30,7 @@ test "no budget is given for a confidence that the curve doesn't reach" {
 }
 
 type Quarters = Int where 0 <= it <= 4
-type Pause = Int where 0 <= it <= 3
+type Pause = Int where 0 <= it <= 2 * short_pause
 
 test "any chance can be held, and then rise again" (steps: List<(Quarters, Pause)>) {
   var curve = Curve.empty(), chances = List<Chance>()

@@ -7,7 +7,7 @@ import ./laws { more_time_never_hurts_a_route, settled_route_stays }
 import ./model { certain, is_route, route_chance, table_of }
 import ./network { Network, Outcome }
 import ./problem { Problem }
-import ./step { chance_by_edge }
+import ./step { chance_by_edge, same_chance_until }
 import ./timetable { stretch_from }
 
 // Checks that the edges lead from `start` to `destination`, each beginning where the last ended.
@@ -78,14 +78,13 @@ fn add_first_edge(network: Network, deadline: Int, route: [Int], onward: Curve) 
 
     prove stretch.outcomes == table_of(network, deadline, route[0], budget)
     curve.push(max(curve.latest(), chance_by_edge(stretch.outcomes, onward, budget)))
+    if curve.is_rising() { continue }
 
-    // More time is no help while the edge is closed, or leads to no better chance.
-    last = if stretch.is_closed() {
-      min(stretch.last, onward.max_budget)
-    } else if curve.latest() >= onward.at(budget) {
+    // More time is no help while the edge leads to no better chance, or gives what it does now.
+    last = if curve.latest() >= onward.at(budget) {
       min(onward.held_until(budget), onward.max_budget)
     } else {
-      continue
+      same_chance_until(stretch.outcomes, onward, budget, min(stretch.last, onward.max_budget))
     }
 
     prove every later in budget..last + 1 {
