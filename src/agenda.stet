@@ -81,6 +81,8 @@ internal fn Agenda.advance(edit self) -> List<Int> {
     @later.pop(is_sooner)
   }
 
+  // Nodes are quicker to work on in the order that they have in memory.
+  due.sort()
   @budget = done + 1
   due
 }

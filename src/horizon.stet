@@ -40,7 +40,7 @@ internal fn set_horizons(network: Network, goal: Goal, max_budget: Int, edit cur
   }
 
   if queue.is_empty() { return }
-  entrances = entrances_of(network)
+  entrances = network.entrances()
   while passes_left > 0 and queue.pop(is_sooner) is some(lowered) {
     invariant are_far_enough(network, goal, curves, max_budget)
     invariant every waiting in queue.items() { 0 <= waiting.node < curves.size }
@@ -95,19 +95,6 @@ fn lower_horizon(
   proof better_edge_gives_hope(network, goal, number, curves[edge.to], chance.units, horizon + 1)
   curves[edge.from].set_horizon(horizon)
   queue.push(Lowered { node: edge.from, horizon }, is_sooner)
-}
-
-// For each node, the numbers of the edges that lead to it.
-fn entrances_of(network: Network) -> List<List<Int>> {
-  claim result.size == network.exits.size
-  claim every number, edge in network.edges { result[edge.to].has(number) }
-  claim every numbers in result {
-    every number in numbers { 0 <= number < network.edges.size }
-  }
-
-  var entrances = List.filled(network.node_count(), List<Int>())
-  for number, node in network.ends { entrances[node].push(number) }
-  entrances
 }
 
 // Returns the last budget, up to `limit`, before edge `number` may give more than `chance`.

@@ -27,10 +27,13 @@ pub type Network {
   pub readonly edges: List<Edge>,
   // For each node, the numbers of the edges that leave it.
   pub readonly exits: List<List<Int>>,
-  // Each edge's `to`, packed together, since the solver's speed depends on the memory that it
-  // reads.
+  // Each edge's `from` and `to`, packed together, since the solver's speed depends on the memory
+  // that it reads.
+  internal readonly starts: List<Int>,
   internal readonly ends: List<Int>,
 }
+  claim @starts.size == @edges.size
+    and every number, edge in @edges { @starts[number] == edge.from }
   claim @ends.size == @edges.size and every number, edge in @edges { @ends[number] == edge.to }
   claim every edge in @edges { is_valid_edge(edge, @exits.size) }
   claim every edge in @edges { are_in_order(edge.periods) }
@@ -58,8 +61,9 @@ pub fn Network.new(node_count: Size, take edges: List<Edge>) -> Network fails Pr
     exits[edge.from].push(number)
   }
 
+  starts = edges.map(edge => edge.from)
   ends = edges.map(edge => edge.to)
-  Network { edges, exits, ends }
+  Network { edges, exits, starts, ends }
 }
 
 pub fn Network.node_count(self) -> Size { @exits.size }
@@ -71,6 +75,19 @@ internal fn Network.check_node(self, node: Int) fails Problem {
 }
 
 internal fn Network.has_periods(self) -> Bool { @edges.any(edge => not edge.periods.is_empty()) }
+
+// Returns, for each node, the numbers of the edges that lead to it.
+internal fn Network.entrances(self) -> List<List<Int>> {
+  claim result.size == @exits.size
+  claim every number, edge in @edges { result[edge.to].has(number) }
+  claim every node, numbers in result {
+    every number in numbers { 0 <= number < @edges.size and @edges[number].to == node }
+  }
+
+  var entrances = List.filled(@node_count(), List<Int>())
+  for number, node in @ends { entrances[node].push(number) }
+  entrances
+}
 
 fn sort_and_check_periods(edit periods: [Period], edge: Int) fails Problem {
   claim succeeds == are_valid_periods(old periods)

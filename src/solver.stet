@@ -1,8 +1,10 @@
-// Finds the best next edge at each node, by working upward through the budgets.
+// Finds the best next edge at each node, by working upward through the budgets. A node rests for as
+// long as none of its edges can raise its chance, so the work goes by how often the chances rise.
 
+import ./agenda { Agenda }
 import ./averages { average }
 import ./curve { Chance, Curve }
-import ./laws { is_no_help }
+import ./laws
 import ./model {
   Goal, advised, advised_move, best_chance, certain, chance_via, is_best_advice, table_of,
 }
@@ -22,149 +24,113 @@ internal fn solve(network: Network, goal: Goal, max_budget: Int) -> (List<Curve>
   var curves = List.filled(network.node_count(), Curve.empty())
   var schedules = List.filled(network.node_count(), Schedule.empty())
   var timetable = Timetable(network, goal.deadline)
-  var done = -1
-  while done < max_budget {
-    // Every node's chances are known up to `done`.
-    invariant is_partly_solved(network, goal, curves, schedules, 0, done, done)
-    decreases max_budget - done
+  var agenda = Agenda(network.node_count(), max_budget)
+  entrances = network.entrances()
+  while agenda.budget < max_budget {
+    decreases max_budget - agenda.budget
 
-    done += 1
-    add_budget(network, goal, done, edit timetable, edit curves, edit schedules)
-    last = steady_until(network, goal, edit timetable, curves, done, max_budget)
-    if last > done {
-      skip_ahead(network, goal, done, last, edit timetable, edit curves, edit schedules)
-      done = last
+    // Every edge takes at least a tick, so a node's choice depends only on smaller budgets, and the
+    // nodes can go in any order.
+    for node in agenda.advance() {
+      budget = agenda.budget
+      if agenda.rests_until[node] >= budget { continue }
+      before = curves[node].latest()
+      add_budget(network, goal, node, budget, edit timetable, edit curves, edit schedules[node])
+      start_rest(network, goal, node, edit timetable, curves, edit agenda)
+      if curves[node].latest() > before {
+        shorten_rests(network, goal, entrances[node], edit timetable, curves, edit agenda)
+      }
     }
   }
 
-  skip_ahead(network, goal, done, done, edit timetable, edit curves, edit schedules)
+  for node in 0..curves.size {
+    curves[node].hold_until(max_budget)
+    extend_schedule(network, goal, edit timetable, curves, node, edit schedules[node])
+  }
+
   (curves, schedules)
 }
 
-// Every edge takes at least a tick, so a node's choice depends only on smaller budgets, and the
-// nodes can go in any order.
+// Brings a node up to `budget`, which is the first since its rest began at which its chance may
+// rise.
 fn add_budget(
   network: Network,
   goal: Goal,
+  node: Int,
   budget: Int,
   edit timetable: Timetable,
   edit curves: [Curve],
-  edit schedules: [Schedule],
+  edit schedule: Schedule,
 ) {
-  proved require budget >= 0 and timetable.is_for(network, goal.deadline)
-  proved require is_partly_solved(network, goal, curves, schedules, 0, budget, budget - 1)
-  claim timetable.is_for(network, goal.deadline)
-  claim is_partly_solved(network, goal, curves, schedules, 0, budget, budget)
-
-  for node in 0..curves.size {
-    invariant is_partly_solved(network, goal, curves, schedules, node, budget, budget - 1)
-
-    proof laws.more_time_never_hurts(network, goal, node, budget - 1, budget)
-    proof laws.chance_is_in_range(network, goal, node, budget)
-
-    // A certain node's chance can't rise, so its schedule is left for `skip_ahead` to finish.
-    if curves[node].latest() == 1 {
-      curves[node].hold_until(budget)
-      continue
-    }
-
-    if budget > 0 and is_still_hopeless(network, curves, node) {
-      proof stays_hopeless(network, goal, curves, node, budget)
-      curves[node].hold_until(budget)
-      schedules[node].hold_until(budget)
-      continue
-    }
-
-    choice = choose(network, goal, edit timetable, curves, node, budget, schedules[node])
-    proof only_advised_wins_ties(network, goal, node, budget, choice.advice)
-    curves[node].push(choice.chance)
-    prove is_best_curve(network, goal, node, curves[node])
-    schedules[node].push(choice.advice)
-    prove is_best_schedule(network, goal, node, schedules[node])
+  if curves[node].max_budget < budget - 1 {
+    curves[node].hold_until(budget - 1)
+    extend_schedule(network, goal, edit timetable, curves, node, edit schedule)
   }
+
+  choice = choose(network, goal, edit timetable, curves, node, budget, schedule)
+  curves[node].push(choice.chance)
+  schedule.push(choice.advice)
 }
 
-// Neither the node nor any that it leads to has a chance yet, so there's nothing to choose among.
-inline fn is_still_hopeless(network: Network, curves: [Curve], node: Int) -> Bool {
-  proved require 0 <= node < curves.size == network.exits.size
-
-  curves[node].latest() == 0
-    and network.exits[node].all(number => curves[network.ends[number]].latest() == 0)
-}
-
-// Returns a budget up to which more time than `done` changes no chance. None can rise while all the
-// edges that lead to a better chance are closed.
-fn steady_until(
+// Lets a node that's up to date rest until one of its edges may raise its chance.
+fn start_rest(
   network: Network,
   goal: Goal,
+  node: Int,
   edit timetable: Timetable,
   curves: [Curve],
-  done: Int,
-  max_budget: Int,
-) -> Int {
-  proved require 0 <= done <= max_budget and timetable.is_for(network, goal.deadline)
-  proved require are_best_curves(network, goal, curves, done)
-  claim done <= result <= max_budget and timetable.is_for(network, goal.deadline)
-  claim every number in 0..network.edges.size { is_no_help(network, goal, number, done, result) }
-
-  if done == max_budget { return done }
-  var last = max_budget
-  for number, edge in network.edges {
-    invariant every earlier in 0..number { is_no_help(network, goal, earlier, done, last) }
-
-    if curves[edge.from].latest() >= curves[edge.to].latest() { continue }
-    timetable.look_up(number, done + 1)
-    stretch = timetable.stretches[number]
-    if not stretch.is_closed() { return done }
-    last = min(last, stretch.last)
+  edit agenda: Agenda,
+) {
+  if curves[node].is_rising() {
+    agenda.rest_until(node, agenda.budget)
+    return
   }
 
-  last
+  var last = agenda.max_budget
+  for number in network.exits[node] {
+    last = no_help_until(network, goal, number, edit timetable, curves, agenda.budget, last)
+  }
+
+  agenda.rest_until(node, last)
 }
 
-// Adds the budgets after `done` up to `last`, at which no chance changes, and brings every schedule
-// that far.
-fn skip_ahead(
+// The chance at the far end of these edges has just risen, so they may help sooner than was
+// thought.
+fn shorten_rests(
   network: Network,
   goal: Goal,
-  done: Int,
-  last: Int,
+  numbers: [Int],
   edit timetable: Timetable,
-  edit curves: [Curve],
-  edit schedules: [Schedule],
+  curves: [Curve],
+  edit agenda: Agenda,
 ) {
-  proved require 0 <= done <= last and timetable.is_for(network, goal.deadline)
-  proved require is_partly_solved(network, goal, curves, schedules, 0, done, done)
-  proved require every number in 0..network.edges.size {
-    is_no_help(network, goal, number, done, last)
+  for number in numbers {
+    node = network.starts[number]
+    planned = agenda.rests_until[node]
+    if planned <= agenda.budget { continue }
+    last = no_help_until(network, goal, number, edit timetable, curves, agenda.budget, planned)
+    if last < planned { agenda.rest_until(node, last) }
   }
+}
 
-  claim timetable.is_for(network, goal.deadline)
-    and is_solved(network, goal, curves, schedules, last)
+// Returns a budget, from `budget` to `limit`, up to which edge `number` can't raise its node's
+// chance unless the chance at its far end rises again.
+fn no_help_until(
+  network: Network,
+  goal: Goal,
+  number: Int,
+  edit timetable: Timetable,
+  curves: [Curve],
+  budget: Int,
+  limit: Int,
+) -> Int {
+  proved require 0 <= number < network.edges.size and timetable.is_for(network, goal.deadline)
 
-  for node in 0..curves.size {
-    invariant every other, curve in curves {
-      curve.max_budget == (if other < node { last } else { done })
-        and is_best_curve(network, goal, other, curve)
-    }
-
-    prove every later in done..last + 1 {
-      best_chance(network, goal, node, later) == best_chance(network, goal, node, done)
-    } by {
-      laws.settled_stays(network, goal, done, last, node, later)
-    }
-
-    curves[node].hold_until(last)
-  }
-
-  for node in 0..schedules.size {
-    invariant every other, schedule in schedules {
-      schedule.max_budget == (if other < node { last } else { (old schedules)[other].max_budget })
-        and is_best_schedule(network, goal, other, schedule)
-    }
-
-    extend_schedule(network, goal, edit timetable, curves, node, edit schedules[node])
-  }
+  onward = curves[network.ends[number]]
+  if onward.latest() <= curves[network.starts[number]].latest() { return limit }
+  timetable.look_up(number, budget)
+  stretch = timetable.stretches[number]
+  same_chance_until(stretch.outcomes, onward, budget, min(stretch.last, limit))
 }
 
 // Brings a node's schedule level with its curve, over budgets at which its chance doesn't change.
@@ -408,18 +374,6 @@ spec fn know_smaller_budgets(network: Network, goal: Goal, curves: [Curve], budg
   curves.size == network.exits.size and every node, curve in curves {
     curve.max_budget >= budget - 1 and is_best_curve(network, goal, node, curve)
   }
-}
-
-proof fn stays_hopeless(network: Network, goal: Goal, curves: [Curve], node: Int, budget: Int) {
-  require budget > 0
-    and 0 <= node < curves.size
-    and know_smaller_budgets(network, goal, curves, budget)
-  require is_still_hopeless(network, curves, node)
-  claim best_chance(network, goal, node, budget) == 0
-  claim advised(network, goal, node, budget) == :hopeless
-  claim advised(network, goal, node, budget - 1) == :hopeless
-
-  prove every number in network.exits[node] { chance_via(network, goal, number, budget) <= 0 }
 }
 
 internal proof fn latest_move_is_advised(
