@@ -69,6 +69,7 @@ internal fn Agenda.advance(edit self) -> List<Int> {
   }
 
   var due = replace(edit @next, List<Int>())
+  @next.reserve(due.size)
   var done = @budget
   if due.is_empty() {
     done = max(done, min(@later.peek()?.rests_until else @max_budget, @max_budget - 1))

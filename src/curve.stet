@@ -1,6 +1,7 @@
 // How the chance of arriving grows with the budget.
 
 import decimal
+import hint
 import ./problem { Problem }
 
 // Chances are decimals and not floats, so that 70% and 20% add up to a confidence of exactly 0.9.
@@ -42,6 +43,8 @@ data Run { after: Int, chances: List<Chance>, held: Chance }
 // A chance that lasts for up to this many budgets is repeated in its run's list. That takes about
 // as much memory as another run would, and is quicker to read.
 const short_pause = 8
+
+const last_few = 32
 
 // The chance of arriving on time, for each budget up to `max_budget`. Its memory goes by how often
 // the chance rises, and not by how long it stays the same.
@@ -130,8 +133,24 @@ fn chance_in(runs: [Run], budget: Int) -> Chance {
   proved require are_in_order(runs) and every run in runs { run.after >= -1 }
   claim result.units == units_in(runs, budget)
 
-  begun = runs.partition_point(run => run.after < budget)
+  hint.no_inline()
+  begun = count_begun(runs, budget)
   if begun == 0 { 0 } else { runs[begun - 1].at(budget) }
+}
+
+// Returns how many of the runs begin at or before `budget`. The solver mostly asks about one of the
+// last few, and a search of them all would wait for memory at each step.
+fn count_begun(runs: [Run], budget: Int) -> Int {
+  proved require are_in_order(runs)
+  claim 0 <= result <= runs.size
+  claim result == 0 or runs[result - 1].after < budget
+  claim result == runs.size or budget <= runs[result].after
+
+  is_recent = runs.size > last_few and runs[runs.size - last_few].after < budget
+  if not is_recent { return runs.partition_point(run => run.after < budget) }
+  var begun = runs.size
+  while runs[begun - 1].after >= budget { begun -= 1 }
+  begun
 }
 
 fn Run.at(self, budget: Int) -> Chance {
@@ -180,7 +199,7 @@ internal fn Curve.held_until(self, budget: Int) -> Int {
     return if @recent.is_held_at(budget) { Int.max_value() } else { budget }
   }
 
-  begun = @earlier.partition_point(run => run.after < budget)
+  begun = count_begun(@earlier, budget)
   if begun > 0 and not @earlier[begun - 1].is_held_at(budget) { return budget }
   @earlier.get(begun)?.after else @recent.after
 }
@@ -203,7 +222,9 @@ internal fn Curve.push(edit self, chance: Chance) {
     @recent.after += 1
   } else if chance > @recent.held {
     pause = @pause()
-    if pause <= short_pause {
+    if pause == 1 {
+      @recent.chances.push(@recent.held)  // This is the usual case, and quicker than `grow_by`.
+    } else if pause <= short_pause {
       @recent.chances.grow_by(pause, @recent.held)
     } else {
       @earlier.push(replace(edit @recent, Run { after: @max_budget, chances: [], held: chance }))
