@@ -181,7 +181,11 @@ spec fn Run.units_at(self, budget: Int) -> Int {
 internal fn Curve.latest(self) -> Chance { @recent.held }
 
 // Returns how many of the budgets that are covered have the latest chance, unless that's 0.
-fn Curve.pause(self) -> Int { @max_budget - @recent.chances.size - @recent.after }
+fn Curve.pause(self) -> Int {
+  proved require @max_budget - @recent.end() <= Int.max_value()
+
+  @max_budget - @recent.chances.size - @recent.after
+}
 
 // Whether the chance has been rising every few budgets. It's then quicker to try the next budget
 // than to look for one to skip to. Only the speed depends on this.

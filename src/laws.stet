@@ -247,38 +247,41 @@ pub proof fn certain_edge_has_no_risk(network: Network, goal: Goal, number: Int,
   average_within(outcomes, ticks => best_chance(network, goal, next, budget - ticks), certain)
 }
 
-// The edge leads to no better chance at the budget `settled`, or is closed from then up to `last`.
-pub spec fn is_no_help(network: Network, goal: Goal, number: Int, settled: Int, last: Int) -> Bool {
-  require 0 <= number < network.edges.size
-
-  edge = network.edges[number]
-  best_chance(network, goal, edge.from, settled) >= best_chance(network, goal, edge.to, settled)
-    or every budget in settled + 1..last + 1 {
-      table_of(network, goal.deadline, number, budget).size == 0
-    }
-}
-
-// While no edge is any help, more time changes no chance.
-pub proof fn settled_stays(
+// Up to the budget `last`, the edge gives no more than `chance`, so long as the chance at its far
+// end hasn't risen above `onward`.
+pub spec fn is_no_help(
   network: Network,
   goal: Goal,
-  settled: Int,
+  number: Int,
+  chance: Int,
+  onward: Int,
   last: Int,
-  node: Int,
-  budget: Int,
-) {
-  require 0 <= settled <= budget <= last
-  require every number in 0..network.edges.size { is_no_help(network, goal, number, settled, last) }
-  claim best_chance(network, goal, node, budget) == best_chance(network, goal, node, settled)
-  decreases budget
+) -> Bool {
+  require 0 <= number < network.edges.size
 
-  if budget == settled { return }
-  settled_stays(network, goal, settled, last, node, budget - 1)
-  prove every number, edge in network.edges {
-    chance_via(network, goal, number, budget) <= best_chance(network, goal, edge.from, settled)
+  every budget in 0..last + 1 {
+    best_chance(network, goal, network.edges[number].to, budget - 1) > onward
+      or chance_via(network, goal, number, budget) <= chance
+  }
+}
+
+pub proof fn edge_is_no_better_than_its_start(
+  network: Network,
+  goal: Goal,
+  number: Int,
+  last: Int,
+) {
+  require 0 <= number < network.edges.size
+
+  spec edge = network.edges[number]
+
+  claim every budget in 0..last + 1 {
+    chance_via(network, goal, number, budget) <= best_chance(network, goal, edge.from, last)
   } by {
+    best_of_first_is_largest(network, goal, edge.from, budget, network.edges.size)
+    more_time_never_hurts(network, goal, edge.from, budget, last)
     edge_is_no_better_than_its_end(network, goal, number, budget)
-    settled_stays(network, goal, settled, last, edge.to, budget - 1)
+    chance_is_in_range(network, goal, edge.to, budget - 1)
   }
 }
 
@@ -298,7 +301,7 @@ pub proof fn more_time_never_hurts_a_route(
   }
 }
 
-// A route's chance doesn't change while its first edge is closed, or leads to no better chance.
+// A route's chance doesn't change while its first edge leads to no better chance.
 pub proof fn settled_route_stays(
   network: Network,
   deadline: Int,
@@ -307,13 +310,10 @@ pub proof fn settled_route_stays(
   budget: Int,
 ) {
   require 0 <= settled <= budget and route.size > 0 and 0 <= route[0] < network.edges.size
-  require route_chance(network, deadline, route[1..], budget)
-      <= route_chance(network, deadline, route, settled)
-    or every later in settled + 1..budget + 1 {
-      table_of(network, deadline, route[0], later).size == 0
-    }
 
   spec chance = route_chance(network, deadline, route, settled)
+
+  require route_chance(network, deadline, route[1..], budget) <= chance
 
   claim route_chance(network, deadline, route, budget) == chance
 
@@ -321,6 +321,7 @@ pub proof fn settled_route_stays(
 
   if budget == settled { return }
   rest = route[1..]
+  more_time_never_hurts_a_route(network, deadline, rest, budget - 1, budget)
   settled_route_stays(network, deadline, route, settled, budget - 1)
   outcomes = table_of(network, deadline, route[0], budget)
   if outcomes.size == 0 { return }

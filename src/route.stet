@@ -92,7 +92,11 @@ fn add_first_edge(network: Network, deadline: Int, route: [Int], onward: Curve) 
         == route_chance(network, deadline, route, budget)
     } by {
       more_time_never_hurts_a_route(network, deadline, route[1..], later, last)
-      settled_route_stays(network, deadline, route, budget, later)
+      if curve.latest() >= onward.at(budget) {
+        settled_route_stays(network, deadline, route, budget, later)
+      } else {
+        unbeaten_route_stays(network, deadline, route, onward, stretch.outcomes, budget, later)
+      }
     }
 
     if last > budget {
@@ -178,6 +182,36 @@ proof fn route_chance_stays(
     ticks => route_chance(network, deadline, rest, budget - ticks),
     ticks => onward.units_at(budget - ticks),
   )
+}
+
+// A route's chance doesn't change while its first edge keeps a table that gives no more than that.
+proof fn unbeaten_route_stays(
+  network: Network,
+  deadline: Int,
+  route: [Int],
+  onward: Curve,
+  outcomes: [Outcome],
+  settled: Int,
+  budget: Int,
+) {
+  require route.size > 0 and 0 <= route[0] < network.edges.size
+  require 0 <= settled <= budget <= onward.max_budget
+    and is_curve_of_route(onward, network, deadline, route[1..])
+
+  spec chance = route_chance(network, deadline, route, settled)
+
+  require every later in settled + 1..budget + 1 {
+    table_of(network, deadline, route[0], later) == outcomes
+      and average(outcomes, ticks => onward.units_at(later - ticks)) <= chance
+  }
+
+  claim route_chance(network, deadline, route, budget) == chance
+
+  decreases budget
+
+  if budget == settled { return }
+  unbeaten_route_stays(network, deadline, route, onward, outcomes, settled, budget - 1)
+  route_waits_or_leaves(network, deadline, route, onward, budget)
 }
 
 proof fn route_waits_or_leaves(

@@ -4,10 +4,8 @@
 import ./agenda { Agenda }
 import ./averages { average }
 import ./curve { Chance, Curve }
-import ./laws
-import ./model {
-  Goal, advised, advised_move, best_chance, certain, chance_via, is_best_advice, table_of,
-}
+import ./laws { is_no_help }
+import ./model { Goal, advised, advised_move, best_chance, chance_via, is_best_advice, table_of }
 import ./network { Network, Outcome }
 import ./schedule { Advice, Schedule }
 import ./step { chance_by_edge, same_chance_until }
@@ -27,32 +25,121 @@ internal fn solve(network: Network, goal: Goal, max_budget: Int) -> (List<Curve>
   var agenda = Agenda(network.node_count(), max_budget)
   entrances = network.entrances()
   while agenda.budget < max_budget {
+    invariant is_under_way(network, goal, curves, schedules, agenda)
+      and agenda.max_budget == max_budget
+    invariant every last in agenda.rests_until { last >= agenda.budget }
     decreases max_budget - agenda.budget
 
     // Every edge takes at least a tick, so a node's choice depends only on smaller budgets, and the
     // nodes can go in any order.
-    for node in agenda.advance() {
-      budget = agenda.budget
-      if agenda.rests_until[node] >= budget { continue }
-      before = curves[node].latest()
-      add_budget(network, goal, node, budget, edit timetable, edit curves, edit schedules[node])
-      start_rest(network, goal, node, edit timetable, curves, edit agenda)
-      if curves[node].latest() > before {
-        shorten_rests(network, goal, entrances[node], edit timetable, curves, edit agenda)
+    due = agenda.advance()
+    for at, node in due {
+      invariant is_under_way(network, goal, curves, schedules, agenda)
+      invariant every other, last in agenda.rests_until {
+        last >= agenda.budget or due[at..].has(other)
       }
+
+      if agenda.rests_until[node] >= agenda.budget { continue }
+      work_on(
+        network,
+        goal,
+        node,
+        entrances[node],
+        edit timetable,
+        edit curves,
+        edit schedules,
+        edit agenda,
+      )
     }
   }
 
+  proof rests_miss_nothing(network, goal, curves, max_budget)
   for node in 0..curves.size {
-    curves[node].hold_until(max_budget)
-    extend_schedule(network, goal, edit timetable, curves, node, edit schedules[node])
+    invariant are_in_step(network, goal, curves, schedules)
+      and are_known(network, goal, curves, max_budget)
+    invariant every other, curve in curves {
+      0 <= curve.max_budget <= max_budget and (other >= node or curve.max_budget == max_budget)
+    }
+
+    end_rest(network, goal, node, max_budget, edit timetable, edit curves, edit schedules)
   }
 
   (curves, schedules)
 }
 
-// Brings a node up to `budget`, which is the first since its rest began at which its chance may
-// rise.
+// Gives a node that's due its chance and advice at the agenda's budget, and plans what comes next.
+// `entrances` has the numbers of the edges that lead to it.
+fn work_on(
+  network: Network,
+  goal: Goal,
+  node: Int,
+  entrances: [Int],
+  edit timetable: Timetable,
+  edit curves: [Curve],
+  edit schedules: [Schedule],
+  edit agenda: Agenda,
+) {
+  proved require is_under_way(network, goal, curves, schedules, agenda)
+    and timetable.is_for(network, goal.deadline)
+  proved require 0 <= node < curves.size and agenda.rests_until[node] < agenda.budget
+  proved require every number in entrances { 0 <= number < network.edges.size }
+  proved require every number, edge in network.edges { edge.to != node or entrances.has(number) }
+  claim is_under_way(network, goal, curves, schedules, agenda)
+    and timetable.is_for(network, goal.deadline)
+  claim agenda.budget == (old agenda).budget and agenda.max_budget == (old agenda).max_budget
+  claim every other, last in agenda.rests_until {
+    last >= agenda.budget or (other != node and (old agenda).rests_until[other] < agenda.budget)
+  }
+
+  budget = agenda.budget
+  before = curves[node].latest()
+  proof rests_miss_nothing(network, goal, curves, budget - 1)
+  if curves[node].max_budget < budget - 1 {
+    end_rest(network, goal, node, budget - 1, edit timetable, edit curves, edit schedules)
+  }
+
+  add_budget(network, goal, node, budget, edit timetable, edit curves, edit schedules)
+  agenda.rest_until(
+    node,
+    rest_for(network, goal, node, edit timetable, curves, budget, agenda.max_budget),
+  )
+  prove every number, edge in network.edges {
+    last = agenda.rests_until[edge.from]
+    can_rest(network, goal, curves, number, min(last, budget))
+      and (can_rest(network, goal, curves, number, last)
+        or (edge.to == node and curves[node].latest() > before))
+  }
+
+  if curves[node].latest() > before {
+    shorten_rests(network, goal, entrances, edit timetable, curves, edit agenda)
+  }
+}
+
+// Brings a node up to the budget `last`, over budgets at which its chance doesn't change.
+fn end_rest(
+  network: Network,
+  goal: Goal,
+  node: Int,
+  last: Int,
+  edit timetable: Timetable,
+  edit curves: [Curve],
+  edit schedules: [Schedule],
+) {
+  proved require are_in_step(network, goal, curves, schedules)
+    and are_known(network, goal, curves, last)
+  proved require 0 <= node < curves.size and 0 <= curves[node].max_budget <= last
+  proved require timetable.is_for(network, goal.deadline)
+  claim are_in_step(network, goal, curves, schedules) and are_known(network, goal, curves, last)
+  claim timetable.is_for(network, goal.deadline)
+  claim every other, curve in curves {
+    curve.latest() == (old curves)[other].latest()
+      and curve.max_budget == if other == node { last } else { (old curves)[other].max_budget }
+  }
+
+  curves[node].hold_until(last)
+  extend_schedule(network, goal, edit timetable, curves, node, edit schedules[node])
+}
+
 fn add_budget(
   network: Network,
   goal: Goal,
@@ -60,38 +147,59 @@ fn add_budget(
   budget: Int,
   edit timetable: Timetable,
   edit curves: [Curve],
-  edit schedule: Schedule,
+  edit schedules: [Schedule],
 ) {
-  if curves[node].max_budget < budget - 1 {
-    curves[node].hold_until(budget - 1)
-    extend_schedule(network, goal, edit timetable, curves, node, edit schedule)
-  }
+  proved require budget >= 0
+    and are_in_step(network, goal, curves, schedules)
+    and are_known(network, goal, curves, budget - 1)
+  proved require 0 <= node < curves.size and curves[node].max_budget == budget - 1
+  proved require timetable.is_for(network, goal.deadline)
+  claim are_in_step(network, goal, curves, schedules)
+    and are_known(network, goal, curves, budget - 1)
+  claim timetable.is_for(network, goal.deadline)
+  claim curves[node].max_budget == budget and curves[node].latest() >= (old curves)[node].latest()
+  claim every other, curve in curves { other == node or identical(curve, (old curves)[other]) }
 
-  choice = choose(network, goal, edit timetable, curves, node, budget, schedule)
+  proof laws.more_time_never_hurts(network, goal, node, budget - 1, budget)
+  choice = choose(network, goal, edit timetable, curves, node, budget, schedules[node])
+  proof only_advised_wins_ties(network, goal, node, budget, choice.advice)
   curves[node].push(choice.chance)
-  schedule.push(choice.advice)
+  prove is_best_curve(network, goal, node, curves[node])
+  schedules[node].push(choice.advice)
+  prove is_best_schedule(network, goal, node, schedules[node])
 }
 
-// Lets a node that's up to date rest until one of its edges may raise its chance.
-fn start_rest(
+// Returns a budget, from `budget` to `limit`, until which a node that's up to date can rest.
+fn rest_for(
   network: Network,
   goal: Goal,
   node: Int,
   edit timetable: Timetable,
   curves: [Curve],
-  edit agenda: Agenda,
-) {
-  if curves[node].is_rising() {
-    agenda.rest_until(node, agenda.budget)
-    return
+  budget: Int,
+  limit: Int,
+) -> Int {
+  proved require 0 <= budget <= limit and are_known(network, goal, curves, budget - 1)
+  proved require 0 <= node < curves.size and curves[node].max_budget == budget
+  proved require timetable.is_for(network, goal.deadline)
+  claim budget <= result <= limit and timetable.is_for(network, goal.deadline)
+  claim every number in network.exits[node] { can_rest(network, goal, curves, number, result) }
+
+  exits = network.exits[node]
+  prove every number in exits { can_rest(network, goal, curves, number, budget) } by {
+    laws.edge_is_no_better_than_its_start(network, goal, number, budget)
   }
 
-  var last = agenda.max_budget
-  for number in network.exits[node] {
-    last = no_help_until(network, goal, number, edit timetable, curves, agenda.budget, last)
+  if curves[node].is_rising() { return budget }
+  var last = limit
+  for at, number in exits {
+    invariant budget <= last <= limit
+    invariant every i in 0..at { can_rest(network, goal, curves, exits[i], last) }
+
+    last = no_help_until(network, goal, number, edit timetable, curves, budget, last)
   }
 
-  agenda.rest_until(node, last)
+  last
 }
 
 // The chance at the far end of these edges has just risen, so they may help sooner than was
@@ -104,7 +212,28 @@ fn shorten_rests(
   curves: [Curve],
   edit agenda: Agenda,
 ) {
-  for number in numbers {
+  proved require agenda.budget >= 0 and are_known(network, goal, curves, agenda.budget - 1)
+  proved require agenda.rests_until.size == curves.size and timetable.is_for(network, goal.deadline)
+  proved require every number in numbers { 0 <= number < network.edges.size }
+  proved require are_rests_safe(network, goal, curves, agenda, numbers)
+  claim agenda.budget == (old agenda).budget and agenda.max_budget == (old agenda).max_budget
+  claim agenda.rests_until.size == curves.size and timetable.is_for(network, goal.deadline)
+  claim every node, last in agenda.rests_until {
+    last >= min((old agenda).rests_until[node], agenda.budget)
+  }
+
+  claim every number, edge in network.edges {
+    can_rest(network, goal, curves, number, agenda.rests_until[edge.from])
+  }
+
+  for at, number in numbers {
+    invariant agenda.budget == (old agenda).budget and agenda.rests_until.size == curves.size
+    invariant every node, last in agenda.rests_until {
+      last >= min((old agenda).rests_until[node], agenda.budget)
+    }
+
+    invariant are_rests_safe(network, goal, curves, agenda, numbers[at..])
+
     node = network.starts[number]
     planned = agenda.rests_until[node]
     if planned <= agenda.budget { continue }
@@ -125,12 +254,38 @@ fn no_help_until(
   limit: Int,
 ) -> Int {
   proved require 0 <= number < network.edges.size and timetable.is_for(network, goal.deadline)
+  proved require 0 <= budget <= limit and are_known(network, goal, curves, budget - 1)
+  proved require can_rest(network, goal, curves, number, budget)
+  claim budget <= result <= limit and timetable.is_for(network, goal.deadline)
+  claim can_rest(network, goal, curves, number, result)
 
   onward = curves[network.ends[number]]
-  if onward.latest() <= curves[network.starts[number]].latest() { return limit }
+  if onward.latest() <= curves[network.starts[number]].latest() {
+    prove every later in 0..limit + 1 {
+      chance_via(network, goal, number, later)
+        <= best_chance(network, goal, network.ends[number], later - 1)
+    } by {
+      laws.edge_is_no_better_than_its_end(network, goal, number, later)
+    }
+
+    return limit
+  }
+
   timetable.look_up(number, budget)
   stretch = timetable.stretches[number]
-  same_chance_until(stretch.outcomes, onward, budget, min(stretch.last, limit))
+  last = same_chance_until(stretch.outcomes, onward, budget, min(stretch.last, limit))
+  proof average_is_chance_via(network, goal, number, stretch.outcomes, onward, budget)
+  prove every later in budget..last + 1 {
+    best_chance(network, goal, network.ends[number], later - 1) > onward.latest().units
+      or chance_via(network, goal, number, later) <= chance_via(network, goal, number, budget)
+  } by {
+    if best_chance(network, goal, network.ends[number], later - 1) <= onward.latest().units {
+      unbeaten_curve_is_known(network, goal, network.ends[number], onward, later - 1)
+      average_is_chance_via(network, goal, number, stretch.outcomes, onward, later)
+    }
+  }
+
+  last
 }
 
 // Brings a node's schedule level with its curve, over budgets at which its chance doesn't change.
@@ -145,7 +300,7 @@ fn extend_schedule(
   edit schedule: Schedule,
 ) {
   proved require 0 <= node < curves.size and timetable.is_for(network, goal.deadline)
-  proved require are_best_curves(network, goal, curves, curves[node].max_budget)
+  proved require are_known(network, goal, curves, curves[node].max_budget)
   proved require 0 <= schedule.max_budget <= curves[node].max_budget
   proved require is_best_schedule(network, goal, node, schedule)
   proved require best_chance(network, goal, node, schedule.max_budget)
@@ -213,7 +368,7 @@ fn choose(
 ) -> Choice {
   proved require budget >= 0
     and 0 <= node < curves.size
-    and know_smaller_budgets(network, goal, curves, budget)
+    and are_known(network, goal, curves, budget - 1)
   proved require schedule.max_budget == curves[node].max_budget == budget - 1
   proved require is_best_schedule(network, goal, node, schedule)
   proved require timetable.is_for(network, goal.deadline)
@@ -258,13 +413,6 @@ fn choose(
 
     // Most edges can't win even if they take no time, and need no arithmetic.
     proof laws.edge_is_no_better_than_its_end(network, goal, number, budget)
-    proof laws.more_time_never_hurts(
-      network,
-      goal,
-      network.ends[number],
-      budget - 1,
-      onward.max_budget,
-    )
     if onward.latest() <= best.chance { continue }
     chance = chance_by_number(network, goal, edit timetable, curves, number, budget)
     if chance > best.chance { best = Choice { advice: :follow(number), chance } }
@@ -283,7 +431,7 @@ inline fn chance_by_number(
   budget: Int,
 ) -> Chance {
   proved require 0 <= number < network.edges.size and timetable.is_for(network, goal.deadline)
-  proved require budget >= 0 and know_smaller_budgets(network, goal, curves, budget)
+  proved require budget >= 0 and are_known(network, goal, curves, budget - 1)
   claim timetable.is_for(network, goal.deadline)
   claim result.units == chance_via(network, goal, number, budget)
 
@@ -334,26 +482,19 @@ pub spec fn is_solved(
   schedules: [Schedule],
   max_budget: Int,
 ) -> Bool {
-  is_partly_solved(network, goal, curves, schedules, 0, max_budget, max_budget)
-    and every schedule in schedules { schedule.max_budget == max_budget }
+  are_in_step(network, goal, curves, schedules)
+    and every curve in curves { curve.max_budget == max_budget }
 }
 
-// The first `count` nodes are solved up to the budget `ahead`, and the rest up to `behind`.
-// A node's schedule may stop short, if the node is certain by then.
-pub spec fn is_partly_solved(
+// Each node's curve and schedule are right, and reach the same budget.
+pub spec fn are_in_step(
   network: Network,
   goal: Goal,
   curves: [Curve],
   schedules: [Schedule],
-  count: Int,
-  ahead: Int,
-  behind: Int,
 ) -> Bool {
   curves.size == schedules.size == network.exits.size and every node in 0..curves.size {
-    solved = if node < count { ahead } else { behind }
-    scheduled = schedules[node].max_budget
-    scheduled <= solved == curves[node].max_budget
-      and (scheduled == solved or best_chance(network, goal, node, scheduled) == certain)
+    schedules[node].max_budget == curves[node].max_budget
       and is_best_curve(network, goal, node, curves[node])
       and is_best_schedule(network, goal, node, schedules[node])
   }
@@ -370,9 +511,105 @@ pub spec fn are_best_curves(
   }
 }
 
-spec fn know_smaller_budgets(network: Network, goal: Goal, curves: [Curve], budget: Int) -> Bool {
+// The curve gives the best chances up to `last`, even if its node has rested since before then.
+spec fn is_known(network: Network, goal: Goal, node: Int, curve: Curve, last: Int) -> Bool {
+  every budget: Int {
+    if budget <= last {
+      curve.units_at(budget) == best_chance(network, goal, node, budget)
+    }
+  }
+}
+
+spec fn are_known(network: Network, goal: Goal, curves: [Curve], last: Int) -> Bool {
   curves.size == network.exits.size and every node, curve in curves {
-    curve.max_budget >= budget - 1 and is_best_curve(network, goal, node, curve)
+    is_best_curve(network, goal, node, curve) and is_known(network, goal, node, curve, last)
+  }
+}
+
+// As far as edge `number` goes, its node can rest until `last`, if the far end's chance doesn't
+// rise.
+spec fn can_rest(network: Network, goal: Goal, curves: [Curve], number: Int, last: Int) -> Bool {
+  require 0 <= number < network.edges.size and curves.size == network.exits.size
+
+  edge = network.edges[number]
+  is_no_help(
+    network,
+    goal,
+    number,
+    curves[edge.from].latest().units,
+    curves[edge.to].latest().units,
+    last,
+  )
+}
+
+// Each edge allows its node's rest. Those in `doubtful` need only allow it as far as the agenda's
+// budget.
+spec fn are_rests_safe(
+  network: Network,
+  goal: Goal,
+  curves: [Curve],
+  agenda: Agenda,
+  doubtful: [Int],
+) -> Bool {
+  curves.size == agenda.rests_until.size == network.exits.size
+    and every number, edge in network.edges {
+      last = agenda.rests_until[edge.from]
+      can_rest(network, goal, curves, number, min(last, agenda.budget))
+        and (can_rest(network, goal, curves, number, last) or doubtful.has(number))
+    }
+}
+
+// No node has been left to rest for too long, and only one that's due at 0 has yet to be worked on.
+spec fn is_under_way(
+  network: Network,
+  goal: Goal,
+  curves: [Curve],
+  schedules: [Schedule],
+  agenda: Agenda,
+) -> Bool {
+  are_in_step(network, goal, curves, schedules)
+    and agenda.rests_until.size == curves.size
+    and (every node, last in agenda.rests_until {
+      solved = curves[node].max_budget
+      last >= agenda.budget - 1 and min(last, 0) <= solved <= min(last, agenda.budget)
+    })
+    and every number, edge in network.edges {
+      can_rest(network, goal, curves, number, agenda.rests_until[edge.from])
+    }
+}
+
+// If every edge lets its node rest until `last`, then no chance has risen by then.
+proof fn rests_miss_nothing(network: Network, goal: Goal, curves: [Curve], last: Int) {
+  require curves.size == network.exits.size and every node, curve in curves {
+    is_best_curve(network, goal, node, curve) and curve.max_budget >= min(last, 0)
+  }
+
+  require every number in 0..network.edges.size { can_rest(network, goal, curves, number, last) }
+  claim are_known(network, goal, curves, last)
+  decreases max(last + 1, 0)
+
+  if last < 0 { return }
+  rests_miss_nothing(network, goal, curves, last - 1)
+  prove every node, curve in curves { is_known(network, goal, node, curve, last) } by {
+    prove every number in network.exits[node] {
+      chance_via(network, goal, number, last) <= curve.latest().units
+    }
+
+    laws.best_of_first_is_largest(network, goal, node, last, network.edges.size)
+    unbeaten_curve_is_known(network, goal, node, curve, last)
+  }
+}
+
+proof fn unbeaten_curve_is_known(network: Network, goal: Goal, node: Int, curve: Curve, last: Int) {
+  require is_best_curve(network, goal, node, curve)
+  require best_chance(network, goal, node, last) <= curve.latest().units
+  claim is_known(network, goal, node, curve, last)
+
+  prove every budget in curve.max_budget..last + 1 {
+    best_chance(network, goal, node, budget) == curve.latest().units
+  } by {
+    laws.more_time_never_hurts(network, goal, node, curve.max_budget, budget)
+    laws.more_time_never_hurts(network, goal, node, budget, last)
   }
 }
 
@@ -400,9 +637,8 @@ proof fn average_is_chance_via(
   onward: Curve,
   budget: Int,
 ) {
-  require budget >= 0 and 0 <= number < network.edges.size and onward.max_budget >= budget - 1
-  require budget <= Int.max_value()
-    and is_best_curve(network, goal, network.edges[number].to, onward)
+  require 0 <= budget <= Int.max_value() and 0 <= number < network.edges.size
+  require is_known(network, goal, network.edges[number].to, onward, budget - 1)
   require outcomes == table_of(network, goal.deadline, number, budget)
   claim average(outcomes, ticks => onward.units_at(budget - ticks))
     == chance_via(network, goal, number, budget)
