@@ -69,7 +69,7 @@ internal fn solve(network: Network, goal: Goal, max_budget: Int) -> (List<Curve>
 
 // Gives a node that's due its chance and advice at the agenda's budget, and plans what comes next.
 // `entrances` has the numbers of the edges that lead to it.
-fn work_on(
+inline fn work_on(
   network: Network,
   goal: Goal,
   node: Int,
@@ -140,7 +140,7 @@ fn end_rest(
   extend_schedule(network, goal, edit timetable, curves, node, edit schedules[node])
 }
 
-fn add_budget(
+inline fn add_budget(
   network: Network,
   goal: Goal,
   node: Int,
@@ -219,25 +219,26 @@ fn shorten_rests(
   claim agenda.budget == (old agenda).budget and agenda.max_budget == (old agenda).max_budget
   claim agenda.rests_until.size == curves.size and timetable.is_for(network, goal.deadline)
   claim every node, last in agenda.rests_until {
-    last >= min((old agenda).rests_until[node], agenda.budget)
+    min((old agenda).rests_until[node], agenda.budget) <= last <= (old agenda).rests_until[node]
   }
 
   claim every number, edge in network.edges {
     can_rest(network, goal, curves, number, agenda.rests_until[edge.from])
   }
 
+  budget = agenda.budget
   for at, number in numbers {
     invariant agenda.budget == (old agenda).budget and agenda.rests_until.size == curves.size
     invariant every node, last in agenda.rests_until {
-      last >= min((old agenda).rests_until[node], agenda.budget)
+      min((old agenda).rests_until[node], agenda.budget) <= last <= (old agenda).rests_until[node]
     }
 
     invariant are_rests_safe(network, goal, curves, agenda, numbers[at..])
 
     node = network.starts[number]
     planned = agenda.rests_until[node]
-    if planned <= agenda.budget { continue }
-    last = no_help_until(network, goal, number, edit timetable, curves, agenda.budget, planned)
+    if planned <= budget { continue }
+    last = no_help_until(network, goal, number, edit timetable, curves, budget, planned)
     if last < planned { agenda.rest_until(node, last) }
   }
 }
@@ -357,7 +358,7 @@ fn extend_schedule(
 
 // The edge that the node's `schedule` last advised wins any tie, and after it waiting does. That
 // keeps the ranges few, and stops a traveler with time to spare from being sent around in circles.
-fn choose(
+inline fn choose(
   network: Network,
   goal: Goal,
   edit timetable: Timetable,
@@ -414,7 +415,7 @@ fn choose(
     // Most edges can't win even if they take no time, and need no arithmetic.
     proof laws.edge_is_no_better_than_its_end(network, goal, number, budget)
     if onward.latest() <= best.chance { continue }
-    chance = chance_by_number(network, goal, edit timetable, curves, number, budget)
+    chance = chance_by_number(network, goal, edit timetable, curves, number, budget, best.chance)
     if chance > best.chance { best = Choice { advice: :follow(number), chance } }
   }
 
@@ -429,17 +430,18 @@ inline fn chance_by_number(
   curves: [Curve],
   number: Int,
   budget: Int,
+  at_least: Chance = 0,
 ) -> Chance {
   proved require 0 <= number < network.edges.size and timetable.is_for(network, goal.deadline)
   proved require budget >= 0 and are_known(network, goal, curves, budget - 1)
   claim timetable.is_for(network, goal.deadline)
-  claim result.units == chance_via(network, goal, number, budget)
+  claim result.units == max(at_least.units, chance_via(network, goal, number, budget))
 
   timetable.look_up(number, budget)
   outcomes = timetable.stretches[number].outcomes
   onward = curves[network.ends[number]]
   proof average_is_chance_via(network, goal, number, outcomes, onward, budget)
-  chance_by_edge(outcomes, onward, budget)
+  chance_by_edge(outcomes, onward, budget, at_least)
 }
 
 // The choice is to wait or take one of the node's exits, with its true chance, or else it promises

@@ -1,6 +1,6 @@
 // The chance of arriving on time by way of one edge.
 
-import ./averages { average, average_grows, weighted_sum }
+import ./averages { average, average_grows, average_within, weighted_sum }
 import ./curve { Chance, Curve }
 import ./model { certain }
 import ./network { Outcome, is_valid_table, total_weight }
@@ -10,10 +10,19 @@ const sure: Chance = 1
 // Returns the chance of arriving within `budget` after first taking an edge with these outcomes.
 // `onward` has the chances from the edge's far end. Every outcome takes at least a tick, so it only
 // has to cover the smaller budgets. A closed edge has no outcomes, and so no chance.
-internal inline fn chance_by_edge(outcomes: [Outcome], onward: Curve, budget: Int) -> Chance {
+//
+// It returns `at_least` if that's no less, which saves most of the work for an edge that loses.
+internal inline fn chance_by_edge(
+  outcomes: [Outcome],
+  onward: Curve,
+  budget: Int,
+  at_least: Chance = 0,
+) -> Chance {
   proved require (outcomes.size == 0 or is_valid_table(outcomes)) and budget >= 0
-  claim result.units == average(outcomes, ticks => onward.units_at(budget - ticks))
+  claim result.units
+    == max(at_least.units, average(outcomes, ticks => onward.units_at(budget - ticks)))
 
+  if at_least > 0 and is_too_slow(outcomes, onward, budget, at_least) { return at_least }
   var weighted: i128 = 0, total = 0
   for at, outcome in outcomes {
     invariant total == total_weight(outcomes[..at]) and 0 <= weighted <= total * certain
@@ -24,12 +33,32 @@ internal inline fn chance_by_edge(outcomes: [Outcome], onward: Curve, budget: In
     total += outcome.weight
   }
 
-  if weighted == 0 { return 0 }
+  if weighted <= i128(total) * at_least.units { return at_least }
   if weighted == i128(total) * sure.units { return sure }
 
   // This is the package's only rounding. It rounds up, so that a confidence that's truly met is
   // never missed, but stops short of 1, so that a risk never turns into certainty.
   Chance.units(min(Int((weighted + total - 1) / total), sure.units - 1))
+}
+
+// Whether even the quickest outcome leads to no more than `chance`.
+inline fn is_too_slow(outcomes: [Outcome], onward: Curve, budget: Int, chance: Chance) -> Bool {
+  proved require (outcomes.size == 0 or is_valid_table(outcomes)) and budget >= 0
+  claim if result {
+    average(outcomes, ticks => onward.units_at(budget - ticks)) <= chance.units
+  }
+
+  var quickest = Int.max_value()
+  for at, outcome in outcomes {
+    invariant quickest >= 1 and every earlier in outcomes[..at] { quickest <= earlier.ticks }
+
+    quickest = min(quickest, outcome.ticks)
+  }
+
+  if onward.at(budget - quickest) > chance { return false }
+  prove every outcome in outcomes { 0 <= onward.at(budget - outcome.ticks).units <= chance.units }
+  proof average_within(outcomes, ticks => onward.units_at(budget - ticks), chance.units)
+  true
 }
 
 // Returns a budget, up to `limit`, as far as which `chance_by_edge` stays what it is at `budget`.
