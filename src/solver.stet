@@ -197,6 +197,7 @@ fn rest_for(
     invariant every i in 0..at { can_rest(network, goal, curves, exits[i], last) }
 
     last = no_help_until(network, goal, number, edit timetable, curves, budget, last)
+    if last == budget { return budget }
   }
 
   last
