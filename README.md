@@ -174,27 +174,36 @@ and means that a confidence that's met with nothing to spare, by way of thirds f
 given a larger budget than it needs.
 
 ## Time and memory
-Solving takes time in proportion to the budgets times the network's nodes and outcomes, and 8 bytes
-or so for each node and budget whose chance is between 0 and 1. It skips the budgets at which no
-open edge leads to a better chance, and those take no memory. So a period's length costs nothing in
-itself, and without periods the work stops once every node that can reach the destination is certain
-to. `compare` works through the budgets again for each edge of its route, and skips in the same way.
+Solving works on a node only at the budgets where its chance may rise. Those are where one of its
+edges leads to a better chance, and either gets another table, or has an outcome that reaches a rise
+at its far end. Each takes time in proportion to the node's outcomes. So the length of a duration or
+a period costs nothing in itself, in time or memory, and nor does a large `max_budget`. `compare`
+works through each edge of its route in the same way.
+
+What costs is how often the chances rise, which at worst is at every budget for every node. Each rise
+takes 8 bytes or so, and up to about 64 if it's far from the last. Many different long durations can
+add up in many different ways, and so make many rises. So choose ticks no finer than you need.
+
+Every node takes about 240 bytes while it's solved, even if no edge touches it. Such a node takes no
+longer with a large `max_budget` than with one of 0. So seven-digit station codes work as node
+numbers, but 8,500,011 nodes take a second or two, and 2 GB.
 
 Solving ends with one search of the network, for how far above `max_budget` each chance stays the
 same. That only shows in a short solve of a large network, and is about 7 ms on the middle grid below,
 or 35 ms with its periods. A question above `max_budget` then reads at most one table, however large
 its budget is.
 
-Long durations aren't skipped. So choose ticks no finer than you need, and a `max_budget` no larger.
-With a huge one, a single rare duration of 10^8 ticks takes 800 MB. Use a period to close a road.
-
-On one core, with [bench/grid.stet](bench/grid.stet)'s four outcomes a table:
+On one core, with [bench/grid.stet](bench/grid.stet)'s four outcomes a table, on a machine whose
+times vary by half:
 
 | Nodes | Edges | `max_budget` | No periods | 96 periods of 15 ticks on every edge |
 |-:|-:|-:|-:|-:|
 | 900 | 3,480 | 600 | 0.02 s, 6 MB | 0.04 s, 40 MB |
-| 10,000 | 39,600 | 2,000 | 1.5 s, 160 MB | 2.4 s, 560 MB |
-| 62,500 | 249,000 | 4,500 | 54 s, 1.9 GB | 73 s, 4.5 GB |
+| 10,000 | 39,600 | 2,000 | 1.3 s, 100 MB | 2.2 s, 500 MB |
+| 62,500 | 249,000 | 4,500 | 48 s, 1.1 GB | 50 s, 3.6 GB |
+
+[bench/town.stet](bench/town.stet) has 3,600 nodes and a bridge with one rare delay. It takes under a
+second and 100 MB, whether the delay is 40 ticks or 10^15.
 
 ## What's proved
 These hold for every network, whatever its size, weights and periods, and for every deadline. They
@@ -254,7 +263,7 @@ weaken in that way.
 - Which texts and floats are accepted as confidences, and the value that each gets.
 - Which other early travelers are answered: those whose chance at `max_budget` is between 0 and 1,
   and those on a fixed route with no hope. Any answer that they do get is proved to be true.
-- That the work skips long periods, and stops early. That it's safe to do so is proved.
+- That the work skips long periods, long durations and unused nodes. That it's safe to do so is proved.
 - That the examples above print what's shown, from a project that adds this package, and what the
   demo prints.
 - The proofs take their definitions as given. So the answers are also compared with separate

@@ -44,6 +44,7 @@ data Run { after: Int, chances: List<Chance>, held: Chance }
 // as much memory as another run would, and is quicker to read.
 const short_pause = 8
 
+// How many of its latest runs a curve reads without a search.
 const last_few = 32
 
 // The chance of arriving on time, for each budget up to `max_budget`. Its memory goes by how often

@@ -37,8 +37,8 @@ pub spec fn Policy.answers(self, node: Int, budget: Int) -> Bool {
   @network.has_node(node) and budget <= @curves[node].horizon
 }
 
-// Solves the network for every budget from 0 to `max_budget`. The work skips the budgets at which
-// no open edge leads to a better chance, which one very long outcome can put far off.
+// Solves the network for every budget from 0 to `max_budget`. The work goes by how often the
+// chances rise, and not by how long a duration or a period is.
 //
 // A network with periods needs a `deadline`. With B ticks left, the clock reads `deadline` minus B.
 pub fn Policy.new(

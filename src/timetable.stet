@@ -13,8 +13,6 @@ internal data Stretch {
   earlier_periods: Int,
 }
 
-internal fn Stretch.is_closed(self) -> Bool { @outcomes.is_empty() }
-
 internal spec fn Stretch.is_of(self, edge: Edge, deadline: Int) -> Bool {
   every budget: Int {
     if @first <= budget <= @last { table_at(edge, deadline - budget) == @outcomes }
