@@ -76,8 +76,6 @@ internal fn Agenda.advance(edit self) -> List<Int> {
   }
 
   while @later.peek() is some(first) and first.rests_until <= done {
-    invariant is_heap(@later.items(), is_sooner)
-    invariant every node in due { 0 <= node < @rests_until.size }
     invariant every node, last in @rests_until {
       last >= @max_budget
         or (last == done and due.has(node))

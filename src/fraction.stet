@@ -45,7 +45,7 @@ pub proof fn plus_is_between(
 
   // Each side is put over the common denominator.
   times_is_between(a, a_low, a_high, b.denominator)
-  times_is_between(b, b_low, b_high, a.denominator)
+  times_is_between(b, b_low, b_high, a.denominator)  // And likewise the other side.
 }
 
 pub proof fn times_is_between(a: Fraction, low: Int, high: Int, factor: Int) {
@@ -67,5 +67,5 @@ pub proof fn larger_is_between(
 
   // Each side is put over the common denominator.
   times_is_between(a, a_low, a_high, b.denominator)
-  times_is_between(b, b_low, b_high, a.denominator)
+  times_is_between(b, b_low, b_high, a.denominator)  // And likewise the other side.
 }

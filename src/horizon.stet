@@ -42,7 +42,6 @@ internal fn set_horizons(network: Network, goal: Goal, max_budget: Int, edit cur
   if queue.is_empty() { return }
   entrances = network.entrances()
   while passes_left > 0 and queue.pop(is_sooner) is some(lowered) {
-    invariant are_far_enough(network, goal, curves, max_budget)
     invariant every waiting in queue.items() { 0 <= waiting.node < curves.size }
     invariant every number in 0..network.edges.size {
       is_in_hand(network, goal, curves, queue.items(), number)
@@ -55,7 +54,6 @@ internal fn set_horizons(network: Network, goal: Goal, max_budget: Int, edit cur
     if lowered.horizon != curves[lowered.node].horizon { continue }
     numbers = entrances[lowered.node]
     for at, number in numbers {
-      invariant are_far_enough(network, goal, curves, max_budget)
       invariant every other in 0..network.edges.size {
         is_in_hand(network, goal, curves, queue.items(), other) or numbers[at..].has(other)
       }

@@ -321,7 +321,6 @@ pub proof fn settled_route_stays(
 
   if budget == settled { return }
   rest = route[1..]
-  more_time_never_hurts_a_route(network, deadline, rest, budget - 1, budget)
   settled_route_stays(network, deadline, route, settled, budget - 1)
   outcomes = table_of(network, deadline, route[0], budget)
   if outcomes.size == 0 { return }

@@ -182,6 +182,8 @@ proof fn average_is_close(
 
   sum_is_close(outcomes, quoted, exact, slack, outcomes.size)
   sum_keeps_risks(outcomes, quoted, exact, slack, outcomes.size)
+
+  // The sum is close, so only the division's rounding is left.
   quotient_is_close(
     true_sum(outcomes, exact, outcomes.size),
     weighted_sum(outcomes, quoted),

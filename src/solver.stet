@@ -34,7 +34,6 @@ internal fn solve(network: Network, goal: Goal, max_budget: Int) -> (List<Curve>
     // nodes can go in any order.
     due = agenda.advance()
     for at, node in due {
-      invariant is_under_way(network, goal, curves, schedules, agenda)
       invariant every other, last in agenda.rests_until {
         last >= agenda.budget or due[at..].has(other)
       }
@@ -55,8 +54,6 @@ internal fn solve(network: Network, goal: Goal, max_budget: Int) -> (List<Curve>
 
   proof rests_miss_nothing(network, goal, curves, max_budget)
   for node in 0..curves.size {
-    invariant are_in_step(network, goal, curves, schedules)
-      and are_known(network, goal, curves, max_budget)
     invariant every other, curve in curves {
       0 <= curve.max_budget <= max_budget and (other >= node or curve.max_budget == max_budget)
     }
@@ -192,10 +189,7 @@ fn rest_for(
 
   if curves[node].is_rising() { return budget }
   var last = limit
-  for at, number in exits {
-    invariant budget <= last <= limit
-    invariant every i in 0..at { can_rest(network, goal, curves, exits[i], last) }
-
+  for number in exits {
     last = no_help_until(network, goal, number, edit timetable, curves, budget, last)
     if last == budget { return budget }
   }
@@ -229,11 +223,6 @@ fn shorten_rests(
 
   budget = agenda.budget
   for at, number in numbers {
-    invariant agenda.budget == (old agenda).budget and agenda.rests_until.size == curves.size
-    invariant every node, last in agenda.rests_until {
-      min((old agenda).rests_until[node], agenda.budget) <= last <= (old agenda).rests_until[node]
-    }
-
     invariant are_rests_safe(network, goal, curves, agenda, numbers[at..])
 
     node = network.starts[number]

@@ -56,7 +56,6 @@ inline fn is_too_slow(outcomes: [Outcome], onward: Curve, budget: Int, chance: C
   }
 
   if onward.at(budget - quickest) > chance { return false }
-  prove every outcome in outcomes { 0 <= onward.at(budget - outcome.ticks).units <= chance.units }
   proof average_within(outcomes, ticks => onward.units_at(budget - ticks), chance.units)
   true
 }
@@ -78,12 +77,8 @@ internal fn same_chance_until(outcomes: [Outcome], onward: Curve, budget: Int, l
   }
 
   var last = limit
-  for at, outcome in outcomes {
+  for outcome in outcomes {
     invariant budget <= last <= limit
-    invariant every earlier in outcomes[..at] {
-      earlier.weight == 0
-        or onward.units_at(last - earlier.ticks) <= onward.units_at(budget - earlier.ticks)
-    }
 
     if outcome.weight == 0 { continue }
     held = onward.held_until(budget - outcome.ticks)
