@@ -1,7 +1,6 @@
 // How the chance of arriving grows with the budget.
 
 import decimal
-import hint
 import ./problem { Problem }
 
 // Chances are decimals and not floats, so that 70% and 20% add up to a confidence of exactly 0.9.
@@ -44,7 +43,7 @@ data Run { after: Int, chances: List<Chance>, held: Chance }
 // as much memory as another run would, and is quicker to read.
 const short_pause = 8
 
-// How many of its latest runs a curve reads without a search.
+// How many of its latest runs a curve searches by themselves, if the budget is among them.
 const last_few = 32
 
 // The chance of arriving on time, for each budget up to `max_budget`. Its memory goes by how often
@@ -134,7 +133,6 @@ fn chance_in(runs: [Run], budget: Int) -> Chance {
   proved require are_in_order(runs) and every run in runs { run.after >= -1 }
   claim result.units == units_in(runs, budget)
 
-  hint.no_inline()
   begun = count_begun(runs, budget)
   if begun == 0 { 0 } else { runs[begun - 1].at(budget) }
 }
@@ -148,10 +146,8 @@ fn count_begun(runs: [Run], budget: Int) -> Int {
   claim result == runs.size or budget <= runs[result].after
 
   is_recent = runs.size > last_few and runs[runs.size - last_few].after < budget
-  if not is_recent { return runs.partition_point(run => run.after < budget) }
-  var begun = runs.size
-  while runs[begun - 1].after >= budget { begun -= 1 }
-  begun
+  skipped = if is_recent { runs.size - last_few } else { 0 }
+  skipped + runs[skipped..].partition_point(run => run.after < budget)
 }
 
 fn Run.at(self, budget: Int) -> Chance {
