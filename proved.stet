@@ -288,7 +288,7 @@ pub fn is_told_to_wait(policy: Policy, node: Int, budget: Int) -> Bool {
   policy.advice(node, budget) == :wait
 }
 
-// Checks the model's `table_at`, which all the other claims rest on, against the rule in NOTES.md.
+// Checks the model's `table_at`, which all the other claims rest on, against README.md's rule.
 pub proof fn only_the_tick_decides_the_table(edge: Edge, tick: Int) {
   require are_valid_periods(edge.periods)
   claim every period in edge.periods {
