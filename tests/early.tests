@@ -1,15 +1,9 @@
 // Questions about a budget above the largest.
 
-import odds { Edge, Network, Policy, TimeRange }
-import ./samples { closed, edge, junction, open, train }
-
-// The destination is the highest node.
-fn solve(edges: [Edge], max_budget: Int, deadline: Int? = none) -> Policy {
-  destination = edges.map(each_edge => each_edge.to).max() else 0
-  Policy(Network(destination + 1, edges), destination, max_budget, deadline)
+import odds { Edge, Policy }
+import ./samples {
+  closed, edge, junction, open, ranges, risky_train, rush_road, solve, train, walk,
 }
-
-const walk = edge(0, 1, [(5, 3), (15, 1)])
 
 test "an early traveler carries on as at the largest budget" {
   policy = solve(junction().edges, 30)
@@ -27,7 +21,7 @@ test "both sides of a comparison answer an early traveler" {
 
 test "ranges and confidences end at the largest budget, and bad questions are as before" {
   policy = solve(junction().edges, 30)
-  expect policy.ranges(1).last() == TimeRange { first: 6, last: 30, advice: :follow(2) }
+  expect ranges(policy, 1) == "0-1 hopeless, 2-5 follow(1), 6-30 follow(2)"
   expect policy.advice(3, 31) fails :no_such_node(3)
   expect policy.chance(3, 31) fails :no_such_node(3)
   expect policy.advice(0, -1) == :hopeless
@@ -57,19 +51,14 @@ test "an early traveler lets a train go by if it could make them late" {
 }
 
 test "an early traveler isn't kept off a clear road until the rush hour is over" {
-  policy = solve([edge(0, 1, [(10, 1)], [open(480, 539, [(30, 1)])])], 20, deadline: 555)
-  expect policy.ranges(0) == [
-    TimeRange { first: 0, last: 9, advice: :hopeless },
-    TimeRange { first: 10, last: 15, advice: :follow(0) },
-    TimeRange { first: 16, last: 20, advice: :wait },
-  ]
-
+  policy = solve([rush_road], 20, deadline: 555)
+  expect ranges(policy, 0) == "0-9 hopeless, 10-15 follow(0), 16-20 wait"
   expect policy.advice(0, 29) == :wait
   expect policy.advice(0, each(30, 100, Int.max_value())) == :follow(0)
 }
 
 test "an early traveler drives into a rush hour that can't make them late" {
-  policy = solve([edge(0, 1, [(10, 1)], [open(480, 539, [(30, 1)])])], 60, deadline: 555)
+  policy = solve([rush_road], 60, deadline: 555)
   budget = each(75, 100)
   expect policy.advice(0, budget) == :follow(0) and policy.chance(0, budget) == 1
 }
@@ -102,10 +91,8 @@ test "a route's chance is 0 only while it's late with the best luck" {
   expect sure.chance(7) fails :beyond_max_budget(2)
 }
 
-const risky_train = train(1, 2, [(20, 1), (50, 1)], [100])
-
 test "a route that more time can't help is always answered" {
-  policy = solve([walk, risky_train, train(1, 2, [], [])], 60, deadline: 130)
+  policy = solve([walk, risky_train([100]), train(1, 2, [], [])], 60, deadline: 130)
   expect policy.compare(0, [0, 1]).route.chance(Int.max_value()) == 0.5
   expect policy.compare(0, [0, 2]).route.chance(Int.max_value()) == 0
 }
@@ -139,7 +126,7 @@ test "a traveler who isn't certain is answered until more time would raise their
 }
 
 test "a traveler whom more time can't help is always answered" {
-  policy = solve([walk, risky_train, edge(1, 0, [(1, 1)])], 60, deadline: 130)
+  policy = solve([walk, risky_train([100]), edge(1, 0, [(1, 1)])], 60, deadline: 130)
   budget = each(61, Int.max_value())
   expect policy.advice(0, budget) == :follow(0) and policy.advice(1, budget) == :wait
   expect policy.chance(0, budget) == 0.5 and policy.chance(1, budget) == 0.5

@@ -1,20 +1,16 @@
 // The length of a period or a duration costs nothing in itself. These tests would never end if it
 // did.
 
-import odds { Chance, Edge, Network, Period, Policy, TimeRange }
+import odds { Chance, Edge, Network, Period, Policy }
 import random
 import ./exact { Node, node_count }
-import ./samples { chain, closed, edge, open }
+import ./samples { chain, closed, edge, open, ranges }
 
 const long = 1_000_000_000_000_000
 
 test "a policy and its only route skip a rare long delay" {
   policy = Policy(chain(1, [(10, 999), (long, 1)]), 1, Int.max_value())
-  expect policy.ranges(0) == [
-    TimeRange { first: 0, last: 9, advice: :hopeless },
-    TimeRange { first: 10, last: Int.max_value(), advice: :follow(0) },
-  ]
-
+  expect ranges(policy, 0) == "0-9 hopeless, 10-{Int.max_value()} follow(0)"
   expect policy.budget_for(0, 0.999) == 10 and policy.budget_for(0, 1) == long
   route = policy.compare(0, [0]).route
   expect route.budget_for(0.999) == 10 and route.budget_for(1) == long

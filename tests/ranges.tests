@@ -1,14 +1,9 @@
-import odds { Network, Policy, TimeRange }
-import ./samples { edge, junction }
+import odds { Network, Policy }
+import ./samples { edge, junction, ranges }
 
 test "the junction gambles only when the sure edge would be late" {
   policy = Policy(junction(), 2, 30)
-  expect policy.ranges(1) == [
-    TimeRange { first: 0, last: 1, advice: :hopeless },
-    TimeRange { first: 2, last: 5, advice: :follow(1) },
-    TimeRange { first: 6, last: 30, advice: :follow(2) },
-  ]
-
+  expect ranges(policy, 1) == "0-1 hopeless, 2-5 follow(1), 6-30 follow(2)"
   expect policy.advice(1, each(-1, 0, 1)) == :hopeless
   expect policy.advice(1, each(2, 5)) == :follow(1)
   expect policy.advice(1, each(6, 30)) == :follow(2)
@@ -16,15 +11,15 @@ test "the junction gambles only when the sure edge would be late" {
 
 test "the destination has one range, and so does a node that's cut off" {
   policy = Policy(junction(), 2, 30)
-  expect policy.ranges(2) == [TimeRange { first: 0, last: 30, advice: :arrived }]
-  expect policy.ranges(3) == [TimeRange { first: 0, last: 30, advice: :hopeless }]
+  expect ranges(policy, 2) == "0-30 arrived"
+  expect ranges(policy, 3) == "0-30 hopeless"
   expect policy.advice(2, -1) == :hopeless
 }
 
 test "the work stops once more time would change nothing" {
   largest = Int.max_value()
   policy = Policy(junction(), 2, largest)
-  expect policy.ranges(1).last() == TimeRange { first: 6, last: largest, advice: :follow(2) }
+  expect ranges(policy, 1) == "0-1 hopeless, 2-5 follow(1), 6-{largest} follow(2)"
   expect policy.chance(0, largest) == 1 and policy.advice(0, largest) == :follow(0)
   expect policy.chance(3, largest) == 0 and policy.advice(3, largest) == :hopeless
   expect policy.budget_for(3, 0.5) is none

@@ -1,6 +1,6 @@
-// Networks that several test files use.
+// The networks and helpers that several test files use.
 
-import odds { Edge, Network, Outcome, Period }
+import odds { Edge, Network, Outcome, Period, Policy }
 
 // Each row of the table is a number of ticks and its weight.
 fn outcomes_of(rows: [(Int, Int)]) -> List<Outcome> {
@@ -31,4 +31,21 @@ pub fn chain(length: Size, rows: [(Int, Int)]) -> Network {
 // An edge that's closed but for one tick at each departure.
 pub fn train(from: Int, to: Int, rows: [(Int, Int)], departures: [Int]) -> Edge {
   Edge { from, to, is_closed: true, periods: departures.map(tick => open(tick, tick, rows)) }
+}
+
+// The walk leads from node 0 to a station at node 1, and the train from there to node 2.
+pub const walk = edge(0, 1, [(5, 3), (15, 1)])
+pub fn risky_train(departures: [Int]) -> Edge { train(1, 2, [(20, 1), (50, 1)], departures) }
+
+pub const rush_road = edge(0, 1, [(10, 1)], [open(480, 539, [(30, 1)])])
+
+// The destination is the highest node that an edge leads to.
+pub fn solve(edges: [Edge], max_budget: Int = 60, deadline: Int? = none) -> Policy {
+  destination = edges.map(each_edge => each_edge.to).max() else 0
+  Policy(Network(destination + 1, edges), destination, max_budget, deadline)
+}
+
+// Returns a node's ranges as text, such as "0-9 hopeless, 10-60 follow(0)".
+pub fn ranges(policy: Policy, node: Int) -> Text {
+  policy.ranges(node).map(range => "{range.first}-{range.last} {range.advice}").join(", ")
 }

@@ -1,8 +1,8 @@
 // A node that no edge touches costs no more with a large budget than with none.
 
-import odds { Network, Policy, TimeRange }
+import odds { Network, Policy }
 import random
-import ./samples { edge }
+import ./samples { edge, ranges }
 
 const node_count = 100_000
 const length = 17
@@ -28,13 +28,13 @@ test "any node numbers give the same answers, and the unused ones are hopeless" 
   }
 
   for unused in nodes.last_items(10) {
-    expect spread.ranges(unused) == [TimeRange { first: 0, last: max_budget, advice: :hopeless }]
+    expect ranges(spread, unused) == "0-{max_budget} hopeless"
     expect spread.chance(unused, Int.max_value()) == 0 and spread.budget_for(unused, 0.5) is none
   }
 }
 
 test "a destination that no edge touches has arrived, and nobody else can" {
   policy = Policy(Network(3, [edge(0, 1, [(1, 1)])]), 2, 600)
-  expect policy.ranges(2) == [TimeRange { first: 0, last: 600, advice: :arrived }]
+  expect ranges(policy, 2) == "0-600 arrived"
   expect policy.chance(2, 0) == 1 and policy.chance(0, 600) == 0
 }
