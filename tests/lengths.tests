@@ -4,7 +4,7 @@
 import odds { Chance, Edge, Network, Period, Policy }
 import random
 import ./exact { Node, node_count }
-import ./samples { chain, closed, edge, open, ranges }
+import ./samples { chain, closed, edge, open, random_route, ranges }
 
 const long = 1_000_000_000_000_000
 
@@ -83,15 +83,7 @@ test "with durations of any length, hope and certainty begin with the best and w
     expect policy.budget_for(node, 1) == safest
   }
 
-  // The route is built backward from the destination.
-  var route = List<Int>(), start: Int = goal
-  for _ in 0..5 {
-    entrances = List.filled_by(edges.size, i => i).filter(i => edges[i].to == start)
-    number = rng.choice(entrances) else break
-    route.insert(0, number)
-    start = edges[number].from
-  }
-
+  (start, route) = random_route(edit rng, edges, goal, 5)
   fixed = policy.compare(start, route).route
   expect fixed.budget_for(slightest) == route.sum(number => exact.fewest_ticks(edges[number]))
   expect fixed.budget_for(1) == route.sum(number => exact.most_ticks(edges[number]))

@@ -4,6 +4,7 @@ import big { Integer }
 import odds { Advice, Chance, Edge, Network, Outcome, Policy }
 import random
 import ./exact { fewest_ticks, most_ticks }
+import ./samples { random_route }
 
 const destination = 40
 const max_budget = 120
@@ -99,14 +100,10 @@ test "a long route's chance is close, and exact at 0 and 1" (seed: Int) {
   var rng = random.new(seed)
   edges = corridor(edit rng)
   policy = Policy(Network(destination + 1, edges), destination, max_budget)
-
-  // The route and its true chances are built backward from the destination.
-  var route = List<Int>(), start = destination, truth = List.filled(max_budget + 1, whole)
-  for _ in 0..=rng.below(40) {
-    entrances = List.filled_by(edges.size, i => i).filter(i => edges[i].to == start)
-    number = rng.choice(entrances) else break
-    route.insert(0, number)
-    start = edges[number].from
+  length = 1 + rng.below(40)
+  (start, route) = random_route(edit rng, edges, destination, length)
+  var truth = List.filled(max_budget + 1, whole)
+  for _, number in reverse route {
     truth = List.filled_by(max_budget + 1, budget => average(edges[number], budget, truth))
   }
 

@@ -1,6 +1,7 @@
 // The networks and helpers that several test files use.
 
 import odds { Edge, Network, Outcome, Period, Policy }
+import random
 
 // Each row of the table is a number of ticks and its weight.
 fn outcomes_of(rows: [(Int, Int)]) -> List<Outcome> {
@@ -48,4 +49,23 @@ pub fn solve(edges: [Edge], max_budget: Int = 60, deadline: Int? = none) -> Poli
 // Returns a node's ranges as text, such as "0-9 hopeless, 10-60 follow(0)".
 pub fn ranges(policy: Policy, node: Int) -> Text {
   policy.ranges(node).map(range => "{range.first}-{range.last} {range.advice}").join(", ")
+}
+
+// Returns a start, and a route from there to `destination`. It's built backward, and has `length`
+// edges unless it comes to a node that no edge leads to.
+pub fn random_route(
+  edit rng: random.Rng,
+  edges: [Edge],
+  destination: Int,
+  length: Int,
+) -> (Int, List<Int>) {
+  var route = List<Int>(), start = destination
+  for _ in 0..length {
+    entrances = List.filled_by(edges.size, i => i).filter(i => edges[i].to == start)
+    number = rng.choice(entrances) else break
+    route.insert(0, number)
+    start = edges[number].from
+  }
+
+  (start, route)
 }

@@ -4,6 +4,7 @@
 import odds { Advice, Chance, Edge, Network, Outcome, Period, Policy, Status, TimeRange }
 import random
 import ./exact
+import ./samples { random_route }
 
 const node_count = 5
 const destination = 4
@@ -162,14 +163,13 @@ test "a route waits whenever that helps, and never beats the policy" (
   edges = random_edges(edit rng, deadline)
   policy = Policy(Network(node_count, edges), destination, max_budget, deadline)
   shorter = Policy(policy.network, destination, largest, deadline)
+  (_, longest) = random_route(edit rng, edges, destination, 5)
 
-  // The route and its chances are built backward from the destination.
-  var route = List<Int>(), start = destination, chances = List.filled(max_budget + 1, whole)
-  for _ in 0..5 {
-    entrances = List.filled_by(edges.size, i => i).filter(i => edges[i].to == start)
-    number = rng.choice(entrances) else break
-    route.insert(0, number)
+  // Each ending of that route is a route too, and its chances follow from those of the last.
+  var chances = List.filled(max_budget + 1, whole)
+  for position, number in reverse longest {
     start = edges[number].from
+    route = longest[position..]
     leaving =
       List.filled_by(max_budget + 1, left => chance_via(edges[number], deadline, left, chances))
     chances = List.filled_by(max_budget + 1, budget => leaving[..budget + 1].max() else 0)
