@@ -1,106 +1,12 @@
-// The rules in NOTES.md, tried on random networks with periods. The model here is written from the
-// ticket's words, in exact fractions, and calls none of the package's code.
+// The rules in NOTES.md, tried on random networks with periods.
 
 import odds { Advice, Chance, Edge, Network, Outcome, Period, Policy, Status, TimeRange }
 import random
-import ./exact
 import ./samples { random_route }
-
-const node_count = 5
-const destination = 4
-const max_budget = 45
-
-// Every period lies within this many ticks of the deadline.
-const reach = 60
-
-// Each table's total is 1 or 2, and so `whole` can be halved at every edge of a trip. A table with
-// two outcomes takes at least 3 ticks, so no trip has over 18 of them, and nothing is rounded.
-const whole = 1_000_000_000_000_000_000
+import ./timed_model { best_chances, chance_via, table_at, whole }
+import ./timed_networks { destination, max_budget, node_count, random_edges }
 
 type Budget = Int where 0 <= it <= max_budget
-
-fn random_table(edit rng: random.Rng) -> List<Outcome> {
-  unused = Outcome { ticks: 1 + rng.below(20), weight: 0 }
-  if rng.below(3) == 0 {
-    return [Outcome { ticks: 1 + rng.below(6), weight: 1 }, unused]
-  }
-
-  slow = 3 + rng.below([4, 12, 60][rng.below(3)])
-  [unused, Outcome { ticks: slow, weight: 1 }, Outcome { ticks: 3 + rng.below(2), weight: 1 }]
-}
-
-fn random_edges(edit rng: random.Rng, deadline: Int) -> List<Edge> {
-  var edges = List<Edge>()
-  longest = [1, 4, 25][rng.below(3)]
-  for _ in 0..3 + rng.below(12) {
-    var periods = List<Period>(), tick = i128(deadline) - reach
-    while tick < i128(deadline) + 3 and rng.below(30) > 0 {
-      length = 1 + rng.below(longest)
-      if rng.below(3) > 0
-          and Int.of(tick) is some(first)
-          and Int.of(tick + length - 1) is some(last) {
-        is_open = rng.below(2) == 0
-        periods.push(Period {
-          first,
-          last,
-          status: if is_open { :open(random_table(edit rng)) } else { :closed },
-        })
-      }
-
-      tick += length
-    }
-
-    rng.shuffle(edit periods)
-    (from, to) = (rng.below(node_count), rng.below(node_count))
-    edges.push(Edge {
-      from,
-      to,
-      outcomes: random_table(edit rng),
-      is_closed: rng.below(2) == 0,
-      periods,
-    })
-  }
-
-  edges
-}
-
-// Returns the edge's table for a traveler who enters it at this tick, or none if it's closed.
-fn table_at(edge: Edge, tick: i128) -> List<Outcome>? {
-  for period in edge.periods {
-    if period.first <= tick <= period.last {
-      return if period.status is :open(outcomes) { outcomes } else { none }
-    }
-  }
-
-  if edge.is_closed { none } else { edge.outcomes }
-}
-
-// `onward` has the chances at the edge's far end, by budget.
-fn chance_via(edge: Edge, deadline: Int, budget: Int, onward: [Int]) -> Int {
-  outcomes = table_at(edge, i128(deadline) - budget) else return 0
-  Int(
-    exact.average(
-      Edge { from: edge.from, to: edge.to, outcomes },
-      budget,
-      left => i128(onward[left]),
-    )
-  )
-}
-
-// Returns the best chances, by node and then by budget.
-fn best_chances(edges: [Edge], deadline: Int) -> List<List<Int>> {
-  var best = List.filled(node_count, List.filled(max_budget + 1, 0))
-  best[destination].fill(whole)
-  for budget in 0..=max_budget {
-    for edge in edges {
-      // Anyone who has more time can wait, and then leave with this budget.
-      chance = chance_via(edge, deadline, budget, best[edge.to])
-      for edit known in best[edge.from][budget..] { known = max(known, chance) }
-    }
-  }
-
-  best
-}
 
 test "with periods, each chance is the best, and ties go by the rule" (seed: Int, deadline: Int) {
   var rng = random.new(seed)
