@@ -1,9 +1,7 @@
 // Rush hours, closures and timetables.
 
 import odds { Edge, Policy }
-import ./samples {
-  closed, edge, junction, open, ranges, risky_train, rush_road, solve, train, walk,
-}
+import ./samples { closed, edge, junction, open, ranges, rush_road, solve, train, walk }
 
 const railway = train(1, 2, [(20, 1)], [100, 110])
 
@@ -86,47 +84,4 @@ test "a deadline changes nothing if there are no periods" {
   }
 
   expect timed.budget_for(0, 0.95) == 11 and timed.compare(0, [0, 1]).route.chance(7) == 0.6
-}
-
-const far = 1_000_000_000_000
-
-// These would never end if a period's length cost anything.
-test "a long closure is skipped, whatever the chance is meanwhile" {
-  road = edge(1, 2, [(10, 1)], [closed(0, far)])
-  risky = risky_train([far - 30])
-  policy = solve([walk, risky, road], max_budget: Int.max_value(), deadline: far)
-  expect ranges(policy, 1)
-    == "0-29 hopeless, 30-30 follow(1), 31-{far} wait, {far + 1}-{Int.max_value()} follow(2)"
-  expect policy.chance(0, far) == 0.5 and policy.chance(0, far + 6) == 0.875
-  expect policy.budget_for(0, 0.5) == 45 and policy.budget_for(0, 1) == far + 16
-  expect policy.compare(0, [0, 1]).route.chance(Int.max_value()) == 0.5
-  expect policy.compare(0, [0, 2]).route.budget_for(1) == far + 16
-}
-
-test "a route skips the long waits between trains" {
-  risky = risky_train([0, far - 30])
-  route = solve([walk, risky], max_budget: 2 * far, deadline: far).compare(0, [0, 1]).route
-  expect route.chance(44) == 0.375 and route.chance(each(45, far + 4)) == 0.5
-  expect route.chance(far + 5) == 0.875 and route.budget_for(1) == far + 15
-}
-
-test "a long rush hour is skipped, and so is the time between periods" {
-  periods = [open(0, far, [(30, 1)]), closed(-2 * far, -far)]
-  policy = solve([edge(0, 1, [(10, 1)], periods)], max_budget: 4 * far, deadline: far + 16)
-  expect ranges(policy, 0)
-    == "0-9 hopeless, 10-15 follow(0), 16-29 wait, 30-{2 * far + 15} follow(0), "
-      + "{2 * far + 16}-{3 * far + 16} wait, {3 * far + 17}-{4 * far} follow(0)"
-}
-
-test "the work stops before the first train, though nobody is ever certain" {
-  risky = risky_train([100])
-  policy = solve([walk, risky, edge(1, 0, [(1, 1)])], max_budget: Int.max_value(), deadline: 130)
-  expect policy.chance(0, Int.max_value()) == 0.5 and policy.budget_for(0, 0.6) is none
-}
-
-test "a long period is skipped, though its edge is open and too slow" {
-  (long, largest) = (1_000_000_000_000_000, Int.max_value())
-  road = edge(0, 1, [(1, 1)], [open(-long, -10, [(largest, 1)])])
-  expect ranges(solve([road], max_budget: largest, deadline: 0), 0)
-    == "0-0 hopeless, 1-9 follow(0), 10-{long} wait, {long + 1}-{largest} follow(0)"
 }

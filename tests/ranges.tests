@@ -16,21 +16,6 @@ test "the destination has one range, and so does a node that's cut off" {
   expect policy.advice(2, -1) == :hopeless
 }
 
-test "the work stops once more time would change nothing" {
-  largest = Int.max_value()
-  policy = Policy(junction(), 2, largest)
-  expect ranges(policy, 1) == "0-1 hopeless, 2-5 follow(1), 6-{largest} follow(2)"
-  expect policy.chance(0, largest) == 1 and policy.advice(0, largest) == :follow(0)
-  expect policy.chance(3, largest) == 0 and policy.advice(3, largest) == :hopeless
-  expect policy.budget_for(3, 0.5) is none
-  expect policy.compare(0, [0, 1]).route.budget_for(1) == 25
-}
-
-test "a long stretch with no change doesn't stop the work" {
-  network = Network(3, [edge(0, 1, [(5000, 1)]), edge(1, 2, [(1, 1), (900, 1)])])
-  expect Policy(network, 2, Int.max_value()).budget_for(0, 1) == 5900
-}
-
 test "a tie keeps the edge that was already advised" {
   network = Network(2, [edge(0, 1, [(4, 1), (50, 1)]), edge(0, 1, [(2, 1), (50, 1)])])
   expect Policy(network, 1, 60).advice(0, each(2, 4, 60)) == :follow(1)

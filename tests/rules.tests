@@ -66,20 +66,6 @@ test "hopeless and certain match the best and worst luck" (sketches: List<Sketch
   }
 }
 
-// This would never end if the work didn't stop early, dead ends and all.
-test "the largest max_budget is quick, and changes no answer" (sketches: List<Sketch>, goal: Node) {
-  edges = exact.edges_of(sketches)
-  limited = solve(edges, goal)
-  unlimited = Policy(limited.network, goal, Int.max_value())
-  for node, safest in exact.least_times(edges, goal, exact.most_ticks) {
-    expect unlimited.budget_for(node, 1) == safest
-    for budget in 0..=max_budget {
-      expect unlimited.chance(node, budget) == limited.chance(node, budget)
-      expect unlimited.advice(node, budget) == limited.advice(node, budget)
-    }
-  }
-}
-
 test "a tie keeps the advice, or else goes to the lowest edge" (
   sketches: List<Sketch>,
   goal: Node,

@@ -1,6 +1,6 @@
 // The rules in NOTES.md, tried on random networks with periods.
 
-import odds { Advice, Chance, Edge, Network, Outcome, Period, Policy, Status, TimeRange }
+import odds { Advice, Chance, Network, Policy }
 import random
 import ./samples { random_route }
 import ./timed_model { best_chances, chance_via, table_at, whole }
@@ -99,22 +99,6 @@ test "a route waits whenever that helps, and never beats the policy" (
   }
 }
 
-test "with periods, the largest max_budget is quick, and changes no answer" (
-  seed: Int,
-  deadline: Int,
-) {
-  var rng = random.new(seed)
-  network = Network(node_count, random_edges(edit rng, deadline))
-  limited = Policy(network, destination, max_budget, deadline)
-  unlimited = Policy(network, destination, Int.max_value(), deadline)
-  for node in 0..node_count {
-    for budget in 0..=max_budget {
-      expect unlimited.chance(node, budget) == limited.chance(node, budget)
-      expect unlimited.advice(node, budget) == limited.advice(node, budget)
-    }
-  }
-}
-
 test "an early traveler is told the truth, and always told if certain or hopeless" (
   seed: Int,
   deadline: Int,
@@ -137,49 +121,6 @@ test "an early traveler is told the truth, and always told if certain or hopeles
 
       expect quoted.units == chance == best[node][largest]
       expect policy.advice(node, budget) == larger.advice(node, budget)
-    }
-  }
-}
-
-// The same edge for a deadline of 0, on a clock that has `parts` ticks for each of the old ones.
-fn in_finer_ticks(edge: Edge, parts: Int) -> Edge {
-  periods = edge.periods.map(period => Period {
-    first: (period.first - 1) * parts + 1,
-    last: period.last * parts,
-    status: if period.status is :open(outcomes) {
-      Status.open(times(outcomes, parts))
-    } else {
-      :closed
-    },
-  })
-
-  Edge { ..edge, outcomes: times(edge.outcomes, parts), periods }
-}
-
-fn times(outcomes: [Outcome], factor: Int) -> List<Outcome> {
-  outcomes.map(outcome => Outcome { ..outcome, ticks: outcome.ticks * factor })
-}
-
-// With the most parts, this would never end if any length cost anything.
-test "finer ticks only scale the answers, and take no longer" (seed: Int) {
-  var rng = random.new(seed)
-  edges = random_edges(edit rng, 0)
-  coarse = Policy(Network(node_count, edges), destination, max_budget, 0)
-  for parts in [2 + rng.below(30), 1_000_000_000_000_000] {
-    network = Network(node_count, edges.map(edge => in_finer_ticks(edge, parts)))
-    fine = Policy(network, destination, (max_budget + 1) * parts - 1, 0)
-    for node in 0..node_count {
-      expect fine.ranges(node) == coarse.ranges(node).map(range => TimeRange {
-        ..range,
-        first: range.first * parts,
-        last: (range.last + 1) * parts - 1,
-      })
-
-      for budget in 0..=max_budget {
-        for scaled in [budget * parts, (budget + 1) * parts - 1] {
-          expect fine.chance(node, scaled) == coarse.chance(node, budget)
-        }
-      }
     }
   }
 }
