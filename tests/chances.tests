@@ -1,5 +1,5 @@
 import odds { Network, Policy }
-import ./samples { chain, edge, junction }
+import ./samples { chain, edge, junction, shuttle }
 
 test "the chance comes from choosing again at the junction" {
   policy = Policy(junction(), 2, 12)
@@ -24,6 +24,16 @@ test "the budget for a confidence" {
   expect policy.budget_for(0, 0.8) == 7
   expect policy.budget_for(0, 0.81) is none
   expect policy.budget_for(3, 0.01) is none
+}
+
+test "rows with the same duration add up" {
+  policy = Policy(shuttle(), 1, 30)
+  expect policy.chance(0, 5) == 0.75
+}
+
+test "a node that can never arrive has a budget only for a confidence of 0" {
+  policy = Policy(shuttle(), 1, 30)
+  expect policy.budget_for(2, 0) == 0 and policy.budget_for(2, 0.000000000000000001) is none
 }
 
 test "percentages add up to a confidence exactly" {

@@ -19,12 +19,14 @@ test "text is taken exactly" {
 
 test "a float counts as the decimal that it prints as, rounded up" {
   expect Chance.from_float(0.9) == 0.9 and budget_for(Chance.from_float(0.9)) == 8
+  expect Chance.from_float(0.30000000000000004) == 0.30000000000000004
   expect Chance.from_float(1e-20) == 0.000000000000000001
     and budget_for(Chance.from_float(1e-20)) == 5
 }
 
 test "text may have a sign, an exponent or any number of spare zeros" {
-  expect Chance.from_text(each(".5", "+0.50", "5e-1", "00.5" + "0".repeat(100_000))) == 0.5
+  expect Chance.from_text(each(".5", "+0.50", "5e-1", "5E-1", "00.5" + "0".repeat(100_000))) == 0.5
+  expect Chance.from_text(each("1.", "100e-2")) == 1
   expect Chance.from_text(each("-0", "0e99999999999999999999")) == 0
 }
 
@@ -34,7 +36,7 @@ test "the floats at the ends of the range are accepted" {
 }
 
 test "text that isn't a number is refused" {
-  text = each("95%", "high", "", ".", "0,9", " 0.9", "NaN", "inf")
+  text = each("95%", "high", "", ".", "0,9", " 0.9", "NaN", "inf", "1e", "0.9_5")
   expect Chance.from_text(text) fails :confidence_not_a_number
 }
 

@@ -43,6 +43,14 @@ test "an early traveler boards the train that's at the platform" {
   }
 }
 
+test "an early traveler boards a risky train that's as good as the last" {
+  policy = solve([train(0, 1, [(20, 1), (200, 1)], [55, 100])], 60, deadline: 130)
+  expect policy.advice(0, 75) == :follow(0) and policy.chance(0, 75) == 0.5
+  for budget in [74, 76, Int.max_value()] {
+    expect policy.advice(0, budget) == :wait and policy.chance(0, budget) == 0.5
+  }
+}
+
 test "an early traveler lets a train go by if it could make them late" {
   line = train(0, 1, [(20, 1)], [55, 100])
   risky = open(40, 40, [(20, 1), (200, 1)])
@@ -130,4 +138,22 @@ test "a traveler whom more time can't help is always answered" {
   budget = each(61, Int.max_value())
   expect policy.advice(0, budget) == :follow(0) and policy.advice(1, budget) == :wait
   expect policy.chance(0, budget) == 0.5 and policy.chance(1, budget) == 0.5
+}
+
+test "a traveler is refused once more time would raise the chance at a node that they could get to" {
+  edges = [
+    train(0, 2, [(10, 9), (50, 1)], [80]),
+    edge(0, 1, [(1, 1)]),
+    train(1, 2, [(10, 1), (99, 9)], [30]),
+  ]
+  policy = solve(edges, 60, deadline: 100)
+  expect policy.advice(0, 70) == :wait and policy.chance(0, 70) == 0.9
+  expect policy.advice(0, 71) fails :beyond_max_budget(60)
+  expect policy.chance(0, 71) fails :beyond_max_budget(60)
+
+  // Node 0's own chance doesn't rise, as a larger solve shows.
+  larger = solve(edges, 200, deadline: 100)
+  for budget in [70, 71] {
+    expect larger.advice(0, budget) == :wait and larger.chance(0, budget) == 0.9
+  }
 }

@@ -42,6 +42,24 @@ test "a route skips a rare long delay" {
   expect route.budget_for(0.999) == 10 and route.budget_for(1) == long
 }
 
+test "a long sure way takes over from a gamble whose delay is longer still" {
+  edges = [edge(0, 2, [(10, 1), (far, 1)]), edge(0, 1, [(5, 1)]), edge(1, 2, [(1_000_000, 1)])]
+  policy = solve(edges, Int.max_value())
+  expect ranges(policy, 0)
+    == "0-9 hopeless, 10-1000004 follow(0), 1000005-{Int.max_value()} follow(1)"
+  expect policy.chance(0, 1_000_004) == 0.5 and policy.budget_for(0, 1) == 1_000_005
+}
+
+test "long delays add up in every way, for a policy and its only route" {
+  edges = List.filled_by(7, i => edge(i, i + 1, [(1, 1), (1 + 1000 * 2.pow(i), 1)]))
+  both = solve(edges, 200_000).compare(0, List.filled_by(7, i => i))
+  for curve in [both.policy, both.route] {
+    expect curve.chance(6) == 0 and curve.chance(7) == 0.0078125
+    expect curve.chance(1006) == 0.0078125 and curve.chance(1007) == 0.015625
+    expect curve.budget_for(0.5) == 63_007 and curve.budget_for(1) == 127_007
+  }
+}
+
 test "a long closure is skipped, whatever the chance is meanwhile" {
   road = edge(1, 2, [(10, 1)], [closed(0, far)])
   risky = risky_train([far - 30])

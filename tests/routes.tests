@@ -1,6 +1,6 @@
 import odds { Edge, Network, Policy }
 import ./exact { Node, Sketch, max_budget, node_count }
-import ./samples { chain, edge, junction }
+import ./samples { chain, edge, junction, shuttle }
 
 test "adapting beats both fixed routes through the junction" {
   policy = Policy(junction(), 2, 30)
@@ -33,6 +33,13 @@ test "a route that starts at the destination may stay, or go out and back" {
   policy = Policy(Network(2, [edge(0, 1, [(2, 1)]), edge(1, 0, [(3, 1)])]), 0, 9)
   expect policy.compare(0, []).route.budget_for(1) == 0
   expect policy.compare(0, [0, 1]).route.budget_for(1) == 5
+}
+
+test "a route may pass through the destination, and is on time only if its last edge is" {
+  policy = Policy(shuttle(), 1, 30)
+  both = policy.compare(0, [0, 1, 0])
+  expect both.route.chance(12) == 0 and both.route.chance(13) == 0.5625
+  expect both.route.budget_for(1) == 21 and both.policy.budget_for(1) == 9
 }
 
 test "a route has to lead from the start to the destination" {

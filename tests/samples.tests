@@ -24,6 +24,12 @@ pub fn junction() -> Network {
   Network(4, [edge(0, 1, [(1, 1), (5, 1)]), edge(1, 2, [(2, 6), (20, 4)]), edge(1, 2, [(6, 1)])])
 }
 
+// Edge 0 leads from node 0 to node 1, and lists one duration twice. Edge 1 leads back, and no edge
+// touches node 2.
+pub fn shuttle() -> Network {
+  Network(3, [edge(0, 1, [(5, 1), (9, 1), (5, 2)]), edge(1, 0, [(3, 1)])])
+}
+
 // Nodes 0 to `length` in a line, where every edge has the same table.
 pub fn chain(length: Size, rows: [(Int, Int)]) -> Network {
   Network(length + 1, List.filled_by(length, node => edge(node, node + 1, rows)))
