@@ -11,6 +11,7 @@ import ./src/network
 import ./src/policy
 import ./src/problem
 import ./src/schedule
+import ./src/chance
 
 pub type Outcome = network.Outcome
 pub type Period = network.Period
@@ -21,6 +22,6 @@ pub type Policy = policy.Policy
 pub type Comparison = policy.Comparison
 pub type Advice = schedule.Advice
 pub type TimeRange = schedule.TimeRange
-pub type Chance = curve.Chance
+pub type Chance = chance.Chance
 pub type Curve = curve.Curve
 pub type Problem = problem.Problem

@@ -2,13 +2,14 @@
 // those budgets. That's a curve's `horizon`.
 
 import ./averages { average, average_grows, average_within }
-import ./curve { Chance, Curve }
+import ./curve { Curve }
 import ./laws
 import ./model { Goal, best_chance, certain, chance_via, table_at, table_of }
 import ./network { Network, Outcome, is_valid_table }
 import ./solver { are_best_curves, is_best_curve }
 import ./step { chance_by_edge }
 import ./timetable { stretch_from }
+import ./chance { Chance }
 
 // A node's horizon has come down to this, and the edges into it have yet to be looked at again.
 data Lowered { node: Int, horizon: Int }

@@ -1,6 +1,6 @@
 // A solved network, and the questions that it answers.
 
-import ./curve { Chance, Curve }
+import ./curve { Curve }
 import ./horizon {
   are_far_enough, are_near_enough, chance_stays, curve_gives_chance_via, set_horizons,
 }
@@ -15,6 +15,7 @@ import ./solver { is_best_curve, is_solved, latest_move_is_advised, solve }
 import ./step { chance_by_edge }
 import ./ties
 import ./timetable { stretch_from }
+import ./chance { Chance }
 
 // The best way to reach one destination, from every node and with any budget up to `max_budget`.
 pub type Policy {

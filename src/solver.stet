@@ -3,7 +3,7 @@
 
 import ./agenda { Agenda }
 import ./averages { average }
-import ./curve { Chance, Curve }
+import ./curve { Curve }
 import ./laws { is_no_help }
 import ./model { Goal, advised, advised_move, best_chance, chance_via, is_best_advice, table_of }
 import ./network { Network, Outcome }
@@ -11,6 +11,7 @@ import ./schedule { Advice, Schedule }
 import ./step { chance_by_edge, same_chance_until }
 import ./ties { only_advised_wins_ties, wins_ties }
 import ./timetable { Timetable }
+import ./chance { Chance }
 
 data Choice { advice: Advice, chance: Chance }
 

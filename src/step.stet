@@ -1,9 +1,10 @@
 // The chance of arriving on time by way of one edge.
 
 import ./averages { average, average_grows, average_within, weighted_sum }
-import ./curve { Chance, Curve }
+import ./curve { Curve }
 import ./model { certain }
 import ./network { Outcome, is_valid_table, total_weight }
+import ./chance { Chance }
 
 const sure: Chance = 1
 
