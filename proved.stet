@@ -32,7 +32,8 @@ pub proof fn these_are_answered(policy: Policy, node: Int, budget: Int) {
   laws.extremes_are_exact(policy.network, goal_of(policy), node, budget)
 }
 
-pub fn an_early_traveler_carries_on(policy: Policy, node: Int, budget: Int) -> Bool {
+// The chance is that of the largest budget, and so is the advice, unless either is to wait.
+pub fn being_early_only_changes_the_waits(policy: Policy, node: Int, budget: Int) -> Bool {
   proved require budget > policy.max_budget
   claim if policy.answers(node, budget) { succeeds and result }
 

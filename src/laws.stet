@@ -129,7 +129,7 @@ pub proof fn no_route_is_better(
   route: [Int],
   budget: Int,
 ) {
-  require is_route(network, start, route, goal.node)
+  require is_route(network, start, route, goal.destination)
 
   spec deadline = goal.deadline
 
@@ -194,7 +194,7 @@ pub proof fn extremes_are_exact(network: Network, goal: Goal, node: Int, budget:
 
   decreases max(budget + 1, 0)
 
-  if budget < 0 or node == goal.node { return }
+  if budget < 0 or node == goal.destination { return }
   extremes_are_exact(network, goal, node, budget - 1)
   best_of_first_is_largest(network, goal, node, budget, network.edges.size)
   chance_is_in_range(network, goal, node, budget)

@@ -7,10 +7,12 @@ import ./schedule { Advice }
 pub const certain = 1_000_000_000_000_000_000
 
 // Where to be, and by what tick of the clock. With a budget left, the clock reads that much less.
-pub data Goal { node: Int, deadline: Int }
+pub data Goal { destination: Int, deadline: Int }
 
 // Without periods the clock doesn't matter, so any deadline can stand for none.
-pub fn Goal.new(node: Int, deadline: Int?) -> Goal { Goal { node, deadline: deadline else 0 } }
+pub fn Goal.new(destination: Int, deadline: Int?) -> Goal {
+  Goal { destination, deadline: deadline else 0 }
+}
 
 // The outcomes for a traveler who enters the edge at this tick. There are none while it's closed.
 pub spec fn table_at(edge: Edge, tick: Int) -> [Outcome] {
@@ -37,7 +39,7 @@ pub spec fn best_chance(network: Network, goal: Goal, node: Int, budget: Int) ->
   decreases (max(budget + 1, 0), 2, 0)
 
   if budget < 0 { return 0 }
-  if node == goal.node { return certain }
+  if node == goal.destination { return certain }
   best_of_first(network, goal, node, budget, network.edges.size)
 }
 
@@ -117,7 +119,7 @@ pub spec fn can_arrive(network: Network, goal: Goal, node: Int, budget: Int) -> 
   decreases max(budget + 1, 0)
 
   if budget < 0 { return false }
-  if node == goal.node or can_arrive(network, goal, node, budget - 1) { return true }
+  if node == goal.destination or can_arrive(network, goal, node, budget - 1) { return true }
   any number, edge in network.edges {
     edge.from == node and any outcome in table_of(network, goal.deadline, number, budget) {
       outcome.weight > 0 and can_arrive(network, goal, edge.to, budget - outcome.ticks)
@@ -130,7 +132,7 @@ pub spec fn is_safe(network: Network, goal: Goal, node: Int, budget: Int) -> Boo
   decreases max(budget + 1, 0)
 
   if budget < 0 { return false }
-  if node == goal.node or is_safe(network, goal, node, budget - 1) { return true }
+  if node == goal.destination or is_safe(network, goal, node, budget - 1) { return true }
   any number, edge in network.edges {
     outcomes = table_of(network, goal.deadline, number, budget)
     edge.from == node and outcomes.size > 0 and every outcome in outcomes {
@@ -176,10 +178,10 @@ pub spec fn is_best_advice(
 ) -> Bool {
   best = best_chance(network, goal, node, budget)
   match advice {
-    :arrived => node == goal.node and budget >= 0
+    :arrived => node == goal.destination and budget >= 0
     :hopeless => best == 0
-    :wait => node != goal.node and 0 < best == best_chance(network, goal, node, budget - 1)
-    :follow(number) => node != goal.node
+    :wait => node != goal.destination and 0 < best == best_chance(network, goal, node, budget - 1)
+    :follow(number) => node != goal.destination
       and budget >= 0
       and best > 0
       and 0 <= number < network.edges.size
@@ -195,7 +197,7 @@ pub spec fn advised(network: Network, goal: Goal, node: Int, budget: Int) -> Adv
   decreases (max(budget + 1, 0), 0)
 
   if budget < 0 { return :hopeless }
-  if node == goal.node { return :arrived }
+  if node == goal.destination { return :arrived }
   kept = advised_move(network, goal, node, budget - 1)
   if is_best_advice(network, goal, node, budget, kept) { return kept }
   if is_best_advice(network, goal, node, budget, :wait) { return :wait }

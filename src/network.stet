@@ -38,7 +38,7 @@ pub type Network {
   claim every edge in @edges { is_valid_edge(edge, @exits.size) }
   claim every edge in @edges { are_in_order(edge.periods) }
   claim lists_exits(@exits, @edges)
-  claim every numbers in @exits { is_rising(numbers) }  // The rule for ties relies on this.
+  claim every numbers in @exits { is_ascending(numbers) }  // The rule for ties relies on this.
 
 pub Network is Equal
 
@@ -166,7 +166,7 @@ spec fn lists_exits(exits: [List<Int>], edges: [Edge]) -> Bool {
     and every number, edge in edges { 0 <= edge.from < exits.size and exits[edge.from].has(number) }
 }
 
-spec fn is_rising(numbers: [Int]) -> Bool {
+spec fn is_ascending(numbers: [Int]) -> Bool {
   every j in 0..numbers.size {
     every i in 0..j { numbers[i] < numbers[j] }
   }

@@ -29,7 +29,7 @@ pub proof fn chance_is_close(
 
   decreases (max(budget + 1, 0), 2, 0)
 
-  if budget < 0 or node == goal.node { return }
+  if budget < 0 or node == goal.destination { return }
   best_of_first_is_close(network, goal, node, budget, slack, network.edges.size)
   chance_is_close(traveler, network, goal, node, budget - 1, slack)
   ties.advised_is_best(network, goal, node, budget)

@@ -368,7 +368,7 @@ inline fn choose(
   claim result.chance.units == best_chance(network, goal, node, budget)
   claim wins_ties(network, goal, node, budget, result.advice)
 
-  if node == goal.node { return Choice { advice: :arrived, chance: 1 } }
+  if node == goal.destination { return Choice { advice: :arrived, chance: 1 } }
 
   by_waiting = curves[node].latest()
   var best = Choice { advice: if by_waiting > 0 { :wait } else { :hopeless }, chance: by_waiting }

@@ -2,11 +2,11 @@
 
 import ./averages { average, average_grows, average_within, weighted_sum }
 import ./curve { Curve }
-import ./model { certain }
 import ./network { Outcome, is_valid_table, total_weight }
 import ./chance { Chance }
 
-const sure: Chance = 1
+// model.stet has its own `certain`, in units, since it shares nothing with the code that it checks.
+const certain: Chance = 1
 
 // Returns the chance of arriving within `budget` after first taking an edge with these outcomes.
 // `onward` has the chances from the edge's far end. Every outcome takes at least a tick, so it only
@@ -26,7 +26,7 @@ internal inline fn chance_by_edge(
   if at_least > 0 and is_too_slow(outcomes, onward, budget, at_least) { return at_least }
   var weighted: i128 = 0, total = 0
   for at, outcome in outcomes {
-    invariant total == total_weight(outcomes[..at]) and 0 <= weighted <= total * certain
+    invariant total == total_weight(outcomes[..at]) and 0 <= weighted <= total * certain.units
     invariant weighted == weighted_sum(outcomes[..at], ticks => onward.units_at(budget - ticks))
 
     prove total_weight(outcomes[..at + 1]) <= total_weight(outcomes)
@@ -35,11 +35,11 @@ internal inline fn chance_by_edge(
   }
 
   if weighted <= i128(total) * at_least.units { return at_least }
-  if weighted == i128(total) * sure.units { return sure }
+  if weighted == i128(total) * certain.units { return certain }
 
   // This is the package's only rounding. It rounds up, so that a confidence that's truly met is
   // never missed, but stops short of 1, so that a risk never turns into certainty.
-  Chance.units(min(Int((weighted + total - 1) / total), sure.units - 1))
+  Chance.units(min(Int((weighted + total - 1) / total), certain.units - 1))
 }
 
 // Whether even the quickest outcome leads to no more than `chance`.

@@ -50,7 +50,7 @@ pub proof fn only_advised_wins_ties(
   claim wins_ties(network, goal, node, budget, advice)
     == (advice == advised(network, goal, node, budget))
 
-  if budget < 0 or node == goal.node { return }
+  if budget < 0 or node == goal.destination { return }
   laws.best_of_first_is_largest(network, goal, node, budget, network.edges.size)
   lowest_best_edge_is_lowest(network, goal, node, budget, network.edges.size)
 }
@@ -62,7 +62,7 @@ proof fn lowest_best_edge_is_lowest(
   budget: Int,
   count: Int,
 ) {
-  require budget >= 0 and 0 <= count <= network.edges.size and node != goal.node
+  require budget >= 0 and 0 <= count <= network.edges.size and node != goal.destination
 
   spec lowest = lowest_best_edge(network, goal, node, budget, count)
 
@@ -94,10 +94,10 @@ pub proof fn advised_move_is_sound(network: Network, goal: Goal, node: Int, budg
   spec chance = best_chance(network, goal, node, budget)
 
   claim match advised_move(network, goal, node, budget) {
-    :arrived => node == goal.node and budget >= 0
+    :arrived => node == goal.destination and budget >= 0
     :hopeless => chance == 0
     :wait => false
-    :follow(number) => node != goal.node
+    :follow(number) => node != goal.destination
       and 0 <= number < network.edges.size
       and network.edges[number].from == node
       and 0 < chance <= best_chance(network, goal, network.edges[number].to, budget - 1)

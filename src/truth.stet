@@ -61,7 +61,7 @@ pub spec fn true_chance(
   decreases (max(budget + 1, 0), 2, 0)
 
   if budget < 0 { return exactly(0) }
-  if node == goal.node { return exactly(certain) }
+  if node == goal.destination { return exactly(certain) }
   if traveler == :perfect {
     return true_best_of_first(network, goal, node, budget, network.edges.size)
   }

@@ -5,7 +5,7 @@ import ./samples {
   closed, edge, junction, open, ranges, risky_train, rush_road, solve, train, walk,
 }
 
-test "an early traveler carries on as at the largest budget" {
+test "with no periods, an early traveler who is certain gets the last edge that was advised" {
   policy = solve(junction().edges, 30)
   budget = each(31, Int.max_value())
   expect policy.advice(0, budget) == :follow(0) and policy.advice(1, budget) == :follow(2)
