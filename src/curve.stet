@@ -17,14 +17,15 @@ const last_few = 32
 // the chance rises, and not by how long it stays the same.
 pub type Curve {
   pub readonly max_budget: Int,
-  // The budgets from `max_budget` up to this one are known to have the same chance. It's set once
-  // the curve is finished.
-  internal readonly horizon: Int = -1,
+  // The largest budget that's answered. Those from `max_budget` up to it are known to have the same
+  // chance. It keeps pace with `max_budget` until the curve is finished, and is then set further.
+  internal readonly horizon: Int,
   // A run lasts until the next begins, and the budgets before the first are hopeless. The last run
   // is kept apart for speed, since it's the one that's read most.
   recent: Run,
   earlier: List<Run>,
 }
+  claim @horizon >= @max_budget
   claim @recent.after >= -1 and @recent.end() <= @max_budget
   claim every run in @earlier { run.after >= -1 and run.end() < @recent.after }
   claim are_in_order(@earlier)
@@ -51,10 +52,10 @@ spec fn are_in_order(runs: [Run]) -> Bool {
 // A negative budget is already late, so its chance is 0. A budget above `max_budget` has the chance
 // of `max_budget`, and is refused if the extra time may raise it.
 pub fn Curve.chance(self, budget: Int) -> Chance fails Problem {
-  claim fails == (budget > max(@max_budget, @horizon))
+  claim fails == (budget > @horizon)
   claim if succeeds { result == @at(min(budget, @max_budget)) }
 
-  if budget > max(@max_budget, @horizon) { fail :beyond_max_budget(@max_budget) }
+  if budget > @horizon { fail :beyond_max_budget(@max_budget) }
   @at(budget)
 }
 
@@ -85,7 +86,12 @@ pub fn Curve.budget_for(self, confidence: Chance) -> Int? {
 internal fn Curve.empty() -> Curve {
   claim result.max_budget == -1
 
-  Curve { max_budget: -1, recent: Run { after: -1, chances: [], held: 0 }, earlier: [] }
+  Curve {
+    max_budget: -1,
+    horizon: -1,
+    recent: Run { after: -1, chances: [], held: 0 },
+    earlier: [],
+  }
 }
 
 // Above `max_budget` this gives the latest chance, though the true one may be higher.
@@ -201,6 +207,7 @@ internal fn Curve.push(edit self, chance: Chance) {
 
   @recent.held = chance
   @max_budget += 1
+  @horizon = @max_budget
 }
 
 // Covers the budgets up to `max_budget` with the latest chance.
@@ -213,9 +220,14 @@ internal fn Curve.hold_until(edit self, max_budget: Int) {
 
   if @latest() == 0 { @recent.after = max_budget }
   @max_budget = max_budget
+  @horizon = max_budget
 }
 
-internal fn Curve.set_horizon(edit self, horizon: Int) { @horizon = horizon }
+internal fn Curve.set_horizon(edit self, horizon: Int) {
+  proved require horizon >= @max_budget
+
+  @horizon = horizon
+}
 
 proof fn last_begun_decides(runs: [Run], begun: Int, budget: Int) {
   require are_in_order(runs) and 0 <= begun <= runs.size

@@ -107,7 +107,7 @@ internal fn no_better_until(
   limit: Int,
 ) -> Int {
   proved require 0 <= number < network.edges.size
-  proved require 0 <= onward.max_budget <= min(onward.horizon, limit)
+  proved require 0 <= onward.max_budget <= limit
   claim onward.max_budget <= result <= limit
   claim chance == 1 or is_no_better_up_to(network, deadline, number, onward, chance.units, result)
   claim if result < limit {
@@ -258,8 +258,7 @@ spec fn work_left(curves: [Curve], queue: [Lowered]) -> Int {
 // The horizon shuts out nobody who is certain at the largest budget, or who has no hope.
 pub spec fn is_far_enough(network: Network, goal: Goal, node: Int, curve: Curve) -> Bool {
   curve.horizon == Int.max_value()
-    or (curve.horizon >= curve.max_budget
-      and best_chance(network, goal, node, curve.max_budget) < certain
+    or (best_chance(network, goal, node, curve.max_budget) < certain
       and best_chance(network, goal, node, curve.horizon + 1) > 0)
 }
 

@@ -122,8 +122,7 @@ pub spec fn is_curve_of_route(curve: Curve, network: Network, deadline: Int, rou
 // The route's chance doesn't rise up to the horizon, which shuts out nobody who is certain.
 pub spec fn has_route_horizon(curve: Curve, network: Network, deadline: Int, route: [Int]) -> Bool {
   chance = route_chance(network, deadline, route, curve.max_budget)
-  curve.horizon >= curve.max_budget
-    and route_chance(network, deadline, route, curve.horizon) == chance
+  route_chance(network, deadline, route, curve.horizon) == chance
     and (chance < certain or curve.horizon == Int.max_value())
 }
 
