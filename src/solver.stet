@@ -8,7 +8,7 @@ import ./laws { is_no_help }
 import ./model { Goal, advised, advised_move, best_chance, chance_via, is_best_advice, table_of }
 import ./network { Network, Outcome }
 import ./schedule { Advice, Schedule }
-import ./step { chance_by_edge, same_chance_until }
+import ./step { better_chance_by_edge, chance_by_edge, same_chance_until }
 import ./ties { only_advised_wins_ties, wins_ties }
 import ./timetable { Timetable }
 import ./chance { Chance }
@@ -406,8 +406,12 @@ inline fn choose(
     // Most edges can't win even if they take no time, and need no arithmetic.
     proof laws.edge_is_no_better_than_its_end(network, goal, number, budget)
     if onward.latest() <= best.chance { continue }
-    chance = chance_by_number(network, goal, edit timetable, curves, number, budget, best.chance)
-    if chance > best.chance { best = Choice { advice: :follow(number), chance } }
+    timetable.look_up(number, budget)
+    outcomes = timetable.stretches[number].outcomes
+    proof average_is_chance_via(network, goal, number, outcomes, onward, budget)
+    if better_chance_by_edge(outcomes, onward, budget, best.chance) is some(chance) {
+      best = Choice { advice: :follow(number), chance }
+    }
   }
 
   proof laws.best_of_first_is_largest(network, goal, node, budget, network.edges.size)
@@ -421,18 +425,17 @@ inline fn chance_by_number(
   curves: [Curve],
   number: Int,
   budget: Int,
-  at_least: Chance = 0,
 ) -> Chance {
   proved require 0 <= number < network.edges.size and timetable.is_for(network, goal.deadline)
   proved require budget >= 0 and are_known(network, goal, curves, budget - 1)
   claim timetable.is_for(network, goal.deadline)
-  claim result.units == max(at_least.units, chance_via(network, goal, number, budget))
+  claim result.units == chance_via(network, goal, number, budget)
 
   timetable.look_up(number, budget)
   outcomes = timetable.stretches[number].outcomes
   onward = curves[network.ends[number]]
   proof average_is_chance_via(network, goal, number, outcomes, onward, budget)
-  chance_by_edge(outcomes, onward, budget, at_least)
+  chance_by_edge(outcomes, onward, budget)
 }
 
 // The choice is to wait or take one of the node's exits, with its true chance, or else it promises

@@ -2,6 +2,7 @@
 
 import ./averages { average, average_grows, average_within, weighted_sum }
 import ./curve { Curve }
+import ./model { rounded }
 import ./network { Outcome, is_valid_table, total_weight }
 import ./chance { Chance }
 
@@ -11,19 +12,45 @@ const certain: Chance = 1
 // Returns the chance of arriving within `budget` after first taking an edge with these outcomes.
 // `onward` has the chances from the edge's far end. Every outcome takes at least a tick, so it only
 // has to cover the smaller budgets. A closed edge has no outcomes, and so no chance.
-//
-// It returns `at_least` if that's no less, which saves most of the work for an edge that loses.
-internal inline fn chance_by_edge(
+internal inline fn chance_by_edge(outcomes: [Outcome], onward: Curve, budget: Int) -> Chance {
+  proved require (outcomes.size == 0 or is_valid_table(outcomes)) and budget >= 0
+  claim result.units == average(outcomes, ticks => onward.units_at(budget - ticks))
+
+  (weighted, total) = add_up(outcomes, onward, budget)
+  divide(weighted, total)
+}
+
+// Returns the same chance if it's above `rival`, or else none. That saves most of the work for an
+// edge that loses.
+internal inline fn better_chance_by_edge(
   outcomes: [Outcome],
   onward: Curve,
   budget: Int,
-  at_least: Chance = 0,
-) -> Chance {
+  rival: Chance,
+) -> Chance? {
   proved require (outcomes.size == 0 or is_valid_table(outcomes)) and budget >= 0
-  claim result.units
-    == max(at_least.units, average(outcomes, ticks => onward.units_at(budget - ticks)))
 
-  if at_least > 0 and is_too_slow(outcomes, onward, budget, at_least) { return at_least }
+  spec mean = average(outcomes, ticks => onward.units_at(budget - ticks))
+
+  claim if result is some(better) {
+    rival.units < better.units == mean
+  } else {
+    mean <= rival.units
+  }
+
+  if rival > 0 and is_too_slow(outcomes, onward, budget, rival) { return none }
+  (weighted, total) = add_up(outcomes, onward, budget)
+  if weighted <= i128(total) * rival.units { return none }
+  chance = divide(weighted, total)
+  if chance > rival { chance } else { none }
+}
+
+// Returns the sum of each outcome's onward chance times its weight, in units, and the total weight.
+inline fn add_up(outcomes: [Outcome], onward: Curve, budget: Int) -> (i128, Int) {
+  proved require (outcomes.size == 0 or is_valid_table(outcomes)) and budget >= 0
+  claim result.0 == weighted_sum(outcomes, ticks => onward.units_at(budget - ticks))
+  claim result.1 == total_weight(outcomes) and 0 <= result.0 <= result.1 * certain.units
+
   var weighted: i128 = 0, total = 0
   for at, outcome in outcomes {
     invariant total == total_weight(outcomes[..at]) and 0 <= weighted <= total * certain.units
@@ -34,11 +61,17 @@ internal inline fn chance_by_edge(
     total += outcome.weight
   }
 
-  if weighted <= i128(total) * at_least.units { return at_least }
-  if weighted == i128(total) * certain.units { return certain }
+  (weighted, total)
+}
 
-  // This is the package's only rounding. It rounds up, so that a confidence that's truly met is
-  // never missed, but stops short of 1, so that a risk never turns into certainty.
+// This is the package's only rounding. It rounds up, so that a confidence that's truly met is never
+// missed, but stops short of 1, so that a risk never turns into certainty.
+inline fn divide(weighted: i128, total: Int) -> Chance {
+  proved require 0 <= weighted <= total * certain.units
+  claim result.units == rounded(weighted, total)
+
+  if weighted == 0 { return 0 }
+  if weighted == i128(total) * certain.units { return certain }
   Chance.units(min(Int((weighted + total - 1) / total), certain.units - 1))
 }
 
