@@ -6,9 +6,9 @@ import ./curve { Curve }
 import ./laws
 import ./model { Goal, best_chance, certain, chance_via, table_at, table_of }
 import ./network { Network, Outcome, is_valid_table }
-import ./solver { are_best_curves, is_best_curve }
 import ./step { chance_by_edge }
 import ./timetable { stretch_from }
+import ./best { are_best_curves, is_best_curve }
 import ./chance { Chance }
 
 // A node's horizon has come down to this, and the edges into it have yet to be looked at again.

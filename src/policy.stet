@@ -11,10 +11,11 @@ import ./route { check_route, has_route_horizon, is_curve_of_route, route_curve 
 import ./schedule {
   Advice, Schedule, TimeRange, covers_exactly_once, covers_in_order, in_order_covers_once,
 }
-import ./solver { is_best_curve, is_solved, latest_move_is_advised, solve }
+import ./solver { solve }
 import ./step { chance_by_edge }
 import ./ties
 import ./timetable { stretch_from }
+import ./best { are_best_curves, are_best_schedules, is_best_curve, latest_move_is_advised }
 import ./chance { Chance }
 
 // The best way to reach one destination, from every node and with any budget up to `max_budget`.
@@ -26,7 +27,8 @@ pub type Policy {
   curves: List<Curve>,
   schedules: List<Schedule>,
 }
-  claim @max_budget >= 0 and is_solved(@network, @goal(), @curves, @schedules, @max_budget)
+  claim @max_budget >= 0 and are_best_curves(@network, @goal(), @curves, @max_budget)
+  claim are_best_schedules(@network, @goal(), @schedules, @max_budget)
   claim are_far_enough(@network, @goal(), @curves, @max_budget)
   claim are_near_enough(@network, @goal(), @curves, @max_budget)
   claim @deadline is not none or not @network.has_periods()

@@ -5,12 +5,15 @@ import ./agenda { Agenda }
 import ./averages { average }
 import ./curve { Curve }
 import ./laws { is_no_help }
-import ./model { Goal, advised, advised_move, best_chance, chance_via, is_best_advice, table_of }
+import ./model { Goal, advised, best_chance, chance_via, is_best_advice, table_of }
 import ./network { Network, Outcome }
 import ./schedule { Advice, Schedule }
 import ./step { better_chance_by_edge, chance_by_edge, same_chance_until }
 import ./ties { only_advised_wins_ties, wins_ties }
 import ./timetable { Timetable }
+import ./best {
+  are_best_curves, are_best_schedules, is_best_curve, is_best_schedule, latest_move_is_advised,
+}
 import ./chance { Chance }
 
 data Choice { advice: Advice, chance: Chance }
@@ -18,7 +21,8 @@ data Choice { advice: Advice, chance: Chance }
 // Returns a curve and a schedule for each node.
 internal fn solve(network: Network, goal: Goal, max_budget: Int) -> (List<Curve>, List<Schedule>) {
   proved require max_budget >= 0
-  claim is_solved(network, goal, result.0, result.1, max_budget)
+  claim are_best_curves(network, goal, result.0, max_budget)
+  claim are_best_schedules(network, goal, result.1, max_budget)
 
   var curves = List.filled(network.node_count(), Curve.empty())
   var schedules = List.filled(network.node_count(), Schedule.empty())
@@ -452,58 +456,12 @@ spec fn is_on_offer(network: Network, goal: Goal, node: Int, budget: Int, choice
   }
 }
 
-pub spec fn is_best_curve(network: Network, goal: Goal, node: Int, curve: Curve) -> Bool {
-  every budget: Int {
-    if budget <= curve.max_budget {
-      curve.units_at(budget) == best_chance(network, goal, node, budget)
-    }
-  }
-}
-
-pub spec fn is_best_schedule(network: Network, goal: Goal, node: Int, schedule: Schedule) -> Bool {
-  every range in schedule.ranges {
-    every budget: Int {
-      if range.covers(budget) {
-        is_best_advice(network, goal, node, budget, range.advice)
-          and range.advice == advised(network, goal, node, budget)
-      }
-    }
-  }
-}
-
-pub spec fn is_solved(
-  network: Network,
-  goal: Goal,
-  curves: [Curve],
-  schedules: [Schedule],
-  max_budget: Int,
-) -> Bool {
-  are_in_step(network, goal, curves, schedules)
-    and every curve in curves { curve.max_budget == max_budget }
-}
-
 // Each node's curve and schedule are right, and reach the same budget.
-pub spec fn are_in_step(
-  network: Network,
-  goal: Goal,
-  curves: [Curve],
-  schedules: [Schedule],
-) -> Bool {
+spec fn are_in_step(network: Network, goal: Goal, curves: [Curve], schedules: [Schedule]) -> Bool {
   curves.size == schedules.size == network.exits.size and every node in 0..curves.size {
     schedules[node].max_budget == curves[node].max_budget
       and is_best_curve(network, goal, node, curves[node])
       and is_best_schedule(network, goal, node, schedules[node])
-  }
-}
-
-pub spec fn are_best_curves(
-  network: Network,
-  goal: Goal,
-  curves: [Curve],
-  max_budget: Int,
-) -> Bool {
-  curves.size == network.exits.size and every node, curve in curves {
-    curve.max_budget == max_budget and is_best_curve(network, goal, node, curve)
   }
 }
 
@@ -607,22 +565,6 @@ proof fn unbeaten_curve_is_known(network: Network, goal: Goal, node: Int, curve:
     laws.more_time_never_hurts(network, goal, node, curve.max_budget, budget)
     laws.more_time_never_hurts(network, goal, node, budget, last)
   }
-}
-
-internal proof fn latest_move_is_advised(
-  network: Network,
-  goal: Goal,
-  node: Int,
-  schedule: Schedule,
-) {
-  require is_best_schedule(network, goal, node, schedule)
-  claim schedule.latest() == advised(network, goal, node, schedule.max_budget)
-  claim schedule.latest_move() == advised_move(network, goal, node, schedule.max_budget)
-
-  last = schedule.ranges.last() else return
-  if last.advice != :wait { return }
-
-  ties.waits_are_skipped(network, goal, node, last.first - 1, last.last)
 }
 
 proof fn average_is_chance_via(
