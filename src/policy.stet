@@ -1,5 +1,6 @@
 // A solved network, and the questions that it answers.
 
+import ./choice { keep_or_wait }
 import ./curve { Curve }
 import ./horizon {
   are_far_enough, are_near_enough, chance_stays, curve_gives_chance_via, set_horizons,
@@ -12,7 +13,6 @@ import ./schedule {
   Advice, Schedule, TimeRange, covers_exactly_once, covers_in_order, in_order_covers_once,
 }
 import ./solver { solve }
-import ./step { chance_by_edge }
 import ./ties
 import ./timetable { stretch_from }
 import ./best { are_best_curves, are_best_schedules, is_best_curve, latest_move_is_advised }
@@ -111,7 +111,7 @@ pub fn Policy.advice(self, node: Int, budget: Int) -> Advice fails Problem {
   proof ties.advised_is_best(@network, @goal(), node, budget)
   if budget <= @max_budget { return @schedules[node].at(budget) }
 
-  // The chance is still that of `max_budget`, so waiting ties, and only one edge comes before that.
+  // The chance is still that of `max_budget`, or else this refuses the question.
   quoted = @curves[node].chance(budget)
   kept = @schedules[node].latest_move()
   proof chance_stays(@network, @goal(), @curves, @max_budget, node, budget)
@@ -123,7 +123,7 @@ pub fn Policy.advice(self, node: Int, budget: Int) -> Advice fails Problem {
   onward = @curves[edge.to]
   outcomes = stretch_from(edge, @goal().deadline, budget).outcomes
   proof curve_gives_chance_via(@network, @goal(), @curves, @max_budget, number, onward, budget)
-  if chance_by_edge(outcomes, onward, budget) == quoted { kept } else { :wait }
+  keep_or_wait(number, outcomes, onward, budget, quoted)
 }
 
 // Returns the chance of arriving on time from `node`, with `budget` ticks left. A budget above

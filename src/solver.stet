@@ -3,6 +3,7 @@
 
 import ./agenda { Agenda }
 import ./averages { average }
+import ./choice { keep_or_wait }
 import ./curve { Curve }
 import ./laws { is_no_help }
 import ./model { Goal, advised, best_chance, chance_via, is_best_advice, table_of }
@@ -285,8 +286,6 @@ fn no_help_until(
 }
 
 // Brings a node's schedule level with its curve, over budgets at which its chance doesn't change.
-// Waiting ties at each of those, so the only question is whether the edge that was last advised
-// does.
 fn extend_schedule(
   network: Network,
   goal: Goal,
@@ -326,12 +325,16 @@ fn extend_schedule(
     timetable.look_up(number, budget)
     stretch = timetable.stretches[number]
     proof average_is_chance_via(network, goal, number, stretch.outcomes, onward, budget)
-    is_tied = chance_by_edge(stretch.outcomes, onward, budget) == curves[node].latest()
-    advice = if is_tied { kept } else { :wait }
+    advice = keep_or_wait(number, stretch.outcomes, onward, budget, curves[node].latest())
 
     // An edge that's too slow for now may be quick enough later in the same stretch.
     end = min(stretch.last, last)
-    until = if is_tied { end } else { same_chance_until(stretch.outcomes, onward, budget, end) }
+    until = if advice == kept {
+      end
+    } else {
+      same_chance_until(stretch.outcomes, onward, budget, end)
+    }
+
     prove every later in budget..until + 1 {
       is_best_advice(network, goal, node, later, advice)
         and advice == advised(network, goal, node, later)
