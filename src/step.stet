@@ -70,9 +70,10 @@ inline fn divide(weighted: i128, total: Int) -> Chance {
   proved require 0 <= weighted <= total * certain.units
   claim result.units == rounded(weighted, total)
 
-  if weighted == 0 { return 0 }
+  // Testing both signs lets the compiler use a quicker division.
+  if weighted <= 0 or total <= 0 { return 0 }
   if weighted == i128(total) * certain.units { return certain }
-  Chance.units(min(Int((weighted + total - 1) / total), certain.units - 1))
+  Chance.units(Int(min((weighted - 1) / total + 1, certain.units - 1)))
 }
 
 // Whether even the quickest outcome leads to no more than `chance`.
