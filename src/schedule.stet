@@ -41,28 +41,18 @@ internal fn Schedule.at(self, budget: Int) -> Advice {
   @ranges[@ranges.partition_point(range => range.last < budget)].advice
 }
 
-// Adds the advice for one more tick of budget.
-internal fn Schedule.push(edit self, advice: Advice) {
-  proved require @max_budget < Int.max_value()
-  claim @max_budget == old @max_budget + 1
+// Gives this advice to the budgets that aren't covered yet, up to `last`.
+internal fn Schedule.extend_to(edit self, last: Int, advice: Advice) {
+  proved require @max_budget < last
+  claim @max_budget == last
 
-  budget = @max_budget + 1
   if not @ranges.is_empty() and @latest() == advice {
-    @ranges[@ranges.size - 1].last = budget
+    @ranges[@ranges.size - 1].last = last
   } else {
-    @ranges.push(TimeRange { first: budget, last: budget, advice })
+    @ranges.push(TimeRange { first: @max_budget + 1, last, advice })
   }
 
-  @max_budget = budget
-}
-
-// Covers the budgets up to `max_budget` with the latest advice.
-internal fn Schedule.hold_until(edit self, max_budget: Int) {
-  proved require 0 <= @max_budget <= max_budget
-  claim @max_budget == max_budget
-
-  @max_budget = max_budget
-  @ranges[@ranges.size - 1].last = max_budget
+  @max_budget = last
 }
 
 pub spec fn TimeRange.covers(self, budget: Int) -> Bool { @first <= budget <= @last }

@@ -1,7 +1,7 @@
 // Finds the table that an edge has at each budget, as the budgets rise.
 
 import ./model { table_at }
-import ./network { Edge, Network, Outcome, Period, are_in_order }
+import ./network { Edge, Outcome, Period, are_in_order }
 
 // An edge has these outcomes for the budgets from `first` to `last`. It has none while it's closed.
 internal data Stretch {
@@ -54,38 +54,4 @@ fn count_begun(periods: [Period], tick: i128, guess: Int) -> Int {
     and (guess == 0 or periods[guess - 1].first <= tick)
     and (guess == periods.size or tick < periods[guess].first)
   if is_right { guess } else { periods.partition_point(period => period.first <= tick) }
-}
-
-// Remembers the stretch that was last found for each edge. An edge that nobody asks about costs
-// nothing, however often its table changes.
-internal type Timetable {
-  pub readonly edges: [Edge],
-  pub readonly deadline: Int,
-  pub readonly stretches: List<Stretch>,
-}
-  claim @stretches.size == @edges.size
-  claim every edge in @edges { are_in_order(edge.periods) }
-  claim every number, stretch in @stretches { stretch.is_of(@edges[number], @deadline) }
-
-internal fn Timetable.new(network: Network, deadline: Int) -> Timetable {
-  claim result.is_for(network, deadline)
-
-  unknown = Stretch { first: 0, last: -1, outcomes: [], earlier_periods: 0 }
-  Timetable { edges: network.edges, deadline, stretches: List.filled(network.edges.size, unknown) }
-}
-
-internal spec fn Timetable.is_for(self, network: Network, deadline: Int) -> Bool {
-  @edges == network.edges and @deadline == deadline
-}
-
-// Makes sure that the stretch of edge `number` has this budget in it.
-internal fn Timetable.look_up(edit self, number: Int, budget: Int) {
-  proved require 0 <= number < @edges.size
-  claim @edges == old @edges and @deadline == old @deadline
-  claim @stretches[number].first <= budget <= @stretches[number].last
-
-  known = @stretches[number]
-  if known.first <= budget <= known.last { return }
-  guess = known.earlier_periods
-  @stretches[number] = stretch_from(@edges[number], @deadline, budget, guess)
 }
