@@ -247,24 +247,6 @@ pub proof fn certain_edge_has_no_risk(network: Network, goal: Goal, number: Int,
   average_within(outcomes, ticks => best_chance(network, goal, next, budget - ticks), certain)
 }
 
-// Up to the budget `last`, the edge gives no more than `chance`, so long as the chance at its far
-// end hasn't risen above `onward`.
-pub spec fn is_no_help(
-  network: Network,
-  goal: Goal,
-  number: Int,
-  chance: Int,
-  onward: Int,
-  last: Int,
-) -> Bool {
-  require 0 <= number < network.edges.size
-
-  every budget in 0..last + 1 {
-    best_chance(network, goal, network.edges[number].to, budget - 1) > onward
-      or chance_via(network, goal, number, budget) <= chance
-  }
-}
-
 pub proof fn edge_is_no_better_than_its_start(
   network: Network,
   goal: Goal,
