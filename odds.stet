@@ -6,12 +6,12 @@ pub module
 must not panic
 must terminate
 
+import ./src/chance
 import ./src/curve
 import ./src/network
 import ./src/policy
 import ./src/problem
 import ./src/schedule
-import ./src/chance
 
 pub type Outcome = network.Outcome
 pub type Period = network.Period

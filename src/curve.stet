@@ -1,7 +1,7 @@
 // How the chance of arriving grows with the budget.
 
-import ./problem { Problem }
 import ./chance { Chance }
+import ./problem { Problem }
 
 // The chances for the budgets above `after`. Those past the end of the list have the chance `held`.
 data Run { after: Int, chances: List<Chance>, held: Chance }

@@ -1,15 +1,21 @@
 // Finds how far above the largest budget a chance is sure to stay as it is, without working through
-// those budgets. That's a curve's `horizon`.
+// those budgets. That's a curve's `horizon`. An edge *allows* a horizon if it can't raise its
+// node's chance by then.
+//
+// rests.stet asks the same of an edge, but its answers are quick and provisional. A horizon is
+// found once the curves are finished, and one that ends too soon refuses a traveler. So it looks
+// through all of the edge's tables, and ends only where the edge gives more, or leads past the
+// horizon at its far end, where the chance isn't known.
 
 import ./averages { average, average_grows, average_within }
+import ./best { are_best_curves, is_best_curve }
+import ./chance { Chance }
 import ./curve { Curve }
 import ./laws
-import ./model { Goal, best_chance, certain, chance_via, table_at, table_of }
+import ./model { Goal, best_chance, certain, chance_via, table_of }
 import ./network { Network, Outcome, is_valid_table }
 import ./step { chance_by_edge }
 import ./timetable { stretch_from }
-import ./best { are_best_curves, is_best_curve }
-import ./chance { Chance }
 
 // A node's horizon has come down to this, and the edges into it have yet to be looked at again.
 data Lowered { node: Int, horizon: Int }
@@ -20,8 +26,8 @@ fn is_sooner(a: Lowered, b: Lowered) -> Bool { a.horizon < b.horizon }
 // working back from the edges that would be the first to raise a chance.
 internal fn set_horizons(network: Network, goal: Goal, max_budget: Int, edit curves: [Curve]) {
   proved require max_budget >= 0 and are_best_curves(network, goal, curves, max_budget)
-  claim are_far_enough(network, goal, curves, max_budget)
-  claim are_near_enough(network, goal, curves, max_budget)
+  claim horizons_admit_certain_and_hopeless(network, goal, curves, max_budget)
+  claim edges_allow_horizons(network, goal, curves, max_budget)
 
   for edit curve in curves { curve.set_horizon(Int.max_value()) }
   var queue = Heap<Lowered>()
@@ -31,10 +37,10 @@ internal fn set_horizons(network: Network, goal: Goal, max_budget: Int, edit cur
   var passes_left = i128(curves.size) * Int.max_value()
   for number in 0..network.edges.size {
     invariant work_left(curves, queue.items()) <= passes_left
-    invariant are_far_enough(network, goal, curves, max_budget)
+    invariant horizons_admit_certain_and_hopeless(network, goal, curves, max_budget)
     invariant every waiting in queue.items() { 0 <= waiting.node < curves.size }
     invariant every earlier in 0..number {
-      is_in_hand(network, goal, curves, queue.items(), earlier)
+      edge_allows_horizon_or_is_queued(network, goal, curves, queue.items(), earlier)
     }
 
     lower_horizon(network, goal, max_budget, number, edit curves, edit queue)
@@ -45,7 +51,7 @@ internal fn set_horizons(network: Network, goal: Goal, max_budget: Int, edit cur
   while passes_left > 0 and queue.pop(is_sooner) is some(lowered) {
     invariant every waiting in queue.items() { 0 <= waiting.node < curves.size }
     invariant every number in 0..network.edges.size {
-      is_in_hand(network, goal, curves, queue.items(), number)
+      edge_allows_horizon_or_is_queued(network, goal, curves, queue.items(), number)
     }
 
     invariant work_left(curves, queue.items()) <= passes_left
@@ -56,7 +62,8 @@ internal fn set_horizons(network: Network, goal: Goal, max_budget: Int, edit cur
     numbers = entrances[lowered.node]
     for at, number in numbers {
       invariant every other in 0..network.edges.size {
-        is_in_hand(network, goal, curves, queue.items(), other) or numbers[at..].has(other)
+        edge_allows_horizon_or_is_queued(network, goal, curves, queue.items(), other)
+          or numbers[at..].has(other)
       }
 
       lower_horizon(network, goal, max_budget, number, edit curves, edit queue)
@@ -74,31 +81,32 @@ fn lower_horizon(
   edit queue: Heap<Lowered>,
 ) {
   proved require 0 <= number < network.edges.size
-    and are_far_enough(network, goal, curves, max_budget)
+    and horizons_admit_certain_and_hopeless(network, goal, curves, max_budget)
   proved require every waiting in queue.items() { 0 <= waiting.node < curves.size }
-  claim are_far_enough(network, goal, curves, max_budget)
+  claim horizons_admit_certain_and_hopeless(network, goal, curves, max_budget)
   claim every waiting in queue.items() { 0 <= waiting.node < curves.size }
   claim work_left(curves, queue.items()) <= work_left(old curves, (old queue).items())
   claim every other in 0..network.edges.size {
-    if other == number or is_in_hand(network, goal, old curves, (old queue).items(), other) {
-      is_in_hand(network, goal, curves, queue.items(), other)
+    if other == number
+        or edge_allows_horizon_or_is_queued(network, goal, old curves, (old queue).items(), other) {
+      edge_allows_horizon_or_is_queued(network, goal, curves, queue.items(), other)
     }
   }
 
   edge = network.edges[number]
   limit = curves[edge.from].horizon
   chance = curves[edge.from].latest()
-  horizon = no_better_until(network, goal.deadline, number, curves[edge.to], chance, limit)
-  proof no_better_edge_allows(network, goal, number, curves[edge.to], horizon)
+  horizon = horizon_allowed_by_edge(network, goal.deadline, number, curves[edge.to], chance, limit)
+  proof edge_allows_what_its_tables_do(network, goal, number, curves[edge.to], horizon)
   if horizon == limit { return }
-  proof better_edge_gives_hope(network, goal, number, curves[edge.to], chance.units, horizon + 1)
+  proof end_of_horizon_gives_hope(network, goal, number, curves[edge.to], chance.units, horizon + 1)
   curves[edge.from].set_horizon(horizon)
   queue.push(Lowered { node: edge.from, horizon }, is_sooner)
 }
 
 // Returns the last budget, up to `limit`, before edge `number` may give more than `chance`.
 // `onward` has the chances from its far end.
-internal fn no_better_until(
+internal fn horizon_allowed_by_edge(
   network: Network,
   deadline: Int,
   number: Int,
@@ -109,10 +117,11 @@ internal fn no_better_until(
   proved require 0 <= number < network.edges.size
   proved require 0 <= onward.max_budget <= limit
   claim onward.max_budget <= result <= limit
-  claim chance == 1 or is_no_better_up_to(network, deadline, number, onward, chance.units, result)
+  claim chance == 1
+    or every_table_allows_horizon(network, deadline, number, onward, chance.units, result)
   claim if result < limit {
     chance < 1
-      and not is_no_better(
+      and not table_allows_horizon(
         table_of(network, deadline, number, result + 1),
         onward,
         chance.units,
@@ -125,7 +134,7 @@ internal fn no_better_until(
   // An edge is never better than its far end.
   var last = if onward.latest() <= chance { min(onward.horizon, limit) } else { onward.max_budget }
   prove every budget in onward.max_budget + 1..last + 1 {
-    is_no_better(table_of(network, deadline, number, budget), onward, chance.units, budget)
+    table_allows_horizon(table_of(network, deadline, number, budget), onward, chance.units, budget)
   } by {
     outcomes = table_of(network, deadline, number, budget)
     average_within(outcomes, ticks => onward.units_at(budget - ticks), chance.units)
@@ -134,7 +143,7 @@ internal fn no_better_until(
   var guess = 0
   while last < limit {
     // Each pass clears one more of the edge's tables.
-    invariant is_no_better_up_to(network, deadline, number, onward, chance.units, last)
+    invariant every_table_allows_horizon(network, deadline, number, onward, chance.units, last)
     decreases limit - last
 
     stretch = stretch_from(network.edges[number], deadline, last + 1, guess)
@@ -143,7 +152,7 @@ internal fn no_better_until(
       table_of(network, deadline, number, budget) == stretch.outcomes
     }
 
-    last = last_unbeaten(stretch.outcomes, onward, chance, last, end)
+    last = horizon_allowed_by_table(stretch.outcomes, onward, chance, last, end)
     if last < end { return last }
     guess = stretch.earlier_periods
   }
@@ -153,33 +162,40 @@ internal fn no_better_until(
 
 // Returns the last budget, from `start` to `end`, before the table may beat `chance`. If that isn't
 // `end` it's usually near `start`, so the steps double before they halve.
-fn last_unbeaten(outcomes: [Outcome], onward: Curve, chance: Chance, start: Int, end: Int) -> Int {
+fn horizon_allowed_by_table(
+  outcomes: [Outcome],
+  onward: Curve,
+  chance: Chance,
+  start: Int,
+  end: Int,
+) -> Int {
   proved require (outcomes.size == 0 or is_valid_table(outcomes)) and 0 <= start < end
   claim start <= result <= end
-  claim result == end or not is_no_better(outcomes, onward, chance.units, result + 1)
+  claim result == end or not table_allows_horizon(outcomes, onward, chance.units, result + 1)
   claim every budget in start + 1..result + 1 {
-    is_no_better(outcomes, onward, chance.units, budget)
+    table_allows_horizon(outcomes, onward, chance.units, budget)
   } by {
-    less_time_is_no_better(outcomes, onward, chance.units, budget, result)
+    table_allows_nearer_horizon(outcomes, onward, chance.units, budget, result)
   }
 
-  if not may_beat(outcomes, onward, chance, end) { return end }
+  if not table_ends_horizon(outcomes, onward, chance, end) { return end }
   var low = start, high = end
   while high - low > 1 {
-    invariant start <= low < high <= end and not is_no_better(outcomes, onward, chance.units, high)
+    invariant start <= low < high <= end
+      and not table_allows_horizon(outcomes, onward, chance.units, high)
     decreases high - low
 
     probe = low + min(low - start + 1, (high - low) / 2)
-    if may_beat(outcomes, onward, chance, probe) { high = probe } else { low = probe }
+    if table_ends_horizon(outcomes, onward, chance, probe) { high = probe } else { low = probe }
   }
 
   low
 }
 
 // Whether the table gives more than `chance`, or may lead to a budget whose chance isn't known.
-fn may_beat(outcomes: [Outcome], onward: Curve, chance: Chance, budget: Int) -> Bool {
+fn table_ends_horizon(outcomes: [Outcome], onward: Curve, chance: Chance, budget: Int) -> Bool {
   proved require (outcomes.size == 0 or is_valid_table(outcomes)) and budget >= 0
-  claim result == not is_no_better(outcomes, onward, chance.units, budget)
+  claim result == not table_allows_horizon(outcomes, onward, chance.units, budget)
 
   outcomes.any(outcome => outcome.weight > 0 and budget - outcome.ticks > onward.horizon)
     or chance_by_edge(outcomes, onward, budget) > chance
@@ -190,12 +206,14 @@ pub spec fn ends_within(outcomes: [Outcome], budget: Int, horizon: Int) -> Bool 
   every outcome in outcomes { outcome.weight == 0 or budget - outcome.ticks <= horizon }
 }
 
-spec fn is_no_better(outcomes: [Outcome], onward: Curve, chance: Int, budget: Int) -> Bool {
+// At this budget the table gives no more than `chance`, and leads only to chances that are known.
+spec fn table_allows_horizon(outcomes: [Outcome], onward: Curve, chance: Int, budget: Int) -> Bool {
   ends_within(outcomes, budget, onward.horizon)
     and average(outcomes, ticks => onward.units_at(budget - ticks)) <= chance
 }
 
-pub spec fn is_no_better_up_to(
+// That goes for each table that edge `number` has, from the largest budget up to `last`.
+pub spec fn every_table_allows_horizon(
   network: Network,
   deadline: Int,
   number: Int,
@@ -206,13 +224,13 @@ pub spec fn is_no_better_up_to(
   require 0 <= number < network.edges.size
 
   every budget in onward.max_budget + 1..last + 1 {
-    is_no_better(table_of(network, deadline, number, budget), onward, chance, budget)
+    table_allows_horizon(table_of(network, deadline, number, budget), onward, chance, budget)
   }
 }
 
 // The edge can't raise its node's chance from `max_budget` up to `horizon`, so long as the chance
 // at its far end doesn't rise up to `onward_horizon`.
-spec fn allows(
+spec fn edge_allows_horizon(
   network: Network,
   goal: Goal,
   number: Int,
@@ -235,7 +253,7 @@ spec fn allows(
 }
 
 // The edge allows the horizons at its ends, or else its far end is in the queue.
-spec fn is_in_hand(
+spec fn edge_allows_horizon_or_is_queued(
   network: Network,
   goal: Goal,
   curves: [Curve],
@@ -247,7 +265,7 @@ spec fn is_in_hand(
   edge = network.edges[number]
   curve = curves[edge.from]
   horizon = curves[edge.to].horizon
-  allows(network, goal, number, curve.max_budget, curve.horizon, horizon)
+  edge_allows_horizon(network, goal, number, curve.max_budget, curve.horizon, horizon)
     or queue.has(Lowered { node: edge.to, horizon })
 }
 
@@ -256,27 +274,46 @@ spec fn work_left(curves: [Curve], queue: [Lowered]) -> Int {
 }
 
 // The horizon shuts out nobody who is certain at the largest budget, or who has no hope.
-pub spec fn is_far_enough(network: Network, goal: Goal, node: Int, curve: Curve) -> Bool {
+pub spec fn horizon_admits_certain_and_hopeless(
+  network: Network,
+  goal: Goal,
+  node: Int,
+  curve: Curve,
+) -> Bool {
   curve.horizon == Int.max_value()
     or (best_chance(network, goal, node, curve.max_budget) < certain
       and best_chance(network, goal, node, curve.horizon + 1) > 0)
 }
 
-pub spec fn are_far_enough(network: Network, goal: Goal, curves: [Curve], max_budget: Int) -> Bool {
+pub spec fn horizons_admit_certain_and_hopeless(
+  network: Network,
+  goal: Goal,
+  curves: [Curve],
+  max_budget: Int,
+) -> Bool {
   max_budget >= 0
     and are_best_curves(network, goal, curves, max_budget)
-    and every node, curve in curves { is_far_enough(network, goal, node, curve) }
+    and every node, curve in curves {
+      horizon_admits_certain_and_hopeless(network, goal, node, curve)
+    }
 }
 
 // Every edge allows the horizons at its ends, and so no chance rises before its horizon.
-pub spec fn are_near_enough(
+pub spec fn edges_allow_horizons(
   network: Network,
   goal: Goal,
   curves: [Curve],
   max_budget: Int,
 ) -> Bool {
   curves.size == network.exits.size and every number, edge in network.edges {
-    allows(network, goal, number, max_budget, curves[edge.from].horizon, curves[edge.to].horizon)
+    edge_allows_horizon(
+      network,
+      goal,
+      number,
+      max_budget,
+      curves[edge.from].horizon,
+      curves[edge.to].horizon,
+    )
   }
 }
 
@@ -288,7 +325,7 @@ internal proof fn chance_stays(
   node: Int,
   budget: Int,
 ) {
-  require are_near_enough(network, goal, curves, max_budget) and 0 <= node < curves.size
+  require edges_allow_horizons(network, goal, curves, max_budget) and 0 <= node < curves.size
   require 0 <= max_budget
   claim if max_budget <= budget <= curves[node].horizon {
     best_chance(network, goal, node, budget) == best_chance(network, goal, node, max_budget)
@@ -335,8 +372,8 @@ internal proof fn curve_gives_chance_via(
   onward: Curve,
   budget: Int,
 ) {
-  require are_far_enough(network, goal, curves, max_budget)
-    and are_near_enough(network, goal, curves, max_budget)
+  require horizons_admit_certain_and_hopeless(network, goal, curves, max_budget)
+    and edges_allow_horizons(network, goal, curves, max_budget)
   require 0 <= number < network.edges.size and budget >= 0
 
   spec far_end = curves[network.edges[number].to]
@@ -363,7 +400,7 @@ internal proof fn curve_gives_chance_via(
   )
 }
 
-proof fn less_time_is_no_better(
+proof fn table_allows_nearer_horizon(
   outcomes: [Outcome],
   onward: Curve,
   chance: Int,
@@ -371,8 +408,8 @@ proof fn less_time_is_no_better(
   more: Int,
 ) {
   require outcomes.size == 0 or is_valid_table(outcomes)
-  require less <= more and is_no_better(outcomes, onward, chance, more)
-  claim is_no_better(outcomes, onward, chance, less)
+  require less <= more and table_allows_horizon(outcomes, onward, chance, more)
+  claim table_allows_horizon(outcomes, onward, chance, less)
 
   average_grows(
     outcomes,
@@ -381,7 +418,7 @@ proof fn less_time_is_no_better(
   )
 }
 
-proof fn no_better_edge_allows(
+proof fn edge_allows_what_its_tables_do(
   network: Network,
   goal: Goal,
   number: Int,
@@ -394,9 +431,9 @@ proof fn no_better_edge_allows(
 
   require is_best_curve(network, goal, network.edges[number].to, onward)
   require chance == certain
-    or is_no_better_up_to(network, goal.deadline, number, onward, chance, horizon)
+    or every_table_allows_horizon(network, goal.deadline, number, onward, chance, horizon)
 
-  claim allows(network, goal, number, onward.max_budget, horizon, onward.horizon)
+  claim edge_allows_horizon(network, goal, number, onward.max_budget, horizon, onward.horizon)
 
   next = network.edges[number].to
   max_budget = onward.max_budget
@@ -413,7 +450,7 @@ proof fn no_better_edge_allows(
   }
 }
 
-proof fn better_edge_gives_hope(
+proof fn end_of_horizon_gives_hope(
   network: Network,
   goal: Goal,
   number: Int,
@@ -427,8 +464,8 @@ proof fn better_edge_gives_hope(
   spec outcomes = table_of(network, goal.deadline, number, budget)
 
   require is_best_curve(network, goal, edge.to, onward)
-    and is_far_enough(network, goal, edge.to, onward)
-  require not is_no_better(outcomes, onward, chance, budget)
+    and horizon_admits_certain_and_hopeless(network, goal, edge.to, onward)
+  require not table_allows_horizon(outcomes, onward, chance, budget)
 
   claim best_chance(network, goal, edge.from, budget) > 0
 

@@ -1,9 +1,12 @@
 // A solved network, and the questions that it answers.
 
+import ./best { are_best_curves, are_best_schedules, is_best_curve, latest_move_is_advised }
+import ./chance { Chance }
 import ./choice { keep_or_wait }
 import ./curve { Curve }
 import ./horizon {
-  are_far_enough, are_near_enough, chance_stays, curve_gives_chance_via, set_horizons,
+  horizons_admit_certain_and_hopeless, edges_allow_horizons, chance_stays, curve_gives_chance_via,
+  set_horizons,
 }
 import ./model { Goal, advised, best_chance, is_best_advice, is_route, table_of }
 import ./network { Network }
@@ -15,8 +18,6 @@ import ./schedule {
 import ./solver { solve }
 import ./ties
 import ./timetable { stretch_from }
-import ./best { are_best_curves, are_best_schedules, is_best_curve, latest_move_is_advised }
-import ./chance { Chance }
 
 // The best way to reach one destination, from every node and with any budget up to `max_budget`.
 pub type Policy {
@@ -29,8 +30,8 @@ pub type Policy {
 }
   claim @max_budget >= 0 and are_best_curves(@network, @goal(), @curves, @max_budget)
   claim are_best_schedules(@network, @goal(), @schedules, @max_budget)
-  claim are_far_enough(@network, @goal(), @curves, @max_budget)
-  claim are_near_enough(@network, @goal(), @curves, @max_budget)
+  claim horizons_admit_certain_and_hopeless(@network, @goal(), @curves, @max_budget)
+  claim edges_allow_horizons(@network, @goal(), @curves, @max_budget)
   claim @deadline is not none or not @network.has_periods()
 
 fn Policy.goal(self) -> Goal { Goal(@destination, @deadline) }

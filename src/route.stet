@@ -2,7 +2,7 @@
 
 import ./averages { average, average_grows }
 import ./curve { Curve }
-import ./horizon { is_no_better_up_to, no_better_until }
+import ./horizon { every_table_allows_horizon, horizon_allowed_by_edge }
 import ./laws { more_time_never_hurts_a_route, settled_route_stays }
 import ./model { certain, is_route, route_chance, table_of }
 import ./network { Network, Outcome }
@@ -105,7 +105,8 @@ fn add_first_edge(network: Network, deadline: Int, route: [Int], onward: Curve) 
     }
   }
 
-  horizon = no_better_until(network, deadline, route[0], onward, curve.latest(), Int.max_value())
+  horizon =
+    horizon_allowed_by_edge(network, deadline, route[0], onward, curve.latest(), Int.max_value())
   proof route_chance_stays(network, deadline, route, onward, horizon)
   curve.set_horizon(horizon)
   curve
@@ -157,7 +158,7 @@ proof fn route_chance_stays(
   require is_curve_of_route(onward, network, deadline, route[1..])
     and has_route_horizon(onward, network, deadline, route[1..])
   require chance == certain
-    or is_no_better_up_to(network, deadline, route[0], onward, chance, budget)
+    or every_table_allows_horizon(network, deadline, route[0], onward, chance, budget)
 
   claim route_chance(network, deadline, route, budget) == chance
 

@@ -8,7 +8,7 @@ import ./curve { Curve }
 import ./model { Goal }
 import ./network { Network }
 import ./progress { Progress }
-import ./rests { can_rest, rest_for, rests_miss_no_rise, shorten_rests }
+import ./rests { edge_allows_rest, plan_rest, rests_miss_no_rise, shorten_rests }
 import ./schedule { Schedule }
 import ./ties { only_advised_wins_ties }
 
@@ -78,11 +78,11 @@ inline fn work_on(edit progress: Progress, edit agenda: Agenda, node: Int, entra
   proof only_advised_wins_ties(progress.network, progress.goal, node, budget, choice.advice)
   progress.push(node, choice.chance, choice.advice)
 
-  agenda.rest_until(node, rest_for(edit progress, node, budget, agenda.max_budget))
+  agenda.rest_until(node, plan_rest(edit progress, node, budget, agenda.max_budget))
   prove every number, edge in progress.network.edges {
     last = agenda.rests_until[edge.from]
-    can_rest(progress, number, min(last, budget))
-      and (can_rest(progress, number, last) or (edge.to == node and choice.chance > before))
+    edge_allows_rest(progress, number, min(last, budget))
+      and (edge_allows_rest(progress, number, last) or (edge.to == node and choice.chance > before))
   }
 
   if choice.chance > before { shorten_rests(edit progress, edit agenda, entrances) }
@@ -96,6 +96,6 @@ spec fn is_under_way(progress: Progress, agenda: Agenda) -> Bool {
       last >= agenda.budget - 1 and min(last, 0) <= solved <= min(last, agenda.budget)
     })
     and every number, edge in progress.network.edges {
-      can_rest(progress, number, agenda.rests_until[edge.from])
+      edge_allows_rest(progress, number, agenda.rests_until[edge.from])
     }
 }

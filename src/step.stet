@@ -1,10 +1,10 @@
 // The chance of arriving on time by way of one edge.
 
 import ./averages { average, average_grows, average_within, weighted_sum }
+import ./chance { Chance }
 import ./curve { Curve }
 import ./model { rounded }
 import ./network { Outcome, is_valid_table, total_weight }
-import ./chance { Chance }
 
 // model.stet has its own `certain`, in units, since it shares nothing with the code that it checks.
 const certain: Chance = 1

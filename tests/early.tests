@@ -140,7 +140,7 @@ test "a traveler whom more time can't help is always answered" {
   expect policy.chance(0, budget) == 0.5 and policy.chance(1, budget) == 0.5
 }
 
-test "a traveler is refused once more time would raise the chance at a node that they could get to" {
+test "a traveler is refused once more time would raise the chance at a node within reach" {
   edges = [
     train(0, 2, [(10, 9), (50, 1)], [80]),
     edge(0, 1, [(1, 1)]),
