@@ -15,8 +15,8 @@ import ./ties { wins_ties }
 
 internal data Choice { advice: Advice, chance: Chance }
 
-// The edge that the node last advised wins any tie, and after it waiting does. That
-// keeps the ranges few, and stops a traveler with time to spare from being sent around in circles.
+// The edge that the node last advised wins any tie, and after it waiting does. That keeps the
+// ranges few, and stops a traveler with time to spare from being sent around in circles.
 internal inline fn choose(edit progress: Progress, node: Int, budget: Int) -> Choice {
   proved require 0 <= node < progress.curves.size and progress.curves[node].max_budget == budget - 1
   proved require budget >= 0 and progress.has_missed_no_rise(budget - 1)

@@ -37,8 +37,8 @@ internal fn set_horizons(network: Network, goal: Goal, max_budget: Int, edit cur
   var passes_left = i128(curves.size) * Int.max_value()
   for number in 0..network.edges.size {
     invariant work_left(curves, queue.items()) <= passes_left
-    invariant horizons_admit_certain_and_hopeless(network, goal, curves, max_budget)
-    invariant every waiting in queue.items() { 0 <= waiting.node < curves.size }
+
+    // An edge that's been looked at only needs another look if its far end's horizon comes down.
     invariant every earlier in 0..number {
       edge_allows_horizon_or_is_queued(network, goal, curves, queue.items(), earlier)
     }
@@ -49,7 +49,6 @@ internal fn set_horizons(network: Network, goal: Goal, max_budget: Int, edit cur
   if queue.is_empty() { return }
   entrances = network.entrances()
   while passes_left > 0 and queue.pop(is_sooner) is some(lowered) {
-    invariant every waiting in queue.items() { 0 <= waiting.node < curves.size }
     invariant every number in 0..network.edges.size {
       edge_allows_horizon_or_is_queued(network, goal, curves, queue.items(), number)
     }

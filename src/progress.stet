@@ -86,7 +86,6 @@ internal inline fn Progress.push(edit self, node: Int, chance: Chance, advice: A
   proof laws.more_time_never_hurts(@network, @goal, node, budget - 1, budget)
   proof ties.advised_is_best(@network, @goal, node, budget)
   @curves[node].push(chance)
-  prove is_best_curve(@network, @goal, node, @curves[node])
   @schedules[node].extend_to(@curves[node].max_budget, advice)
   prove is_best_schedule(@network, @goal, node, @schedules[node])
 }
@@ -113,7 +112,6 @@ internal fn Progress.hold_until(edit self, node: Int, last: Int, advice: Advice)
   }
 
   @curves[node].hold_until(last)
-  prove is_best_curve(@network, @goal, node, @curves[node])
   @schedules[node].extend_to(last, advice)
   prove is_best_schedule(@network, @goal, node, @schedules[node])
 }

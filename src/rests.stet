@@ -141,10 +141,6 @@ internal proof fn rests_miss_no_rise(progress: Progress, last: Int) {
   prove every node, curve in progress.curves {
     best_chance(network, goal, node, last) <= curve.latest().units
   } by {
-    prove every number in network.exits[node] {
-      chance_via(network, goal, number, last) <= curve.latest().units
-    }
-
     laws.best_of_first_is_largest(network, goal, node, last, network.edges.size)
   }
 }

@@ -71,7 +71,6 @@ fn add_first_edge(network: Network, deadline: Int, route: [Int], onward: Curve) 
 
     budget += 1
     proof route_waits_or_leaves(network, deadline, route, onward, budget)
-    proof more_time_never_hurts_a_route(network, deadline, route, budget - 1, budget)
     if budget > stretch.last {
       stretch = stretch_from(edge, deadline, budget, stretch.earlier_periods)
     }

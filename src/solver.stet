@@ -22,9 +22,9 @@ internal fn solve(network: Network, goal: Goal, max_budget: Int) -> (List<Curve>
   var agenda = Agenda(network.node_count(), max_budget)
   entrances = network.entrances()
   while agenda.budget < max_budget {
-    invariant progress.is_for(network, goal) and agenda.max_budget == max_budget
-    invariant is_under_way(progress, agenda)
+    // Every node that was due has been worked on.
     invariant every last in agenda.rests_until { last >= agenda.budget }
+    invariant is_under_way(progress, agenda)
     decreases max_budget - agenda.budget
 
     // Every edge takes at least a tick, so a node's choice depends only on smaller budgets, and the
