@@ -135,13 +135,13 @@ internal fn catch_up(edit progress: Progress, node: Int, last: Int) {
 
     // An edge that's too slow for now may be quick enough later in the same stretch.
     end = min(stretch.last, last)
-    done = if advice == kept {
+    until = if advice == kept {
       end
     } else {
       same_chance_until(stretch.outcomes, onward, budget, end)
     }
 
-    prove every later in budget..done + 1 {
+    prove every later in budget..until + 1 {
       average(stretch.outcomes, ticks => onward.units_at(later - ticks))
         == chance_via(network, goal, number, later)
     } by {
@@ -149,12 +149,16 @@ internal fn catch_up(edit progress: Progress, node: Int, last: Int) {
       average_is_chance_via(network, goal, number, stretch.outcomes, onward, later)
     }
 
-    prove every later in budget..done + 1 { advice == advised(network, goal, node, later) } by {
+    prove every later in budget..until + 1 { advice == advised(network, goal, node, later) } by {
       laws.more_time_never_hurts_an_edge(network, goal, number, budget, later)
       laws.best_of_first_is_largest(network, goal, node, later, network.edges.size)
     }
 
-    progress.hold_until(node, done, advice)
+    progress.hold_until(node, until, advice)
+
+    // `until` is proved to be no less than `budget`. The `max` lets an importer see that the loop
+    // ends, which they have to do without this package's claims.
+    done = max(until, budget)
   }
 }
 
