@@ -15,8 +15,8 @@ block() {
 }
 
 cd "$project"
-mkdir src
-head -n 1 "$package/package.stet" > package.stet
+stet new trip tool empty
+cd trip
 stet add "$package" routing/odds
 
 for example in 1 2 3; do
